@@ -1,0 +1,51 @@
+// The rules count in whole millionths of a meter or a degree, so that what one body gains is
+// exactly what another loses. Floats are only for geometry and for drawing.
+import vectors { Vec2, vec2 }
+
+pub const meter = 1_000_000
+pub const centimeter = 10_000
+pub const degree = 1_000_000
+pub const full_turn = 360 * degree
+pub const ticks_per_second = 120
+
+// A point or a direction in meters. As on a canvas, y points down.
+pub type Point = Vec2<F64>
+
+// A direction, clockwise from the right, in millionths of a degree.
+pub type Heading = Int where 0 <= it < full_turn
+
+// A position, a velocity or a momentum, in millionths.
+pub data Exact { x: Int = 0, y: Int = 0 }
+
+pub fn Exact.plus(self, other: Exact) -> Exact { Exact { x: @x + other.x, y: @y + other.y } }
+pub fn Exact.minus(self, other: Exact) -> Exact { Exact { x: @x - other.x, y: @y - other.y } }
+pub fn Exact.cross(self, other: Exact) -> Int { @x * other.y - @y * other.x }
+
+pub fn Exact.share(self, part: Int, whole: Int) -> Exact {
+  Exact { x: @x * part / whole, y: @y * part / whole }
+}
+
+pub fn Exact.point(self) -> Point { vec2(from_millionths(@x), from_millionths(@y)) }
+
+pub fn exact(point: Point) -> Exact {
+  Exact { x: to_millionths(point.x), y: to_millionths(point.y) }
+}
+
+pub fn from_millionths(count: Int) -> F64 { F64(count) / 1e6 }
+
+pub fn to_millionths(number: F64) -> Int {
+  (number * 1e6).round().to_int() else panic("{number} is too large to count")
+}
+
+pub fn heading(degrees: F64) -> Heading { to_millionths(degrees).floor_mod(full_turn) }
+
+// A step of one meter in this direction.
+pub fn toward(degrees: F64) -> Point {
+  vec2(degrees.to_radians().cos(), degrees.to_radians().sin())
+}
+
+pub fn degrees_of(direction: Point) -> F64 { direction.y.atan2(direction.x).to_degrees() }
+
+expect heading(-90.0) == 270 * degree
+expect exact(toward(90.0)) == Exact { x: 0, y: meter }
+expect heading(degrees_of(vec2(-1.0, -1.0))) == 225 * degree
