@@ -1,0 +1,60 @@
+// The parts of the station, and how things bounce off them.
+import vectors { vec2 }
+import ./body { Body }
+import ./units { Point, exact }
+
+// The patch of space that the player sees, in meters.
+pub const field_width = 18.0
+pub const field_height = 12.0
+
+// Whatever strays this far beyond the field's edge is gone for good.
+const margin = 0.8
+
+pub type Material = module | panel | truss | tank
+
+// Every part is a capsule: all the points within `radius` of the line between two ends.
+pub data Part { material: Material, from: Point, to: Point, radius: F64 }
+
+pub fn Part.new(material: Material, from: (F64, F64), to: (F64, F64), radius: F64) -> Part {
+  Part { material, from: vec2(from.0, from.1), to: vec2(to.0, to.1), radius }
+}
+
+pub fn Part.nearest_on_axis(self, point: Point) -> Point {
+  axis = @to - @from
+  if axis.length_squared() == 0.0 { return @from }
+  @from + axis * ((point - @from).dot(axis) / axis.length_squared()).clamp(0.0, 1.0)
+}
+
+// Bounces a round body off this part, and returns where they touched, if they did. A bounce takes
+// away no speed and no spin, so the station can't be used as a brake.
+fn Part.deflect(self, edit body: Body, radius: F64) -> Point? {
+  claim body.mass == old body.mass and body.spin == old body.spin
+
+  nearest = @nearest_on_axis(body.center())
+  gap = body.center() - nearest
+  if gap.length() >= @radius + radius { return none }
+
+  outward = try gap.normalize()
+  body.position = exact(nearest + outward * (@radius + radius))
+  closing = -body.momentum.point().dot(outward)
+  if closing <= 0.0 { return none }
+
+  body.momentum = body.momentum.plus(exact(outward * (2.0 * closing)))
+  nearest + outward * @radius
+}
+
+// Bounces a round body off every part that it has run into, and returns the last place it touched.
+pub fn bounce(edit body: Body, radius: F64, parts: [Part]) -> Point? {
+  claim body.mass == old body.mass and body.spin == old body.spin
+
+  var touched: Point? = none
+  for part in parts {
+    if part.deflect(edit body, radius) is some(point) { touched = point }
+  }
+
+  touched
+}
+
+pub fn is_beyond_reach(point: Point) -> Bool {
+  not (-margin <= point.x <= field_width + margin and -margin <= point.y <= field_height + margin)
+}

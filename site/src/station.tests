@@ -1,0 +1,51 @@
+import ./units { toward }
+
+const wall = Part(:truss, (10.0, 2.0), (10.0, 10.0), 0.25)
+
+fn moving(from: Point, velocity: Point) -> Body {
+  Body { mass: 4, position: exact(from), momentum: exact(velocity * 4.0) }
+}
+
+test "a body leaves a wall at the angle that it came in at" {
+  var body = moving(vec2(9.6, 5.0), vec2(3.0, 1.0))
+  expect bounce(edit body, 0.25, [wall]) == vec2(9.75, 5.0)
+  expect body.velocity() == vec2(-3.0, 1.0)
+  expect body.center() == vec2(9.5, 5.0)
+}
+
+test "a body that's already leaving isn't bounced back in" {
+  var body = moving(vec2(9.6, 5.0), vec2(-3.0, 1.0))
+  expect bounce(edit body, 0.25, [wall]) is none
+  expect body.velocity() == vec2(-3.0, 1.0)
+}
+
+test "a body passes beyond the end of a wall" {
+  var body = moving(vec2(9.9, 10.6), vec2(3.0, 0.0))
+  expect bounce(edit body, 0.25, [wall]) is none
+}
+
+test "a round tank turns a glancing body aside" {
+  var body = moving(vec2(4.2, 4.2), vec2(2.0, 0.0))
+  _ = bounce(edit body, 0.25, [Part(:tank, (5.0, 5.0), (5.0, 5.0), 1.0)])
+  expect body.velocity() == vec2(0.0, -2.0)
+}
+
+type Slant = Int where -60 <= it <= 60
+type Speed = Int where 2 <= it <= 40
+
+test "nothing passes through a thin wall, or loses speed on it" (slant: Slant, speed: Speed) {
+  var body = moving(vec2(8.0, 6.0), toward(F64(slant)) * F64(speed))
+  for _ in 0..240 {
+    body.drift()
+    _ = bounce(edit body, 0.2, [wall])
+    expect body.center().x <= 9.55
+  }
+
+  expect body.velocity().x < 0.0
+  expect (body.velocity().length() - F64(speed)).abs() < 0.0001
+}
+
+test "a thing is beyond reach only once it's well past an edge" {
+  expect not is_beyond_reach(each(vec2(-0.7, -0.7), vec2(18.7, 12.7)))
+  expect is_beyond_reach(each(vec2(-0.9, 6.0), vec2(18.9, 6.0), vec2(9.0, -0.9), vec2(9.0, 12.9)))
+}
