@@ -1,0 +1,40 @@
+// The tools, and what a player decides about a throw.
+import ./body { Kilograms }
+import ./units { Point, toward }
+
+// `top_speed` is how fast her hardest throw sends a tool, in meters a second.
+pub table Tool | label: Str   | mass: Kilograms | top_speed: F64 {
+  flashlight   | "Flashlight" | 2               | 12.0
+  wrench       | "Wrench"     | 4               | 11.0
+  hammer       | "Hammer"     | 6               | 10.0
+  drill        | "Drill"      | 8               | 9.0
+  battery      | "Battery"    | 12              | 8.0
+}
+
+pub const least_strength = 10
+pub const widest_offset = 40
+
+// How far ahead of her center she lets go, in meters.
+const follow_through = 0.3
+
+// In degrees, clockwise from the right.
+pub type Direction = Int where 0 <= it < 360
+
+// As a percentage of the tool's top speed.
+pub type Strength = Int where least_strength <= it <= 100
+
+// In centimeters to the right of her center, looking along the throw. That turns her clockwise.
+pub type Offset = Int where -widest_offset <= it <= widest_offset
+
+pub data Aim { direction: Direction, strength: Strength, offset: Offset = 0 }
+
+pub fn Aim.forward(self) -> Point { toward(F64(@direction)) }
+
+// Where she lets go, measured from her center.
+pub fn Aim.hand(self) -> Point {
+  @forward() * follow_through + @forward().perpendicular() * (F64(@offset) / 100.0)
+}
+
+pub fn Aim.impulse(self, tool: Tool) -> Point {
+  @forward() * (F64(tool.mass) * tool.top_speed * F64(@strength) / 100.0)
+}

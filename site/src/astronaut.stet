@@ -1,0 +1,148 @@
+// The astronaut and her tools: throwing them, catching them and losing them.
+import ./aim { Aim, Tool }
+import ./body { Body, add_up_to }
+import ./station { Part, bounce, is_beyond_reach }
+import ./units { Point, exact, heading }
+
+pub const suited_mass = 60
+
+// These are in meters.
+pub const radius = 0.7
+pub const tool_radius = 0.2
+pub const catching_reach = 1.0
+
+pub type Place = bag | flying(Body) | lost
+pub data Item { tool: Tool, place: Place }
+
+pub type Event = bumped(at: Point) | tool_bounced(tool: Tool, at: Point) | caught(Tool) | lost(Tool)
+
+pub fn Item.mass_in_bag(self) -> Int {
+  if @place is :bag { @tool.mass } else { 0 }
+}
+
+// `body` is the astronaut together with whatever is in her bag. A tool's position in `items` is
+// called its slot.
+pub type Astronaut { pub readonly body: Body, pub readonly items: List<Item> }
+  // A tool's mass is carried by her or by the tool in flight, and never by both.
+  claim @body.mass == suited_mass + @items.sum(Item.mass_in_bag)
+  claim every item in @items {
+    if item.place is :flying(flight) { flight.mass == item.tool.mass }
+  }
+
+// Where she is and how she's moving, in meters, degrees and seconds.
+pub data Start {
+  position: Point,
+  facing: F64,
+  velocity: Point = Point.zero(),
+  turn_rate: F64 = 0.0,
+}
+
+pub fn Astronaut.new(start: Start, tools: [Tool]) -> Astronaut {
+  claim result.items == tools.map(tool => Item { tool, place: :bag })
+
+  items = tools.map(tool => Item { tool, place: :bag })
+  mass = suited_mass + items.sum(Item.mass_in_bag)
+  whole = Body {
+    mass,
+    position: exact(start.position),
+    momentum: exact(start.velocity * F64(mass)),
+    heading: heading(start.facing),
+    spin: units.to_millionths(start.turn_rate) * mass * body.inertia_per_kilogram,
+  }
+
+  Astronaut { body: whole, items }
+}
+
+pub fn Astronaut.has_in_bag(self, slot: Int) -> Bool {
+  0 <= slot < @items.size and @items[slot].place is :bag
+}
+
+pub fn Astronaut.carried_mass(self) -> Int { @items.sum(Item.mass_in_bag) }
+
+// No tool has appeared, vanished or turned into another, and none that was lost has come back.
+pub spec fn accounts_for(now: [Item], before: [Item]) -> Bool {
+  now.size == before.size and every slot in 0..before.size {
+    now[slot].tool == before[slot].tool
+      and if before[slot].place is :lost { now[slot].place is :lost }
+  }
+}
+
+spec fn differ_only_at(now: [Item], before: [Item], slot: Int) -> Bool {
+  accounts_for(now, before)
+    and every other in 0..before.size { other == slot or now[other] == before[other] }
+}
+
+// Returns false if the tool isn't in the bag.
+pub fn Astronaut.throw(edit self, slot: Int, aim: Aim) -> Bool {
+  claim result == old @has_in_bag(slot)
+  claim differ_only_at(@items, old @items, slot)
+  claim if result {
+    @items[slot].place is :flying(flight) and add_up_to(@body, flight, old @body)
+  } else {
+    identical(self, old self)
+  }
+
+  if not @has_in_bag(slot) { return false }
+  tool = @items[slot].tool
+  var thrown = @body.release(tool.mass, exact(aim.hand()), exact(aim.impulse(tool)))
+  thrown.heading = aim.direction * units.degree
+  @items[slot].place = :flying(thrown)
+  true
+}
+
+// She only reaches for a tool that's coming closer, so she never snatches back one just thrown.
+fn can_catch(catcher: Body, flight: Body) -> Bool {
+  gap = flight.center() - catcher.center()
+  gap.length() <= catching_reach and gap.dot(flight.velocity() - catcher.velocity()) < 0.0
+}
+
+// Returns false unless the tool is in flight, and she can reach it.
+fn Astronaut.try_catch(edit self, slot: Int) -> Bool {
+  claim differ_only_at(@items, old @items, slot)
+  claim if result {
+    old @items[slot].place is :flying(flight)
+      and add_up_to(old @body, flight, @body)
+      and @items[slot].place is :bag
+  } else {
+    identical(self, old self)
+  }
+
+  :flying(incoming) = @items[slot].place else return false
+  if not can_catch(@body, incoming) { return false }
+  @body.absorb(incoming)
+  @items[slot].place = :bag
+  true
+}
+
+// Moves a tool on by one tick, if it's in flight.
+fn Astronaut.fly_tool(edit self, slot: Int, parts: [Part]) -> Event? {
+  claim differ_only_at(@items, old @items, slot) and @body == old @body
+
+  :flying(before) = @items[slot].place else return none
+  tool = @items[slot].tool
+  var flight = before
+  flight.drift()
+  touched = bounce(edit flight, tool_radius, parts)
+  if is_beyond_reach(flight.center()) {
+    @items[slot].place = :lost
+    return :lost(tool)
+  }
+
+  @items[slot].place = :flying(flight)
+  :tool_bounced(tool, try touched)
+}
+
+// Moves her and her tools on by one tick.
+pub fn Astronaut.step(edit self, parts: [Part]) -> List<Event> {
+  claim accounts_for(@items, old @items)
+
+  var events = List<Event>()
+  @body.drift()
+  if bounce(edit @body, radius, parts) is some(point) { events.push(:bumped(point)) }
+  for slot in 0..@items.size {
+    if @fly_tool(slot, parts) is some(event) { events.push(event) }
+    if @try_catch(slot) { events.push(:caught(@items[slot].tool)) }
+  }
+
+  events
+}

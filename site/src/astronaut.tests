@@ -1,0 +1,77 @@
+import vectors { vec2 }
+import ./units { from_millionths, ticks_per_second }
+
+const wall = Part(:truss, (2.0, 0.0), (2.0, 12.0), 0.25)
+const leftward = Aim { direction: 180, strength: 50 }
+
+fn at_rest(tools: [Tool]) -> Astronaut {
+  Astronaut(Start { position: vec2(6.0, 6.0), facing: 0.0 }, tools)
+}
+
+fn drift_for(edit her: Astronaut, seconds: Int, parts: [Part]) -> List<Event> {
+  var events = List<Event>()
+  for _ in 0..seconds * ticks_per_second { events.append(her.step(parts)) }
+  events
+}
+
+test "she recoils from a throw, along with what's still in her bag" {
+  var her = at_rest([:battery, :wrench])
+  expect her.throw(0, leftward)
+
+  // 12 kg at 4 m/s one way is 64 kg at 0.75 m/s the other.
+  expect her.body.velocity() == vec2(0.75, 0.0)
+  expect her.carried_mass() == 4
+}
+
+test "she always recoils the opposite way, and turns only if the throw is off center" (
+  tool: Tool,
+  aim: Aim,
+) {
+  var her = at_rest([tool])
+  expect her.throw(0, aim)
+  expect her.body.velocity().normalize_or_zero().dot(units.toward(F64(aim.direction))) < -0.9999
+
+  turn_rate = from_millionths(her.body.turn_rate())
+  expect (turn_rate > 0.01) == (aim.offset > 0)
+  expect (turn_rate < -0.01) == (aim.offset < 0)
+}
+
+test "a tool can't be thrown twice" {
+  var her = at_rest([:wrench])
+  expect her.throw(0, leftward)
+  expect not her.throw(each(-1, 0, 1), leftward)
+}
+
+test "a tool that bounces back is caught for a second push" {
+  var her = at_rest([:wrench])
+  expect her.throw(0, leftward)
+  expect drift_for(edit her, 3, [wall])
+    == [:tool_bounced(:wrench, vec2(2.25, 6.0)), :caught(:wrench)]
+
+  // The throw and the catch each give 22 kg m/s, to 64 kg in all.
+  expect her.body.velocity() == vec2(0.6875, 0.0)
+  expect her.has_in_bag(0)
+}
+
+test "a tool that bounces wide of her is lost" {
+  var her = at_rest([:wrench])
+  expect her.throw(0, Aim { direction: 170, strength: 50 })
+  expect drift_for(edit her, 5, [wall]) is [:tool_bounced(..), :lost(:wrench)]
+  expect her.items[0].place == :lost and not her.throw(0, leftward)
+}
+
+test "she doesn't catch a tool as it leaves her hand" (tool: Tool, aim: Aim, speed: i8) {
+  start = Start { position: vec2(9.0, 6.0), facing: 0.0, velocity: vec2(F64(speed) / 40.0, 0.0) }
+  var her = Astronaut(start, [tool])
+  expect her.throw(0, aim)
+  expect not drift_for(edit her, 1, []).has(:caught(tool))
+}
+
+test "a tool thrown from against a wall doesn't end up behind it" (tool: Tool, aim: Aim) {
+  var her = Astronaut(Start { position: vec2(2.95, 6.0), facing: 0.0 }, [tool])
+  expect her.throw(0, aim)
+  for _ in 0..20 {
+    _ = her.step([wall])
+    if her.items[0].place is :flying(flight) { expect flight.center().x >= 2.45 }
+  }
+}
