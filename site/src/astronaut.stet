@@ -1,6 +1,7 @@
 // The astronaut and her tools: throwing them, catching them and losing them.
 import ./aim { Aim, Tool }
 import ./body { Body, add_up_to }
+import ./event { Event }
 import ./station { Part, bounce, is_beyond_reach }
 import ./units { Point, exact, heading }
 
@@ -13,8 +14,6 @@ pub const catching_reach = 1.0
 
 pub type Place = bag | flying(Body) | lost
 pub data Item { tool: Tool, place: Place }
-
-pub type Event = bumped(at: Point) | tool_bounced(tool: Tool, at: Point) | caught(Tool) | lost(Tool)
 
 pub fn Item.mass_in_bag(self) -> Int {
   if @place is :bag { @tool.mass } else { 0 }

@@ -1,0 +1,92 @@
+// One attempt to get home, from its start to its ending.
+import ./aim { Aim, Tool }
+import ./airlock { Airlock, Reading, may_enter }
+import ./astronaut { Astronaut, Start, accounts_for }
+import ./body { add_up_to }
+import ./event { Ending, Event }
+import ./station { Part, is_beyond_reach }
+import ./units { ticks_per_second }
+
+pub data Setup {
+  parts: List<Part>,
+  airlock: Airlock,
+  start: Start,
+  tools: List<Tool>,
+  air_seconds: Int,
+}
+
+pub fn Setup.tool_mass(self) -> Int { @tools.sum(tool => Int(tool.mass)) }
+
+pub data Throw { slot: Int, aim: Aim }
+
+pub type Game {
+  pub readonly setup: Setup,
+  pub readonly astronaut: Astronaut,
+  pub readonly ticks: Int = 0,
+  pub readonly ending: Ending? = none,
+}
+  // Nobody is ever home who wasn't at the handle and within both limits.
+  claim if @ending == :home { may_enter(@astronaut.body, @setup.airlock) }
+  // Every tool that she set out with still has its one place: in the bag, in flight or lost.
+  claim @astronaut.items.size == @setup.tools.size
+  claim every slot in 0..@setup.tools.size { @astronaut.items[slot].tool == @setup.tools[slot] }
+
+pub fn Game.new(setup: Setup) -> Game {
+  Game { setup, astronaut: Astronaut(setup.start, setup.tools) }
+}
+
+pub fn Game.reading(self) -> Reading { @setup.airlock.reading(@astronaut.body) }
+
+pub fn Game.air_seconds_left(self) -> Int { @setup.air_seconds - @ticks / ticks_per_second }
+
+// Returns false if the game is over, or the tool isn't in the bag.
+pub fn Game.throw(edit self, throw: Throw) -> Bool {
+  claim result == (old @ending is none and old @astronaut.has_in_bag(throw.slot))
+  claim if result {
+    @astronaut.items[throw.slot].place is :flying(flight)
+      and add_up_to(@astronaut.body, flight, old @astronaut.body)
+  } else {
+    identical(self, old self)
+  }
+
+  @ending is none and @astronaut.throw(throw.slot, throw.aim)
+}
+
+// Moves on by one tick.
+pub fn Game.step(edit self) -> List<Event> {
+  claim accounts_for(@astronaut.items, old @astronaut.items)
+
+  // The airlock never leaves her outside when she has done all that it asks, even on her last
+  // breath.
+  claim if old @ending is none {
+    (@ending == :home) == may_enter(@astronaut.body, @setup.airlock)
+  } else {
+    identical(self, old self)
+  }
+
+  if @ending is not none { return [] }
+  lock = @setup.airlock
+  was_in_reach = lock.is_in_reach(@astronaut.body)
+  var events = @astronaut.step(@setup.parts)
+  @ticks += 1
+  @ending = @ending_reached()
+  if @ending is some(ending) {
+    events.push(:ended(ending))
+  } else if lock.is_in_reach(@astronaut.body) and not was_in_reach {
+    if lock.refusal(@reading()) is some(why) { events.push(:refused(why, @reading())) }
+  }
+
+  events
+}
+
+fn Game.ending_reached(self) -> Ending? {
+  if @setup.airlock.accepts(@astronaut.body) { return :home }
+  if is_beyond_reach(@astronaut.body.center()) { return :drifted_away }
+  if @air_seconds_left() <= 0 { return :out_of_air }
+  none
+}
+
+// Getting home earns one star, half of the equipment by mass earns two, and all of it three.
+pub fn stars(kept: Int, total: Int) -> Int {
+  if kept >= total { 3 } else if 2 * kept >= total { 2 } else { 1 }
+}
