@@ -1,0 +1,94 @@
+// Shorthand for drawing on a canvas. Every length is in meters.
+import browser
+import math { tau }
+import ../rules/units { Point }
+
+pub type Pen = CanvasRenderingContext2D
+
+// The canvases have a fixed size, and the style sheet fits them to the window.
+pub const pixels_per_meter = 100.0
+
+pub const ink = "#10162b"
+pub const white = "#f4f7fc"
+pub const green = "#5ee6a0"
+pub const red = "#ff7d78"
+pub const amber = "#ffc857"
+pub const blue = "#7fd4ff"
+
+// Wipes the canvas, and scales the pen to meters.
+pub fn start_picture(pen: Pen) {
+  pen.reset()
+  pen.scale(pixels_per_meter, pixels_per_meter)
+  pen.line_cap = :round
+  pen.line_join = :round
+}
+
+// Draws with the origin moved to `origin` and turned. The pen's settings are put back afterward.
+pub fn placed(pen: Pen, origin: Point, degrees: F64, draw: fn()) {
+  pen.save()
+  pen.translate(origin.x, origin.y)
+  pen.rotate(degrees.to_radians())
+  draw()
+  pen.restore()
+}
+
+pub fn faded(pen: Pen, opacity: F64, draw: fn()) {
+  pen.save()
+  pen.global_alpha = opacity.clamp(0.0, 1.0)
+  draw()
+  pen.restore()
+}
+
+pub fn disc(pen: Pen, center: Point, radius: F64, color: Str) {
+  pen.fill_style = color
+  pen.begin_path()
+  pen.arc(center.x, center.y, radius, 0, tau)
+  pen.fill()
+}
+
+pub fn ring(pen: Pen, center: Point, radius: F64, width: F64, color: Str) {
+  pen.stroke_style = color
+  pen.line_width = width
+  pen.begin_path()
+  pen.arc(center.x, center.y, radius, 0, tau)
+  pen.stroke()
+}
+
+pub fn line(pen: Pen, points: [Point], width: F64, color: Str) {
+  pen.stroke_style = color
+  pen.line_width = width
+  pen.begin_path()
+  for point in points { pen.line_to(point.x, point.y) }
+  pen.stroke()
+}
+
+pub fn box(pen: Pen, center: Point, size: Point, corner: F64, color: Str) {
+  pen.fill_style = color
+  pen.begin_path()
+  pen.round_rect(center.x - size.x / 2.0, center.y - size.y / 2.0, size.x, size.y, corner)
+  pen.fill()
+}
+
+// A light that fades toward its edge. `color` has to be six hex digits, since opacities are added.
+pub fn glow(pen: Pen, center: Point, radius: F64, color: Str) {
+  light = pen.create_radial_gradient(center.x, center.y, 0, center.x, center.y, radius)
+  light.add_color_stop(0, "{color}66")
+  light.add_color_stop(1, "{color}00")
+  pen.fill_style = light
+  pen.fill_rect(center.x - radius, center.y - radius, 2.0 * radius, 2.0 * radius)
+}
+
+// Browsers set very small type badly, so this works in pixels.
+pub fn label(pen: Pen, center: Point, text: Str, color: Str) {
+  placed(pen, center, 0.0, () => {
+    pen.scale(1.0 / pixels_per_meter, 1.0 / pixels_per_meter)
+    pen.font = "600 29px system-ui, sans-serif"
+    pen.text_align = :center
+    pen.text_baseline = :middle
+    pen.stroke_style = ink
+    pen.line_width = 9
+    pen.stroke_text(text, 0, 0)
+    pen.fill_style = color
+    pen.fill_text(text, 0, 0)
+  })
+}
