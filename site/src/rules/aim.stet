@@ -38,3 +38,9 @@ pub fn Aim.hand(self) -> Point {
 pub fn Aim.impulse(self, tool: Tool) -> Point {
   @forward() * (F64(tool.mass) * tool.top_speed * F64(@strength) / 100.0)
 }
+
+pub fn nearest_direction(degrees: F64) -> Direction {
+  degrees.round().floor_mod(360.0).to_int_clamped(0, 359)
+}
+
+expect [-90.2, 359.6, 725.0].map(nearest_direction) == [270, 0, 5]

@@ -1,0 +1,93 @@
+// A game as it's played: time stands still while the player aims, and a throw can be taken back.
+import ./aim { Aim }
+import ./event { Event }
+import ./game { Game, Setup, Throw }
+import ./units { degrees_of, ticks_per_second }
+
+// The game as it was just before a throw, and that throw.
+type Checkpoint { game: Game, plan: Throw }
+
+pub type Session {
+  pub readonly game: Game,
+  pub readonly plan: Throw,
+  pub readonly is_aiming: Bool = false,
+  history: List<Checkpoint> = [],
+  // The part of a tick that's left over from the last frame.
+  spare_ticks: F64 = 0.0,
+}
+  // The player is never left aiming a throw that can't be made.
+  claim if @is_aiming {
+    @game.ending is none and @game.astronaut.has_in_bag(@plan.slot)
+  }
+
+// The first aim is the obvious one, straight away from the handle.
+pub fn Session.new(setup: Setup) -> Session {
+  direction = aim.nearest_direction(degrees_of(setup.start.position - setup.airlock.handle))
+  var session = Session {
+    game: Game(setup),
+    plan: Throw { slot: 0, aim: Aim { direction, strength: 50 } },
+  }
+
+  session.start_aiming()
+  session
+}
+
+pub fn Session.throw_count(self) -> Int { @history.size }
+
+pub fn Session.can_throw(self, slot: Int) -> Bool {
+  @game.ending is none and @game.astronaut.has_in_bag(slot)
+}
+
+pub fn Session.can_aim(self) -> Bool { @game.setup.tools.size.any_below(slot => @can_throw(slot)) }
+
+// Stops time to aim this tool, if it can be thrown.
+pub fn Session.choose(edit self, slot: Int) {
+  if not @can_throw(slot) { return }
+  @plan.slot = slot
+  @is_aiming = true
+}
+
+// Aims the tool that was last chosen, or else the first that's in the bag.
+pub fn Session.start_aiming(edit self) {
+  @choose(@plan.slot)
+  if @is_aiming { return }
+  @choose(@game.astronaut.items.find_where(item => item.place is :bag) else return)
+}
+
+pub fn Session.stop_aiming(edit self) { @is_aiming = false }
+
+pub fn Session.set_aim(edit self, wanted: Aim) {
+  @start_aiming()
+  if @is_aiming { @plan.aim = wanted }
+}
+
+pub fn Session.throw(edit self) -> Event? {
+  if not @is_aiming { return none }
+  @history.push(Checkpoint { game: @game, plan: @plan })
+  @is_aiming = false
+  _ = @game.throw(@plan)
+  :thrown(@game.setup.tools[@plan.slot])
+}
+
+// Goes back to the moment of the last throw, with that throw aimed and ready to adjust.
+pub fn Session.undo(edit self) {
+  checkpoint = @history.pop() else return
+  @is_aiming = false
+  @game = checkpoint.game
+  @plan = checkpoint.plan
+  @start_aiming()
+}
+
+pub fn Session.advance(edit self, seconds: F64) -> List<Event> {
+  claim if old @is_aiming { identical(self, old self) }
+
+  var events = List<Event>()
+  if @is_aiming { return events }
+  @spare_ticks += seconds * F64(ticks_per_second)
+  while @spare_ticks >= 1.0 {
+    @spare_ticks -= 1.0
+    events.append(@game.step())
+  }
+
+  events
+}

@@ -1,0 +1,73 @@
+import ./missions { missions }
+
+fn first_mission() -> Session { Session(missions[0].setup) }
+
+test "a mission opens with a throw aimed away from the handle" {
+  session = first_mission()
+  expect session.is_aiming
+  expect session.plan == Throw { slot: 0, aim: Aim { direction: 180, strength: 50 } }
+}
+
+test "time passes only while the player isn't aiming" {
+  var session = first_mission()
+  _ = session.advance(1.0)
+  expect session.game.ticks == 0
+  session.stop_aiming()
+  _ = session.advance(1.0)
+  expect session.game.ticks == 120
+}
+
+test "a throw ends the same way at any frame rate" {
+  var smooth = first_mission()
+  _ = smooth.throw()
+  var jerky = copy smooth
+  _ = jerky.advance(20.0)
+
+  rate = each(24, 60, 144)
+  for _ in 0..20 * rate { _ = smooth.advance(1.0 / F64(rate)) }
+  expect smooth.game == jerky.game and smooth.game.ending == :home
+}
+
+test "throwing twice in a row throws just one tool" {
+  var session = first_mission()
+  expect session.throw() == :thrown(:hammer)
+  expect session.throw() is none and session.throw_count() == 1
+}
+
+test "aiming moves on to the next tool, until the bag is empty" {
+  var session = first_mission()
+  for tool in missions[0].setup.tools {
+    expect session.can_aim() and session.throw() == :thrown(tool)
+    session.start_aiming()
+  }
+
+  expect not session.is_aiming and not session.can_aim()
+}
+
+type Slot = Int where -1 <= it <= 3
+type Move = choose(Slot) | aim(Aim) | throw | drift(tenths: u8) | undo
+
+test "whatever the player does, undo puts back just what the last throw changed" (
+  moves: List<Move>,
+) {
+  var session = first_mission()
+  var before_throws = List<(Game, Throw)>()
+  for move in moves {
+    before = (session.game, session.plan)
+    match move {
+      :choose(slot) => session.choose(slot)
+      :aim(wanted) => session.set_aim(wanted)
+      :throw => if session.throw() is not none { before_throws.push(before) }
+      :drift(tenths) => {
+        session.stop_aiming()
+        _ = session.advance(F64(tenths) / 10.0)
+      }
+      :undo => {
+        session.undo()
+        expect (session.game, session.plan) == (before_throws.pop() else before)
+      }
+    }
+
+    expect session.throw_count() == before_throws.size
+  }
+}
