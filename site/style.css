@@ -2,5 +2,54 @@
 
 @palette { color: #ffc857; gray: cool }
 
-.stage { display: grid; max-width: 960px }
-.stage canvas { grid-area: 1 / 1; width: 100%; height: auto }
+:root {
+  --amber: #ffc857;
+  --blue: #7fd4ff;
+  --green: #5ee6a0;
+  --red: #ff7d78;
+  --well: #0b1024;
+  --background: #070a18;
+  --card: #121933;
+  --popover: #121933;
+  --border: #29335a;
+  --muted-foreground: #a9b6cf;
+  --primary: #ffc857;
+  --primary-foreground: #10162b;
+}
+
+/* The picture is 3 by 2, and as wide as it can be while the page still fits the window. */
+.game {
+  display: grid;
+  grid-template-columns: minmax(0, max(28rem, (100dvh - 208px) * 1.5)) 21rem;
+  place-content: start center;
+  gap: 12px 14px;
+  padding: 12px 16px;
+}
+
+.game > header {
+  grid-column: 1 / -1;
+  display: flex;
+  flex-wrap: wrap;
+  align-items: center;
+  gap: 8px 14px;
+  min-height: 44px;
+}
+
+h1 { flex: 1; font-size: 1.4rem; white-space: nowrap }
+h1 span { color: var(--amber) }
+
+.window, .console { border: 1px solid var(--border); border-radius: 14px; background: var(--card) }
+.window { align-self: start; overflow: hidden }
+.console { display: flex; flex-direction: column; gap: 16px; padding: 16px }
+.console h2 { font-size: 1.3rem }
+.console hgroup p { margin-top: 6px; color: var(--muted-foreground) }
+
+#status { display: grid; place-items: center; min-height: 42px; padding: 4px 12px; text-align: center }
+
+@media (max-width: 760px) {
+  .game { grid-template-columns: minmax(0, 1fr); gap: 8px; padding: 8px }
+  h1 { font-size: 1.05rem }
+  .console { gap: 10px; padding: 10px }
+  .console hgroup { order: 1 }
+  #status { min-height: 48px; font-size: 0.8rem }
+}

@@ -1,37 +1,25 @@
-import browser
-import ./drawing/scene
-import ./rules/game { Game }
-import ./rules/missions { missions }
-
-fn paint_scenery(canvas: HTMLCanvasElement) {
-  pen = canvas.get_context("2d") else return
-  scene.draw_scenery(pen, missions[0].setup, 0)
-}
-
-fn paint_action(canvas: HTMLCanvasElement) {
-  pen = canvas.get_context("2d") else return
-  scene.draw_action(pen, Game(missions[0].setup))
-}
+// A game in which an astronaut gets back to the airlock by throwing her tools away.
+import ./play
+import ./views/controls { AimControls, Bag, SecondChances }
+import ./views/stage { Stage }
 
 view Page() {
-  <main class="dark">
-    <h1>"Throw Something, Drift Home"</h1>
-    <div class="stage">
-      <canvas
-        id="scenery"
-        width="1800"
-        height="1200"
-        aria-hidden="true"
-        on.mount={paint_scenery(element)}
-      ></canvas>
-      <canvas
-        id="action"
-        width="1800"
-        height="1200"
-        role="img"
-        aria-label="An astronaut adrift"
-        on.mount={paint_action(element)}
-      ></canvas>
-    </div>
+  <main class="dark game">
+    <header>
+      <h1>"Throw Something, " <span>"Drift Home"</span></h1>
+    </header>
+    <section class="window" aria-label="Outside the station">
+      <Stage/>
+      <p id="status" role="status">{play.status}</p>
+    </section>
+    <section class="console" aria-label="Controls">
+      <hgroup>
+        <h2>{play.mission.name}</h2>
+        <p>{play.mission.briefing}</p>
+      </hgroup>
+      <Bag/>
+      <AimControls/>
+      <SecondChances/>
+    </section>
   </main>
 }

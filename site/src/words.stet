@@ -1,7 +1,46 @@
 // How the page puts numbers and events into words.
+import ./rules/aim { Offset }
+import ./rules/airlock { Reading, Refusal }
+import ./rules/astronaut { Place }
+import ./rules/event { Event }
 
 pub fn speed(centimeters_a_second: Int) -> Text {
   "{(F64(centimeters_a_second) / 100.0).to_fixed(2)} m/s"
 }
 
 expect speed(5) == "0.05 m/s" and speed(120) == "1.20 m/s"
+
+// The arrow shows which way the throw turns her.
+pub fn offset(centimeters: Offset) -> Text {
+  if centimeters == 0 { return "centered" }
+  "{centimeters.abs()} cm {if centimeters > 0 { "↻" } else { "↺" }}"
+}
+
+pub table place(of_tool: Place) -> Str {
+  :bag       => "in the bag"
+  :flying(_) => "in flight"
+  :lost      => "lost"
+}
+
+fn fault(why: Refusal, reading: Reading) -> Text {
+  too_fast = "too fast at {speed(reading.speed)}"
+  facing_away = "facing {reading.degrees_off}° off the handle"
+  match why {
+    :too_fast => too_fast
+    :facing_away => facing_away
+    :too_fast_and_facing_away => "{too_fast} and {facing_away}"
+  }
+}
+
+pub fn news(event: Event) -> Text? {
+  match event {
+    :thrown(tool) => "She threw the {tool.name}."
+    :caught(tool) => "She caught the {tool.name}, for a second push."
+    :lost(tool) => "The {tool.name} is lost."
+    :refused(why, reading) => "The airlock stays shut: she came in {fault(why, reading)}."
+    :ended(:home) => "She has the handle. Welcome home."
+    :ended(:drifted_away) => "She has drifted out of the station's reach."
+    :ended(:out_of_air) => "Her air has run out."
+    :tool_bounced(..) | :bumped(_) => none
+  }
+}

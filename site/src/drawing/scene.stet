@@ -1,10 +1,15 @@
 // The whole picture, in two layers: the scenery, which is painted once, and all that moves.
-import ../rules/game { Game, Setup }
+import ../rules/aim { Tool }
+import ../rules/body { Body }
+import ../rules/game { Setup }
+import ../rules/session { Session }
+import ../rules/units { toward }
 import ./figure { Pose, draw_astronaut, draw_beam }
 import ./hatch { draw_hatch, draw_limits, draw_reach }
 import ./hull { draw_part }
-import ./pen { Pen, green, start_picture, white }
+import ./pen { Pen, glow, green, line, start_picture, white }
 import ./sky { draw_sky }
+import ./tools { draw_tool, shape_of }
 
 pub fn draw_scenery(pen: Pen, setup: Setup, seed: Int) {
   start_picture(pen)
@@ -14,12 +19,37 @@ pub fn draw_scenery(pen: Pen, setup: Setup, seed: Int) {
   draw_limits(pen, setup.airlock)
 }
 
-pub fn draw_action(pen: Pen, game: Game) {
+pub fn draw_action(pen: Pen, session: Session) {
   start_picture(pen)
-  lock = game.setup.airlock
-  pose = Pose { center: game.astronaut.body.center(), degrees: game.astronaut.body.degrees() }
-  is_facing = game.reading().degrees_off <= lock.facing_limit
-  draw_hatch(pen, lock, 0.0)
-  draw_beam(pen, pose, lock.facing_limit, if is_facing { green } else { white })
+  draw_hatch(pen, session.game.setup.airlock, 0.0)
+  draw_adrift(pen, session)
+  for item in session.game.astronaut.items {
+    if item.place is :flying(flight) { draw_flying_tool(pen, item.tool, flight) }
+  }
+}
+
+fn draw_adrift(pen: Pen, session: Session) {
+  her = session.game.astronaut.body
+  aim = session.plan.aim
+  var pose = Pose { center: her.center(), degrees: her.degrees() }
+  if session.is_aiming { pose.hand = aim.hand().rotate(toward(-pose.degrees)) }
+
+  limit = session.game.setup.airlock.facing_limit
+  draw_beam(
+    pen,
+    pose,
+    limit,
+    if session.game.reading().degrees_off <= limit { green } else { white },
+  )
   draw_astronaut(pen, pose)
+  if session.is_aiming {
+    draw_tool(pen, session.tool(), pose.center + aim.hand(), F64(aim.direction))
+  }
+}
+
+fn draw_flying_tool(pen: Pen, tool: Tool, flight: Body) {
+  color = shape_of(tool).color
+  line(pen, [flight.center(), flight.center() - flight.velocity() * 0.08], 0.16, "{color}44")
+  glow(pen, flight.center(), 0.7, color)
+  draw_tool(pen, tool, flight.center(), flight.degrees())
 }

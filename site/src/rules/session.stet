@@ -1,5 +1,5 @@
 // A game as it's played: time stands still while the player aims, and a throw can be taken back.
-import ./aim { Aim }
+import ./aim { Aim, Tool }
 import ./event { Event }
 import ./game { Game, Setup, Throw }
 import ./units { degrees_of, ticks_per_second }
@@ -32,6 +32,7 @@ pub fn Session.new(setup: Setup) -> Session {
   session
 }
 
+pub fn Session.tool(self) -> Tool { @game.setup.tools[@plan.slot] }
 pub fn Session.throw_count(self) -> Int { @history.size }
 
 pub fn Session.can_throw(self, slot: Int) -> Bool {
@@ -66,7 +67,7 @@ pub fn Session.throw(edit self) -> Event? {
   @history.push(Checkpoint { game: @game, plan: @plan })
   @is_aiming = false
   _ = @game.throw(@plan)
-  :thrown(@game.setup.tools[@plan.slot])
+  :thrown(@tool())
 }
 
 // Goes back to the moment of the last throw, with that throw aimed and ready to adjust.

@@ -1,0 +1,37 @@
+// The state of play, and everything that the player can do to it.
+import ./rules/aim { Aim }
+import ./rules/event { Event }
+import ./rules/missions { missions }
+import ./rules/session { Session }
+import ./words
+
+pub var mission_index = 0
+pub var session = Session(missions[0].setup)
+
+// The latest thing that happened, in words.
+var news = ""
+
+pub live mission = missions[@mission_index]
+pub live status: Text = if @session.is_aiming { "Time stands still while you aim." } else { @news }
+
+pub fn choose(slot: Int) { @session.choose(slot) }
+pub fn set_aim(wanted: Aim) { @session.set_aim(wanted) }
+pub fn undo() { @session.undo() }
+pub fn restart() { @session = Session(@mission.setup) }
+
+pub fn drift() {
+  if @session.is_aiming { @news = "Drifting." }
+  @session.stop_aiming()
+}
+
+pub fn throw_or_aim() {
+  if @session.throw() is some(event) { announce(event) } else { @session.start_aiming() }
+}
+
+pub fn advance(seconds: F64) {
+  for event in @session.advance(seconds) { announce(event) }
+}
+
+fn announce(event: Event) {
+  if words.news(event) is some(sentence) { @news = sentence }
+}

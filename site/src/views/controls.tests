@@ -1,0 +1,57 @@
+import test_tabs { css, wait }
+import ../helpers { aim_readings, open_game, status, tool_places }
+
+with test_tabs
+
+test "the first throw bounces back, is caught and brings her home" {
+  tab = open_game()
+  expect tab.texts(css(".tool"))
+    == ["Hammer 6 kg in the bag", "Wrench 4 kg in the bag", "Flashlight 2 kg in the bag"]
+  tab.click("Throw the hammer")
+  expect tool_places(tab) == ["in flight", "in the bag", "in the bag"]
+  expect tab.is_disabled(css("#hammer"))
+  wait(2s)
+  expect status(tab) == "She caught the hammer, for a second push."
+  expect tool_places(tab) == ["in the bag", "in the bag", "in the bag"]
+  wait(6s)
+  expect status(tab) == "She has the handle. Welcome home."
+}
+
+test "a tool thrown into open space is lost, until the throw is undone" {
+  tab = open_game()
+  expect tab.is_disabled("Undo")
+  tab.click(css("#wrench"))
+  tab.type("Direction", "90")
+  tab.type("Strength", "80")
+  tab.type("Off center", "-12")
+  tab.click("Throw the wrench")
+  wait(2s)
+  expect tool_places(tab) == ["in the bag", "lost", "in the bag"]
+  expect status(tab) == "The wrench is lost."
+
+  tab.type("Direction", "10")
+  expect tab.is_visible("Throw the hammer")
+  tab.click("Undo")
+  expect tab.is_visible("Throw the wrench")
+  expect aim_readings(tab) == ["90°", "80%", "12 cm ↺"]
+}
+
+test "a tool hangs in flight while the next throw is aimed" {
+  tab = open_game()
+  tab.double_click("Throw the hammer")
+  wait(3s)
+  expect tool_places(tab) == ["in flight", "in the bag", "in the bag"]
+  tab.click("Drift")
+  wait(2s)
+  expect tool_places(tab) == ["in the bag", "in the bag", "in the bag"]
+}
+
+test "with an empty bag there's nothing to aim, until a restart" {
+  tab = open_game()
+  tab.type("Direction", "90")
+  for _ in 0..5 { tab.click(css("#throw")) }
+  expect tab.is_disabled("The bag is empty") and tab.is_disabled("Strength")
+  tab.click("Restart")
+  expect tool_places(tab) == ["in the bag", "in the bag", "in the bag"]
+  expect aim_readings(tab) == ["180°", "50%", "centered"]
+}

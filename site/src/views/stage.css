@@ -1,0 +1,2 @@
+.stage { display: grid; background: #060917 }
+canvas { grid-area: 1 / 1; width: 100%; height: auto }

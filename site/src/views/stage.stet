@@ -1,0 +1,44 @@
+// The canvases, and the loop that runs the game.
+import browser
+import ../drawing/scene
+import ../play
+
+// A hidden tab gets no frames, so a longer gap between two counts as this many milliseconds.
+const longest_frame = 250.0
+
+fn paint_scenery(canvas: HTMLCanvasElement) {
+  pen = canvas.get_context("2d") else return
+  scene.draw_scenery(pen, play.mission.setup, play.mission_index)
+}
+
+fn animate(canvas: HTMLCanvasElement) {
+  pen = canvas.get_context("2d") else return
+  var last_frame = await Window.next_frame()
+  loop {
+    scene.draw_action(pen, play.session)
+    now = await Window.next_frame()
+    play.advance(min(now - last_frame, longest_frame) / 1000.0)
+    last_frame = now
+  }
+}
+
+pub view Stage() {
+  <div class="stage">
+    <canvas
+      id="scenery"
+      key={play.mission_index}
+      width="1800"
+      height="1200"
+      aria-hidden="true"
+      on.mount={paint_scenery(element)}
+    ></canvas>
+    <canvas
+      id="action"
+      width="1800"
+      height="1200"
+      role="img"
+      aria-label="The astronaut, her tools and the station"
+      on.mount={await animate(element)}
+    ></canvas>
+  </div>
+}
