@@ -1,6 +1,7 @@
 // The state of play, and everything that the player can do to it.
 import ./rules/aim { Aim }
 import ./rules/event { Event }
+import ./rules/forecast { Forecast }
 import ./rules/missions { missions }
 import ./rules/session { Session }
 import ./words
@@ -12,7 +13,17 @@ pub var session = Session(missions[0].setup)
 var news = ""
 
 pub live mission = missions[@mission_index]
-pub live status: Text = if @session.is_aiming { "Time stands still while you aim." } else { @news }
+
+pub live forecast: Forecast? = if @session.is_aiming {
+  Forecast(@session.game, @session.plan)
+} else {
+  none
+}
+
+pub live status = match @forecast {
+  some(foreseen) => words.prediction(foreseen, @session.plan.slot)
+  none => @news
+}
 
 pub fn choose(slot: Int) { @session.choose(slot) }
 pub fn set_aim(wanted: Aim) { @session.set_aim(wanted) }
@@ -29,6 +40,8 @@ pub fn throw_or_aim() {
 }
 
 pub fn advance(seconds: F64) {
+  // Touching the session would have the forecast worked out again on every frame.
+  if @session.is_aiming { return }
   for event in @session.advance(seconds) { announce(event) }
 }
 

@@ -3,6 +3,7 @@ import ./rules/aim { Offset }
 import ./rules/airlock { Reading, Refusal }
 import ./rules/astronaut { Place }
 import ./rules/event { Event }
+import ./rules/forecast { Forecast, horizon_seconds }
 
 pub fn speed(centimeters_a_second: Int) -> Text {
   "{(F64(centimeters_a_second) / 100.0).to_fixed(2)} m/s"
@@ -42,5 +43,36 @@ pub fn news(event: Event) -> Text? {
     :ended(:drifted_away) => "She has drifted out of the station's reach."
     :ended(:out_of_air) => "Her air has run out."
     :tool_bounced(..) | :bumped(_) => none
+  }
+}
+
+pub fn prediction(forecast: Forecast, slot: Int) -> Text {
+  track = forecast.tracks[slot]
+  of_tool = match track.place {
+    :bag => "comes back"
+    :flying(_) => "is still in flight"
+    :lost => "is lost"
+  }
+
+  of_her: Text = match forecast.outcome {
+    some(:ended(:home)) => "gets home"
+    some(:ended(:drifted_away)) => "drifts away"
+    some(:ended(:out_of_air)) => "runs out of air"
+    some(:refused(why, reading)) => "arrives {fault(why, reading)}"
+    else => "is still adrift after {horizon_seconds} seconds"
+  }
+
+  "With this throw, the {track.tool.name} {of_tool} and she {of_her}."
+}
+
+// A few words to go where her course ends.
+pub fn verdict(outcome: Event?) -> Text {
+  match outcome {
+    some(:ended(:home)) => "home"
+    some(:ended(:drifted_away)) => "adrift"
+    some(:ended(:out_of_air)) => "out of air"
+    some(:refused(:facing_away, reading)) => "{reading.degrees_off}° off"
+    some(:refused(..)) => "too fast"
+    else => "in {horizon_seconds} s"
   }
 }

@@ -1,6 +1,7 @@
 // The whole picture, in two layers: the scenery, which is painted once, and all that moves.
 import ../rules/aim { Tool }
 import ../rules/body { Body }
+import ../rules/forecast { Forecast }
 import ../rules/game { Setup }
 import ../rules/session { Session }
 import ../rules/units { toward }
@@ -8,6 +9,7 @@ import ./figure { Pose, draw_astronaut, draw_beam }
 import ./hatch { draw_hatch, draw_limits, draw_reach }
 import ./hull { draw_part }
 import ./pen { Pen, glow, green, line, start_picture, white }
+import ./plan { draw_arrow, draw_forecast }
 import ./sky { draw_sky }
 import ./tools { draw_tool, shape_of }
 
@@ -19,9 +21,13 @@ pub fn draw_scenery(pen: Pen, setup: Setup, seed: Int) {
   draw_limits(pen, setup.airlock)
 }
 
-pub fn draw_action(pen: Pen, session: Session) {
+pub fn draw_action(pen: Pen, session: Session, forecast: Forecast?) {
   start_picture(pen)
   draw_hatch(pen, session.game.setup.airlock, 0.0)
+  if forecast is some(foreseen) {
+    draw_forecast(pen, foreseen, session.game.setup.airlock.facing_limit)
+  }
+
   draw_adrift(pen, session)
   for item in session.game.astronaut.items {
     if item.place is :flying(flight) { draw_flying_tool(pen, item.tool, flight) }
@@ -43,6 +49,7 @@ fn draw_adrift(pen: Pen, session: Session) {
   )
   draw_astronaut(pen, pose)
   if session.is_aiming {
+    draw_arrow(pen, pose.center, aim)
     draw_tool(pen, session.tool(), pose.center + aim.hand(), F64(aim.direction))
   }
 }

@@ -39,6 +39,12 @@ pub fn Aim.impulse(self, tool: Tool) -> Point {
   @forward() * (F64(tool.mass) * tool.top_speed * F64(@strength) / 100.0)
 }
 
+// A throw is drawn as an arrow from her center, which grows with its strength. These are in meters.
+const arrow_stub = 0.8
+const arrow_per_percent = 0.03
+
+pub fn Aim.arrow_length(self) -> F64 { arrow_stub + arrow_per_percent * F64(@strength) }
+
 pub fn nearest_direction(degrees: F64) -> Direction {
   degrees.round().floor_mod(360.0).to_int_clamped(0, 359)
 }

@@ -1,0 +1,58 @@
+// What a throw would lead to. It's found by playing a copy of the game, so the two can't disagree.
+import ./aim { Tool }
+import ./astronaut { Place }
+import ./body { Body }
+import ./event { Event }
+import ./game { Game, Throw }
+import ./units { Point, ticks_per_second }
+
+pub const horizon_seconds = 15
+
+// A tool's flight, and the place that it's in at the end of the forecast.
+pub data Track { tool: Tool, path: List<Point> = [], place: Place }
+
+pub data Forecast {
+  // The astronaut at every tick, up to the outcome.
+  course: List<Body> = [],
+  // There's one for each slot.
+  tracks: List<Track>,
+  // The game's ending or the airlock's refusal, if one of those comes soon enough.
+  outcome: Event? = none,
+}
+
+pub fn Forecast.new(now: Game, throw: Throw) -> Forecast {
+  var game = copy now
+  _ = game.throw(throw)
+  var forecast = Forecast {
+    tracks: game.astronaut.items.map(item => Track { tool: item.tool, place: item.place }),
+  }
+
+  forecast.record(game)
+
+  var refused_at: Int? = none
+  for tick in 1..=horizon_seconds * ticks_per_second {
+    events = game.step()
+    forecast.record(game)
+    for event in events {
+      if event is :refused(..) | :ended(_) { forecast.outcome = event }
+      if event is :refused(..) { refused_at = tick }
+    }
+
+    if game.ending is not none { return forecast }
+
+    // A refusal isn't final while the handle is in reach, since she may yet turn to it or slow
+    // down.
+    if refused_at is not none and not game.setup.airlock.is_in_reach(game.astronaut.body) { break }
+  }
+
+  if refused_at is some(tick) { forecast.course.truncate(tick + 1) }
+  forecast
+}
+
+fn Forecast.record(edit self, game: Game) {
+  @course.push(game.astronaut.body)
+  for slot, item in game.astronaut.items {
+    @tracks[slot].place = item.place
+    if item.place is :flying(flight) { @tracks[slot].path.push(flight.center()) }
+  }
+}

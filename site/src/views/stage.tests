@@ -1,0 +1,57 @@
+import test_tabs { TestColor, wait }
+import ../helpers { open_game, paint_at, status }
+
+with test_tabs
+
+const arrow = TestColor { r: 255, g: 200, b: 87, a: 255 }
+
+test "the forecast says what would become of the tool and of her" {
+  tab = open_game()
+  expect status(tab) == "With this throw, the hammer comes back and she gets home."
+
+  // The throw and the catch each give 54 kg m/s, to 72 kg in all.
+  tab.type("Strength", "90")
+  expect status(tab).ends_with("comes back and she arrives too fast at 1.50 m/s.")
+  tab.click("Throw the hammer")
+  wait(5s)
+  expect status(tab) == "The airlock stays shut: she came in too fast at 1.50 m/s."
+
+  tab.click("Undo")
+  tab.type("Direction", "90")
+  expect status(tab).ends_with("the hammer is lost and she is still adrift after 15 seconds.")
+}
+
+test "her course is drawn opposite the throw, in green only if it gets her home" {
+  tab = open_game()
+  expect paint_at(tab, 11.0, 6.0).g > 200 and paint_at(tab, 11.0, 6.0).r < 120
+  tab.type("Strength", "90")
+  expect paint_at(tab, 11.0, 6.0).g < 140 and paint_at(tab, 11.0, 6.0).r > 240
+
+  expect paint_at(tab, 7.0, 3.0).a == 0
+  tab.type("Direction", "90")
+  expect paint_at(tab, 7.0, 3.0).a > 100 and paint_at(tab, 11.0, 6.0).a == 0
+}
+
+test "the arrow shows the throw's direction, its strength and how far off center it is" {
+  tab = open_game()
+  expect paint_at(tab, 5.0, 6.0) == arrow and paint_at(tab, 3.6, 6.0) != arrow
+  tab.type("Strength", "100")
+  expect paint_at(tab, 3.6, 6.0) == arrow
+  tab.type("Off center", "40")
+  expect paint_at(tab, 5.0, 5.6) == arrow and paint_at(tab, 5.0, 6.0).a == 0
+}
+
+test "she and the tool are drawn where they've drifted to" {
+  tab = open_game()
+  tab.type("Direction", "90")
+  tab.type("Strength", "11")
+  tab.set_frame_rate(20)
+  tab.click("Throw the hammer")
+
+  // The hammer goes down at 1.1 m/s from 6.3 m, and she goes up at 0.1 m/s from 6 m.
+  wait(3s)
+  expect paint_at(tab, 7.0, 9.6).a == 255 and paint_at(tab, 7.0, 8.0).a == 0
+  tab.set_frame_rate(4)
+  wait(17s)
+  expect paint_at(tab, 7.0, 4.0).a == 255 and paint_at(tab, 7.0, 6.0).a == 0
+}
