@@ -4,6 +4,7 @@ import ./rules/event { Event }
 import ./rules/forecast { Forecast }
 import ./rules/missions { missions }
 import ./rules/session { Session }
+import ./rules/units { Point }
 import ./words
 
 pub var mission_index = 0
@@ -11,6 +12,9 @@ pub var session = Session(missions[0].setup)
 
 // The latest thing that happened, in words.
 var news = ""
+
+// The pointer that's dragging the arrow. Whatever ends the aiming ends the drag too.
+var dragging_pointer: Int? = none
 
 pub live mission = missions[@mission_index]
 
@@ -27,15 +31,39 @@ pub live status = match @forecast {
 
 pub fn choose(slot: Int) { @session.choose(slot) }
 pub fn set_aim(wanted: Aim) { @session.set_aim(wanted) }
-pub fn undo() { @session.undo() }
-pub fn restart() { @session = Session(@mission.setup) }
+
+pub fn start_drag(pointer: Int, target: Point) {
+  @dragging_pointer = pointer
+  drag(pointer, target)
+}
+
+pub fn drag(pointer: Int, target: Point) {
+  if @dragging_pointer != pointer { return }
+  set_aim(@session.plan.aim.pointed_at(target - @session.game.astronaut.body.center()))
+}
+
+pub fn end_drag(pointer: Int) {
+  if @dragging_pointer == pointer { @dragging_pointer = none }
+}
+
+pub fn undo() {
+  @dragging_pointer = none
+  @session.undo()
+}
+
+pub fn restart() {
+  @dragging_pointer = none
+  @session = Session(@mission.setup)
+}
 
 pub fn drift() {
+  @dragging_pointer = none
   if @session.is_aiming { @news = "Drifting." }
   @session.stop_aiming()
 }
 
 pub fn throw_or_aim() {
+  @dragging_pointer = none
   if @session.throw() is some(event) { announce(event) } else { @session.start_aiming() }
 }
 

@@ -1,6 +1,6 @@
 // The tools, and what a player decides about a throw.
 import ./body { Kilograms }
-import ./units { Point, toward }
+import ./units { Point, degrees_of, toward }
 
 // `top_speed` is how fast her hardest throw sends a tool, in meters a second.
 pub table Tool | label: Str   | mass: Kilograms | top_speed: F64 {
@@ -44,6 +44,21 @@ const arrow_stub = 0.8
 const arrow_per_percent = 0.03
 
 pub fn Aim.arrow_length(self) -> F64 { arrow_stub + arrow_per_percent * F64(@strength) }
+
+// The aim whose arrow comes closest to `target`, which is measured from her center.
+pub fn Aim.pointed_at(self, target: Point) -> Aim {
+  percent = (target.length() - arrow_stub) / arrow_per_percent
+  Aim {
+    ..self,
+    direction: nearest_direction(degrees_of(target)),
+    strength: percent.round().to_int_clamped(least_strength, 100),
+  }
+}
+
+test "pointing at an arrow's tip gives its aim" (aim: Aim) {
+  other = Aim { ..aim, direction: 0, strength: 50 }
+  expect other.pointed_at(aim.forward() * aim.arrow_length()) == aim
+}
 
 pub fn nearest_direction(degrees: F64) -> Direction {
   degrees.round().floor_mod(360.0).to_int_clamped(0, 359)

@@ -1,5 +1,8 @@
 // The canvases, and the loop that runs the game.
 import browser
+import vectors { vec2 }
+import ../rules/station { field_width }
+import ../rules/units { Point }
 import ../drawing/scene
 import ../play
 
@@ -22,6 +25,10 @@ fn animate(canvas: HTMLCanvasElement) {
   }
 }
 
+fn point_under(event: PointerEvent) -> Point {
+  vec2(event.x, event.y) * (field_width / event.width)
+}
+
 pub view Stage() {
   <div class="stage">
     <canvas
@@ -38,6 +45,10 @@ pub view Stage() {
       height="1200"
       role="img"
       aria-label="The astronaut, her tools and the station"
+      on.pointerdown={if event.button == 0 { play.start_drag(event.id, point_under(event)) }}
+      on.pointermove={play.drag(event.id, point_under(event))}
+      on.pointerup={play.end_drag(event.id)}
+      on.pointercancel={play.end_drag(event.id)}
       on.mount={await animate(element)}
     ></canvas>
   </div>

@@ -1,5 +1,5 @@
-import test_tabs { TestColor, wait }
-import ../helpers { open_game, paint_at, status }
+import test_tabs { BrowserTab, TestColor, wait }
+import ../helpers { aim_readings, field, open_game, paint_at, pixel, status }
 
 with test_tabs
 
@@ -54,4 +54,36 @@ test "she and the tool are drawn where they've drifted to" {
   tab.set_frame_rate(4)
   wait(17s)
   expect paint_at(tab, 7.0, 4.0).a == 255 and paint_at(tab, 7.0, 6.0).a == 0
+}
+
+fn point_at(tab: BrowserTab, x: F64, y: F64) {
+  (left, top) = pixel(tab, x, y)
+  tab.point_at(field, left, top)
+}
+
+test "dragging aims at the pointer, and letting go leaves the aim as it is" {
+  tab = open_game()
+  point_at(tab, 7.0, 8.0)
+  expect aim_readings(tab) == ["180°", "50%", "centered"]
+  tab.pointer_down()
+  expect aim_readings(tab) == ["90°", "40%", "centered"]
+  point_at(tab, 11.0, 2.0)
+  tab.pointer_up()
+  point_at(tab, 3.0, 3.0)
+  expect aim_readings(tab) == ["315°", "100%", "centered"]
+  expect tab.is_visible("Throw the hammer")
+}
+
+test "a touch stops time, and aiming still works after it's interrupted" {
+  tab = open_game()
+  tab.click("Drift")
+  (left, top) = pixel(tab, 7.0, 11.0)
+  tab.finger_down(field, left, top)
+  tab.cancel_touch()
+  expect tab.is_visible("Throw the hammer") and aim_readings(tab)[0] == "90°"
+
+  tab.finger_down(field, left, top)
+  tab.finger_move(field, left, 10.0)
+  tab.finger_up()
+  expect aim_readings(tab)[0] == "270°"
 }
