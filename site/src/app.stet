@@ -1,6 +1,7 @@
 // A game in which an astronaut gets back to the airlock by throwing her tools away.
 import ./play
 import ./views/controls { AimControls, Bag, SecondChances }
+import ./views/gauges { Gauges }
 import ./views/stage { Stage }
 
 view Page() {
@@ -11,6 +12,7 @@ view Page() {
     <section class="window" aria-label="Outside the station">
       <Stage/>
       <p id="status" role="status">{play.status}</p>
+      <Gauges/>
     </section>
     <section class="console" aria-label="Controls">
       <hgroup>
