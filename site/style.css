@@ -2,7 +2,7 @@
 
 @palette { color: #ffc857; gray: cool }
 
-:root {
+:root:has(.dark) {
   --amber: #ffc857;
   --blue: #7fd4ff;
   --green: #5ee6a0;
@@ -11,6 +11,9 @@
   --background: #070a18;
   --card: #121933;
   --popover: #121933;
+  --secondary: #232d52;
+  --accent: #2d3966;
+  --muted: #1b2446;
   --border: #29335a;
   --muted-foreground: #a9b6cf;
   --primary: #ffc857;
