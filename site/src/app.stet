@@ -1,13 +1,16 @@
 // A game in which an astronaut gets back to the airlock by throwing her tools away.
+import widgets/tooltips
 import ./play
 import ./views/controls { AimControls, Bag, SecondChances }
 import ./views/gauges { Gauges }
+import ./views/results { MissionList, Report }
 import ./views/stage { Stage }
 
 view Page() {
   <main class="dark game">
     <header>
       <h1>"Throw Something, " <span>"Drift Home"</span></h1>
+      <MissionList/>
     </header>
     <section class="window" aria-label="Outside the station">
       <Stage/>
@@ -20,8 +23,13 @@ view Page() {
         <p>{play.mission.briefing}</p>
       </hgroup>
       <Bag/>
-      <AimControls/>
+      if play.session.game.ending is some(ending) {
+        <Report ending={ending}/>
+      } else {
+        <AimControls/>
+      }
       <SecondChances/>
     </section>
+    <tooltips.Tooltips/>
   </main>
 }

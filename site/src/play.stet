@@ -1,14 +1,19 @@
 // The state of play, and everything that the player can do to it.
+import storage
 import ./rules/aim { Aim }
 import ./rules/event { Event }
 import ./rules/forecast { Forecast }
 import ./rules/missions { missions }
+import ./rules/progress { Progress }
 import ./rules/session { Session }
 import ./rules/units { Point }
 import ./words
 
-pub var mission_index = 0
-pub var session = Session(missions[0].setup)
+live saved = storage.slot("progress", Progress {})
+pub live progress = @saved.value
+
+pub var mission_index = @progress.mission_to_resume()
+pub var session = Session(missions[@mission_index].setup)
 
 // The latest thing that happened, in words.
 var news = ""
@@ -51,10 +56,13 @@ pub fn undo() {
   @session.undo()
 }
 
-pub fn restart() {
+pub fn open_mission(index: Int) {
   @dragging_pointer = none
-  @session = Session(@mission.setup)
+  @mission_index = index
+  @session = Session(missions[index].setup)
 }
+
+pub fn restart() { open_mission(@mission_index) }
 
 pub fn drift() {
   @dragging_pointer = none
@@ -75,4 +83,11 @@ pub fn advance(seconds: F64) {
 
 fn announce(event: Event) {
   if words.news(event) is some(sentence) { @news = sentence }
+  if event == :ended(:home) { save_result() }
+}
+
+fn save_result() {
+  name = missions[@mission_index].name
+  kept = @session.game.astronaut.carried_mass()
+  @saved.change(it => it.record(name, kept))
 }

@@ -1,0 +1,79 @@
+// The list of missions with their stars, and the report at the end of a game.
+import icons { Icon }
+import ../play
+import ../rules/event { Ending }
+import ../rules/game { stars }
+import ../rules/missions { missions }
+
+pub view MissionList() {
+  <nav aria-label="Missions">
+    for index, mission in missions key index {
+      earned = play.progress.stars_for(mission)
+      <button
+        class="plain"
+        aria-label="{index + 1}: {mission.name}, {earned.with_noun("star")}"
+        aria-pressed={index == play.mission_index}
+        data-tip={mission.name}
+        on.click={play.open_mission(index)}
+      >
+        <b>{index + 1}</b>
+        <Stars earned={earned}/>
+      </button>
+    }
+  </nav>
+}
+
+view Stars(earned: Int) {
+  <span class="stars" role="img" aria-label="{earned} of 3 stars">
+    for star in 1..=3 {
+      <span class.earned={star <= earned}><Icon name={icons.star}/></span>
+    }
+  </span>
+}
+
+pub view Report(ending: Ending) {
+  <div class="report" class.won={ending == :home}>
+    match ending {
+      :home => <Welcome/>
+      :drifted_away => <Setback title="Adrift"/>
+      :out_of_air => <Setback title="Out of air"/>
+    }
+  </div>
+}
+
+view Welcome() {
+  kept = play.session.game.astronaut.carried_mass()
+  total = play.mission.setup.tool_mass()
+  earned = stars(kept, total)
+
+  <Stars earned={earned}/>
+  <h3>
+    if kept == total { "Home with everything" } else { "Home" }
+  </h3>
+  <p>
+    "She brought back {kept} of {total} kg, after {play.session.throw_count().with_noun("throw")}."
+    if earned == 1 { " Half of it earns a second star." }
+    if earned == 2 { " All of it earns a third star." }
+  </p>
+  if play.mission_index + 1 < missions.size {
+    <button class="primary" autofocus on.click={play.open_mission(play.mission_index + 1)}>
+      "Next mission"
+    </button>
+  } else {
+    all_earned = missions.sum(mission => play.progress.stars_for(mission))
+    <p>"That was the last mission. You have {all_earned} of {3 * missions.size} stars."</p>
+    <button
+      class="primary"
+      autofocus
+      on.click={play.open_mission(play.progress.mission_to_resume())}
+    >
+      "Go out again"
+    </button>
+  }
+}
+
+view Setback(title: Str) {
+  <h3>{title}</h3>
+  <p>"The crew had to go out and fetch her."</p>
+  <button class="primary" autofocus on.click={play.restart()}>"Try again"</button>
+}
