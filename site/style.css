@@ -46,6 +46,7 @@ h1 span { color: var(--amber) }
 .console { display: flex; flex-direction: column; gap: 16px; padding: 16px }
 .console h2 { font-size: 1.3rem }
 .console hgroup p { margin-top: 6px; color: var(--muted-foreground) }
+.console hgroup .guided { color: var(--blue) }
 
 #status { display: grid; place-items: center; min-height: 42px; padding: 4px 12px; text-align: center }
 

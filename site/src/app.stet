@@ -20,7 +20,13 @@ view Page() {
     <section class="console" aria-label="Controls">
       <hgroup>
         <h2>{play.mission.name}</h2>
-        <p>{play.mission.briefing}</p>
+        if play.session.is_guided {
+          <p class="guided">
+            "This is a guided run. Time stops at each throw, with the aim set for you, so just throw. Restart to play for stars."
+          </p>
+        } else {
+          <p>{play.mission.briefing}</p>
+        }
       </hgroup>
       <Bag/>
       if play.session.game.ending is some(ending) {

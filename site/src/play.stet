@@ -64,6 +64,11 @@ pub fn open_mission(index: Int) {
 
 pub fn restart() { open_mission(@mission_index) }
 
+pub fn show_how() {
+  restart()
+  @session = Session.guided(@mission)
+}
+
 pub fn drift() {
   @dragging_pointer = none
   if @session.is_aiming { @news = "Drifting." }
@@ -83,7 +88,7 @@ pub fn advance(seconds: F64) {
 
 fn announce(event: Event) {
   if words.news(event) is some(sentence) { @news = sentence }
-  if event == :ended(:home) { save_result() }
+  if event == :ended(:home) and not @session.is_guided { save_result() }
 }
 
 fn save_result() {

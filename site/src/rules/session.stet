@@ -2,15 +2,19 @@
 import ./aim { Aim, Tool }
 import ./event { Event }
 import ./game { Game, Setup, Throw }
+import ./missions { Cue, Mission }
 import ./units { degrees_of, ticks_per_second }
 
 // The game as it was just before a throw, and that throw.
-type Checkpoint { game: Game, plan: Throw }
+type Checkpoint { game: Game, plan: Throw, cues: List<Cue> }
 
 pub type Session {
   pub readonly game: Game,
   pub readonly plan: Throw,
   pub readonly is_aiming: Bool = false,
+  pub readonly is_guided: Bool = false,
+  // The throws that a guided run has still to set up. They're dropped if the player strays.
+  cues: List<Cue> = [],
   history: List<Checkpoint> = [],
   // The part of a tick that's left over from the last frame.
   spare_ticks: F64 = 0.0,
@@ -30,6 +34,23 @@ pub fn Session.new(setup: Setup) -> Session {
 
   session.start_aiming()
   session
+}
+
+// A run that stops at each throw of the mission's solution, and aims it for the player.
+pub fn Session.guided(mission: Mission) -> Session {
+  var session = Session { ..Session(mission.setup), is_guided: true, cues: mission.solution }
+  session.follow_cue()
+  session
+}
+
+fn Session.follow_cue(edit self) {
+  cue = @cues.first() else return
+  if cue.tick < @game.ticks {
+    @cues.clear()
+  } else if cue.tick == @game.ticks {
+    @choose(cue.throw.slot)
+    @set_aim(cue.throw.aim)
+  }
 }
 
 pub fn Session.tool(self) -> Tool { @game.setup.tools[@plan.slot] }
@@ -64,7 +85,9 @@ pub fn Session.set_aim(edit self, wanted: Aim) {
 
 pub fn Session.throw(edit self) -> Event? {
   if not @is_aiming { return none }
-  @history.push(Checkpoint { game: @game, plan: @plan })
+  @history.push(Checkpoint { game: @game, plan: @plan, cues: @cues })
+  is_on_cue = @cues.first() == Cue { tick: @game.ticks, throw: @plan }
+  if is_on_cue { _ = @cues.remove(0) } else { @cues.clear() }
   @is_aiming = false
   _ = @game.throw(@plan)
   :thrown(@tool())
@@ -76,6 +99,7 @@ pub fn Session.undo(edit self) {
   @is_aiming = false
   @game = checkpoint.game
   @plan = checkpoint.plan
+  @cues = checkpoint.cues
   @start_aiming()
 }
 
@@ -85,9 +109,10 @@ pub fn Session.advance(edit self, seconds: F64) -> List<Event> {
   var events = List<Event>()
   if @is_aiming { return events }
   @spare_ticks += seconds * F64(ticks_per_second)
-  while @spare_ticks >= 1.0 {
+  while @spare_ticks >= 1.0 and not @is_aiming {
     @spare_ticks -= 1.0
     events.append(@game.step())
+    @follow_cue()
   }
 
   events

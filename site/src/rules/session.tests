@@ -71,3 +71,30 @@ test "whatever the player does, undo puts back just what the last throw changed"
     expect session.throw_count() == before_throws.size
   }
 }
+
+test "a guided run wins any mission with every tool, if the player just throws when it stops" {
+  mission = each(missions)
+  var session = Session.guided(mission)
+  while session.game.ending is none {
+    _ = session.throw()
+    _ = session.advance(0.07)
+  }
+
+  expect session.game.ending == :home and session.throw_count() == mission.solution.size
+  expect session.game.astronaut.carried_mass() == mission.setup.tool_mass()
+}
+
+test "the guide lets go if the player changes a throw, and picks up again once that's put right" {
+  var session = Session.guided(missions[4])
+  suggested = session.plan.aim
+  session.set_aim(Aim { ..suggested, strength: 20 })
+  _ = session.throw()
+  _ = session.advance(5.0)
+  expect not session.is_aiming
+
+  session.undo()
+  session.set_aim(suggested)
+  _ = session.throw()
+  _ = session.advance(5.0)
+  expect session.is_aiming and session.plan == missions[4].solution[1].throw
+}

@@ -103,5 +103,8 @@ pub view SecondChances() {
     <button class="ghost" on.click={play.restart()}>
       <Icon name={icons.rotate_ccw}/>"Restart"
     </button>
+    <button class="ghost" on.click={play.show_how()}>
+      <Icon name={icons.lightbulb}/>"Show me"
+    </button>
   </div>
 }

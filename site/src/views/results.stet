@@ -34,6 +34,7 @@ view Stars(earned: Int) {
 pub view Report(ending: Ending) {
   <div class="report" class.won={ending == :home}>
     match ending {
+      :home if play.session.is_guided => <Lesson/>
       :home => <Welcome/>
       :drifted_away => <Setback title="Adrift"/>
       :out_of_air => <Setback title="Out of air"/>
@@ -70,6 +71,12 @@ view Welcome() {
       "Go out again"
     </button>
   }
+}
+
+view Lesson() {
+  <h3>"That's one way home"</h3>
+  <p>"A guided run earns no stars."</p>
+  <button class="primary" autofocus on.click={play.restart()}>"Try it yourself"</button>
 }
 
 view Setback(title: Str) {

@@ -88,3 +88,18 @@ test "progress that can't be read is treated as none" {
   tab.reload()
   expect tab.texts(css("h2")) == ["First Push"]
 }
+
+test "Show me sets up each throw, and earns no stars" {
+  tab = open_game()
+  tab.click("7: Short of Breath, 0 stars")
+  tab.click("Show me")
+  expect tab.count(css(".guided")) == 1
+  for _ in 0..2 {
+    tab.click("Throw the battery")
+    wait(6s)
+  }
+
+  expect report(tab)[0] == "That's one way home" and tab.count(css("nav .earned")) == 0
+  tab.click("Try it yourself")
+  expect tab.count(css(".guided")) == 0
+}
