@@ -41,6 +41,9 @@
 h1 { flex: 1; font-size: 1.4rem; white-space: nowrap }
 h1 span { color: var(--amber) }
 
+.toolbar { display: flex; gap: 2px }
+.toolbar [aria-pressed=true] { color: var(--amber) }
+
 .window, .console { border: 1px solid var(--border); border-radius: 14px; background: var(--card) }
 .window { align-self: start; overflow: hidden }
 .console { display: flex; flex-direction: column; gap: 16px; padding: 16px }

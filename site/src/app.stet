@@ -1,16 +1,19 @@
 // A game in which an astronaut gets back to the airlock by throwing her tools away.
+import icons { Icon }
 import widgets/tooltips
 import ./play
 import ./views/controls { AimControls, Bag, SecondChances }
 import ./views/gauges { Gauges }
+import ./views/keys
 import ./views/results { MissionList, Report }
 import ./views/stage { Stage }
 
 view Page() {
-  <main class="dark game">
+  <main class="dark game" on.keydown={keys.press(event)}>
     <header>
       <h1>"Throw Something, " <span>"Drift Home"</span></h1>
       <MissionList/>
+      <Toolbar/>
     </header>
     <section class="window" aria-label="Outside the station">
       <Stage/>
@@ -36,6 +39,26 @@ view Page() {
       }
       <SecondChances/>
     </section>
+    if play.is_reading_help { <keys.Help on.close={play.set_reading_help(false)}/> }
     <tooltips.Tooltips/>
   </main>
+}
+
+view Toolbar() {
+  <div class="toolbar">
+    <IconButton
+      name="Fast forward"
+      aria-pressed={play.is_fast_forward}
+      on.click={play.toggle_fast_forward()}
+    >
+      <Icon name={icons.fast_forward}/>
+    </IconButton>
+    <IconButton name="How to play" on.click={play.set_reading_help(true)}>
+      <Icon name={icons.circle_question_mark}/>
+    </IconButton>
+  </div>
+}
+
+view IconButton(name: Str, children: view(), ...button) {
+  <button class="ghost icon" aria-label={name} data-tip={name} ...>children()</button>
 }

@@ -9,11 +9,15 @@ import ./rules/session { Session }
 import ./rules/units { Point }
 import ./words
 
+const fast_forward_rate = 3.0
+
 live saved = storage.slot("progress", Progress {})
 pub live progress = @saved.value
 
 pub var mission_index = @progress.mission_to_resume()
 pub var session = Session(missions[@mission_index].setup)
+pub var is_fast_forward = false
+pub var is_reading_help = false
 
 // The latest thing that happened, in words.
 var news = ""
@@ -34,7 +38,11 @@ pub live status = match @forecast {
   none => @news
 }
 
+pub fn toggle_fast_forward() { @is_fast_forward = not @is_fast_forward }
+pub fn set_reading_help(is_reading: Bool) { @is_reading_help = is_reading }
+
 pub fn choose(slot: Int) { @session.choose(slot) }
+pub fn choose_next() { @session.choose_next() }
 pub fn set_aim(wanted: Aim) { @session.set_aim(wanted) }
 
 pub fn start_drag(pointer: Int, target: Point) {
@@ -82,8 +90,9 @@ pub fn throw_or_aim() {
 
 pub fn advance(seconds: F64) {
   // Touching the session would have the forecast worked out again on every frame.
-  if @session.is_aiming { return }
-  for event in @session.advance(seconds) { announce(event) }
+  if @session.is_aiming or @is_reading_help { return }
+  rate = if @is_fast_forward { fast_forward_rate } else { 1.0 }
+  for event in @session.advance(seconds * rate) { announce(event) }
 }
 
 fn announce(event: Event) {

@@ -39,6 +39,19 @@ pub fn Aim.impulse(self, tool: Tool) -> Point {
   @forward() * (F64(tool.mass) * tool.top_speed * F64(@strength) / 100.0)
 }
 
+pub fn Aim.nudged(self, direction: Int = 0, strength: Int = 0, offset: Int = 0) -> Aim {
+  Aim {
+    direction: (@direction + direction).floor_mod(360),
+    strength: (@strength + strength).clamp(least_strength, 100),
+    offset: (@offset + offset).clamp(-widest_offset, widest_offset),
+  }
+}
+
+test "a nudge goes round the circle, but stops at the ends of the other ranges" {
+  aim = Aim { direction: 0, strength: 100, offset: -40 }
+  expect aim.nudged(direction: -1, strength: 1, offset: -1) == Aim { ..aim, direction: 359 }
+}
+
 // A throw is drawn as an arrow from her center, which grows with its strength. These are in meters.
 const arrow_stub = 0.8
 const arrow_per_percent = 0.03

@@ -69,11 +69,19 @@ pub fn Session.choose(edit self, slot: Int) {
   @is_aiming = true
 }
 
-// Aims the tool that was last chosen, or else the first that's in the bag.
+// Aims the next tool that's in the bag, going round to the first after the last.
+pub fn Session.choose_next(edit self) {
+  count = @game.setup.tools.size
+  for step in 1..=count {
+    slot = (@plan.slot + step) % count
+    if @can_throw(slot) { return @choose(slot) }
+  }
+}
+
+// Aims the tool that was last chosen, or else the next that's in the bag.
 pub fn Session.start_aiming(edit self) {
   @choose(@plan.slot)
-  if @is_aiming { return }
-  @choose(@game.astronaut.items.find_where(item => item.place is :bag) else return)
+  if not @is_aiming { @choose_next() }
 }
 
 pub fn Session.stop_aiming(edit self) { @is_aiming = false }

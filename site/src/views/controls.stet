@@ -90,6 +90,7 @@ view Slider(name: Str, reading: Str, range: (Int, Int), setting: Int, on.slide: 
       max={range.1}
       value={setting}
       disabled={not @can_aim}
+      on.keydown={if event.key.starts_with("Arrow") { event.stop_propagation() }}
       on.input={on.slide(value)}
     />
   </label>

@@ -30,7 +30,7 @@ test "a tool thrown into open space is lost, until the throw is undone" {
   expect status(tab) == "The wrench is lost."
 
   tab.type("Direction", "10")
-  expect tab.is_visible("Throw the hammer")
+  expect tab.is_visible("Throw the flashlight")
   tab.click("Undo")
   expect tab.is_visible("Throw the wrench")
   expect aim_readings(tab) == ["90°", "80%", "12 cm ↺"]

@@ -1,0 +1,95 @@
+// The keyboard's commands, and the help that lists them.
+import widgets/dialog
+import widgets/shortcuts { Command }
+import ../play
+import ../rules/forecast { horizon_seconds }
+
+type Action =
+  | throw_or_aim
+  | drift
+  | next_tool
+  | turn(Int)
+  | strengthen(Int)
+  | shift(Int)
+  | fast_forward
+  | undo
+  | restart
+
+const commands: List<Command<Action>> = [
+  Command { id: :throw_or_aim, label: "Throw, or stop time and aim", keys: "space" },
+  Command { id: :drift, label: "Drift without throwing", keys: "d" },
+  Command { id: :next_tool, label: "Next tool", keys: "t" },
+  Command { id: :turn(-1), label: "Aim counterclockwise", keys: "left" },
+  Command { id: :turn(1), label: "Aim clockwise", keys: "right" },
+  Command { id: :turn(-15), label: "Aim 15° counterclockwise", keys: "shift+left" },
+  Command { id: :turn(15), label: "Aim 15° clockwise", keys: "shift+right" },
+  Command { id: :strengthen(1), label: "Harder", keys: "up" },
+  Command { id: :strengthen(-1), label: "Softer", keys: "down" },
+  Command { id: :shift(-1), label: "Off center, to turn her ↺", keys: "q" },
+  Command { id: :shift(1), label: "Off center, to turn her ↻", keys: "e" },
+  Command { id: :fast_forward, label: "Fast forward", keys: "f" },
+  Command { id: :undo, label: "Undo", keys: "z" },
+  Command { id: :restart, label: "Restart", keys: "r" },
+]
+
+var listener = shortcuts.Listener()
+
+pub fn press(key: KeyEvent) {
+  is_over = play.session.game.ending is not none
+
+  // Once the game is over, Space is left to press the report's button.
+  available = commands.filter(command => not is_over or command.id is :undo | :restart)
+  action = @listener.press(key, available) else return
+  if key.repeat and action is not (:turn(_) | :strengthen(_) | :shift(_)) { return }
+  run(action)
+}
+
+fn run(action: Action) {
+  aim = play.session.plan.aim
+  match action {
+    :throw_or_aim => play.throw_or_aim()
+    :drift => play.drift()
+    :next_tool => play.choose_next()
+    :turn(step) => play.set_aim(aim.nudged(direction: step))
+    :strengthen(step) => play.set_aim(aim.nudged(strength: step))
+    :shift(step) => play.set_aim(aim.nudged(offset: step))
+    :fast_forward => play.toggle_fast_forward()
+    :undo => play.undo()
+    :restart => play.restart()
+  }
+}
+
+pub view Help(on.close) {
+  <dialog.Dialog class="help" aria-label="How to play" on.close={on.close()}>
+    <header>
+      <h2>"How to play"</h2>
+      <button on.click={on.close()}>"Close"</button>
+    </header>
+    <div class="columns">
+      <ul>
+        <li>
+          <b>"Aim. "</b>
+          "Choose a tool, and drag on the picture or use the sliders. Time stands still until you throw or drift."
+        </li>
+        <li>
+          <b>"Look ahead. "</b>
+          "The solid line is her next {horizon_seconds} seconds, and its arrowheads show which way she'll face. The dotted line is the tool's."
+        </li>
+        <li><b>"Turn. "</b>"A throw or a catch that's off center sets her spinning."</li>
+        <li>
+          <b>"Catch. "</b>
+          "She catches any tool that comes back within her reach, and it pushes her again."
+        </li>
+        <li>
+          <b>"Arrive. "</b>
+          "Reach the green ring within the speed limit, with the handle in her lamp's beam."
+        </li>
+        <li>
+          <b>"Keep your tools. "</b>
+          "Getting home earns a star, half the equipment by mass earns two, and all of it three."
+        </li>
+      </ul>
+      <shortcuts.Sheet commands={commands}/>
+    </div>
+  </dialog.Dialog>
+}

@@ -1,0 +1,78 @@
+import test_tabs { BrowserTab, css, wait }
+import ../helpers { aim_readings, field, open_game, tool_places }
+
+with test_tabs
+
+fn air(tab: BrowserTab) -> Text { tab.texts(css(".gauge b"))[3] }
+
+test "the keys adjust the aim, choose a tool, throw it and take that back" {
+  tab = open_game()
+  for key in ["shift+left", "right", "up", "up", "down", "e", "e", "e", "q", "t"] { tab.press(key) }
+  expect aim_readings(tab) == ["166°", "51%", "2 cm ↻"]
+  tab.press("space")
+  expect tool_places(tab) == ["in the bag", "in flight", "in the bag"]
+  tab.press("z")
+  expect tab.is_visible("Throw the wrench")
+  tab.press("r")
+  expect aim_readings(tab) == ["180°", "50%", "centered"]
+}
+
+test "the next tool is the next one that's in the bag" {
+  tab = open_game()
+  for key in ["space", "t", "t", "t"] { tab.press(key) }
+  expect tab.is_visible("Throw the wrench")
+}
+
+test "a held arrow key goes on turning the aim, but a held Space throws just once" {
+  tab = open_game()
+  for key in ["left", "space"] {
+    tab.key_down(key)
+    for _ in 0..2 { tab.key_repeat(key) }
+    tab.key_up(key)
+  }
+
+  expect aim_readings(tab)[0] == "177°"
+  expect tool_places(tab) == ["in flight", "in the bag", "in the bag"]
+}
+
+test "Space throws whichever control has the focus, and then moves on to the next mission" {
+  tab = open_game()
+  tab.press_in(each(css("#hammer"), css("#throw"), "Strength"), "space")
+  wait(8s)
+  tab.press("space")
+  expect tab.texts(css("h2")) == ["About Face"] and tab.is_visible("Throw the wrench")
+}
+
+test "a slider that has the focus keeps its arrow keys" {
+  tab = open_game()
+  tab.press_in("Off center", "right")
+  expect aim_readings(tab) == ["180°", "50%", "1 cm ↻"]
+}
+
+test "a throw in the middle of a drag ends the drag" {
+  tab = open_game()
+  tab.point_at(field, 100.0, 100.0)
+  tab.pointer_down()
+  tab.press("space")
+  tab.point_at(field, 120.0, 100.0)
+  tab.pointer_up()
+  expect tab.is_visible("Stop time and aim")
+}
+
+test "fast forward runs three times as fast, and the help holds the game still" {
+  tab = open_game()
+  tab.set_frame_rate(20)
+  wait(1s)
+  tab.press("f")
+  tab.press("d")
+  wait(1.5s)
+  expect air(tab) == "56 s"
+
+  tab.click("How to play")
+  wait(2s)
+  tab.press("escape")
+  expect air(tab) == "56 s"
+  tab.click("Fast forward")
+  wait(1s)
+  expect air(tab) == "55 s"
+}
