@@ -1,5 +1,6 @@
 // The state of play, and everything that the player can do to it.
 import storage
+import ./drawing/effects { Effects }
 import ./rules/aim { Aim }
 import ./rules/event { Event }
 import ./rules/forecast { Forecast }
@@ -16,6 +17,7 @@ pub live progress = @saved.value
 
 pub var mission_index = @progress.mission_to_resume()
 pub var session = Session(missions[@mission_index].setup)
+pub var effects = Effects()
 pub var is_fast_forward = false
 pub var is_reading_help = false
 
@@ -52,7 +54,7 @@ pub fn start_drag(pointer: Int, target: Point) {
 
 pub fn drag(pointer: Int, target: Point) {
   if @dragging_pointer != pointer { return }
-  set_aim(@session.plan.aim.pointed_at(target - @session.game.astronaut.body.center()))
+  set_aim(@session.plan.aim.pointed_at(target - her_center()))
 }
 
 pub fn end_drag(pointer: Int) {
@@ -60,11 +62,14 @@ pub fn end_drag(pointer: Int) {
 }
 
 pub fn undo() {
+  if @session.throw_count() == 0 { return }
+  @effects = Effects()
   @dragging_pointer = none
   @session.undo()
 }
 
 pub fn open_mission(index: Int) {
+  @effects = Effects()
   @dragging_pointer = none
   @mission_index = index
   @session = Session(missions[index].setup)
@@ -89,13 +94,18 @@ pub fn throw_or_aim() {
 }
 
 pub fn advance(seconds: F64) {
+  @effects.advance(seconds, her_center())
+
   // Touching the session would have the forecast worked out again on every frame.
   if @session.is_aiming or @is_reading_help { return }
   rate = if @is_fast_forward { fast_forward_rate } else { 1.0 }
   for event in @session.advance(seconds * rate) { announce(event) }
 }
 
+fn her_center() -> Point { @session.game.astronaut.body.center() }
+
 fn announce(event: Event) {
+  @effects.add(event, her_center())
   if words.news(event) is some(sentence) { @news = sentence }
   if event == :ended(:home) and not @session.is_guided { save_result() }
 }

@@ -10,10 +10,11 @@ const orange = "#f2762e"
 // Where her hand floats when it has nothing to do, measured from her center before she's turned.
 pub const resting_hand = vec2(0.42, 0.1)
 
-pub data Pose { center: Point, degrees: F64, hand: Point = resting_hand }
+pub data Pose { center: Point, degrees: F64, hand: Point = resting_hand, scale: F64 = 1.0 }
 
 pub fn draw_astronaut(pen: Pen, pose: Pose) {
   placed(pen, pose.center, pose.degrees, () => {
+    pen.scale(pose.scale, pose.scale)
     limb(pen, [vec2(0.05, -0.1), vec2(0.3, -0.04), vec2(0.46, -0.16)], 0.14, shaded)
     leg(pen, vec2(0.02, 0.44), vec2(-0.22, 0.54), shaded)
     backpack(pen)

@@ -1,6 +1,8 @@
 // Shorthand for drawing on a canvas. Every length is in meters.
 import browser
 import math { tau }
+import vectors { vec2 }
+import ../rules/station { field_height, field_width }
 import ../rules/units { Point }
 
 pub type Pen = CanvasRenderingContext2D
@@ -76,6 +78,11 @@ pub fn glow(pen: Pen, center: Point, radius: F64, color: Str) {
   light.add_color_stop(1, "{color}00")
   pen.fill_style = light
   pen.fill_rect(center.x - radius, center.y - radius, 2.0 * radius, 2.0 * radius)
+}
+
+// Moves a label far enough in from the edges to be read.
+pub fn within_field(point: Point) -> Point {
+  vec2(point.x.clamp(1.2, field_width - 1.2), point.y.clamp(0.35, field_height - 0.35))
 }
 
 // Browsers set very small type badly, so this works in pixels.

@@ -4,11 +4,10 @@ import vectors { vec2 }
 import ../rules/aim { Aim }
 import ../rules/body { Body }
 import ../rules/forecast { Forecast, Track }
-import ../rules/station { field_height, field_width }
 import ../rules/units { Point, ticks_per_second }
 import ../words
 import ./figure { Pose, draw_astronaut, draw_beam }
-import ./pen { Pen, amber, blue, faded, green, ink, label, line, placed, red, ring }
+import ./pen { Pen, amber, blue, faded, green, ink, label, line, placed, red, ring, within_field }
 import ./tools { shape_of }
 
 pub fn draw_forecast(pen: Pen, forecast: Forecast, facing_limit: Int) {
@@ -57,11 +56,6 @@ fn draw_track(pen: Pen, track: Track) {
     :lost => label(pen, within_field(end), "lost", red)
     :flying(_) => return
   }
-}
-
-// Moves a label far enough in from the edges to be read.
-fn within_field(point: Point) -> Point {
-  vec2(point.x.clamp(1.2, field_width - 1.2), point.y.clamp(0.35, field_height - 0.35))
 }
 
 // The arrow lies along the line of the throw, so it shows how far off center that is.

@@ -2,11 +2,12 @@
 import ../rules/aim { Tool }
 import ../rules/body { Body }
 import ../rules/forecast { Forecast }
-import ../rules/game { Setup }
+import ../rules/game { Game, Setup }
 import ../rules/session { Session }
 import ../rules/units { toward }
-import ./figure { Pose, draw_astronaut, draw_beam }
-import ./hatch { draw_hatch, draw_limits, draw_reach }
+import ./effects { Effects }
+import ./figure { Pose, draw_astronaut, draw_beam, resting_hand }
+import ./hatch { doorway, draw_hatch, draw_limits, draw_reach }
 import ./hull { draw_part }
 import ./pen { Pen, glow, green, line, start_picture, white }
 import ./plan { draw_arrow, draw_forecast }
@@ -21,17 +22,24 @@ pub fn draw_scenery(pen: Pen, setup: Setup, seed: Int) {
   draw_limits(pen, setup.airlock)
 }
 
-pub fn draw_action(pen: Pen, session: Session, forecast: Forecast?) {
+pub fn draw_action(pen: Pen, session: Session, forecast: Forecast?, effects: Effects) {
   start_picture(pen)
-  draw_hatch(pen, session.game.setup.airlock, 0.0)
-  if forecast is some(foreseen) {
-    draw_forecast(pen, foreseen, session.game.setup.airlock.facing_limit)
+  lock = session.game.setup.airlock
+  effects.draw_trail(pen)
+  draw_hatch(pen, lock, eased((effects.seconds_home else 0.0) / 0.6))
+  if forecast is some(foreseen) { draw_forecast(pen, foreseen, lock.facing_limit) }
+
+  if effects.seconds_home is some(seconds) {
+    draw_going_in(pen, session.game, seconds)
+  } else {
+    draw_adrift(pen, session)
   }
 
-  draw_adrift(pen, session)
   for item in session.game.astronaut.items {
     if item.place is :flying(flight) { draw_flying_tool(pen, item.tool, flight) }
   }
+
+  effects.draw_flashes(pen)
 }
 
 fn draw_adrift(pen: Pen, session: Session) {
@@ -52,6 +60,28 @@ fn draw_adrift(pen: Pen, session: Session) {
     draw_arrow(pen, pose.center, aim)
     draw_tool(pen, session.tool(), pose.center + aim.hand(), F64(aim.direction))
   }
+}
+
+// She pulls herself into the doorway, turns upright and waves.
+fn draw_going_in(pen: Pen, game: Game, seconds: F64) {
+  her = game.astronaut.body
+  share = eased((seconds - 0.3) / 1.3)
+  tilt = (her.degrees() + 180.0).floor_mod(360.0) - 180.0
+  waving_hand = toward(-35.0 + 14.0 * (min(seconds, 5.0) * 8.0).sin()) * 0.55
+  pose = Pose {
+    center: her.center().mix(doorway(game.setup.airlock), share),
+    degrees: tilt * (1.0 - share),
+    hand: resting_hand.mix(waving_hand, share),
+    scale: 1.0 - 0.15 * share,
+  }
+
+  draw_astronaut(pen, pose)
+}
+
+// Goes smoothly from 0 to 1 as `share` does, and stays there.
+fn eased(share: F64) -> F64 {
+  within = share.clamp(0.0, 1.0)
+  within * within * (3.0 - 2.0 * within)
 }
 
 fn draw_flying_tool(pen: Pen, tool: Tool, flight: Body) {

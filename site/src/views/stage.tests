@@ -53,7 +53,7 @@ test "she and the tool are drawn where they've drifted to" {
   expect paint_at(tab, 7.0, 9.6).a == 255 and paint_at(tab, 7.0, 8.0).a == 0
   tab.set_frame_rate(4)
   wait(17s)
-  expect paint_at(tab, 7.0, 4.0).a == 255 and paint_at(tab, 7.0, 6.0).a == 0
+  expect paint_at(tab, 7.0, 4.0).a == 255 and paint_at(tab, 7.0, 6.2).a == 0
 }
 
 fn point_at(tab: BrowserTab, x: F64, y: F64) {
@@ -86,4 +86,15 @@ test "a touch stops time, and aiming still works after it's interrupted" {
   tab.finger_move(field, left, 10.0)
   tab.finger_up()
   expect aim_readings(tab)[0] == "270°"
+}
+
+test "once she's home she goes inside, and undoing brings her out again" {
+  tab = open_game()
+  door = paint_at(tab, 14.65, 6.0)
+  tab.click("Throw the hammer")
+  wait(10s)
+  expect paint_at(tab, 12.02, 5.9).a == 0 and paint_at(tab, 14.65, 6.0) != door
+  tab.click("Undo")
+  wait(1s)
+  expect paint_at(tab, 7.0, 5.7).a == 255 and paint_at(tab, 14.65, 6.0) == door
 }
