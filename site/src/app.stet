@@ -2,6 +2,7 @@
 import icons { Icon }
 import widgets/tooltips
 import ./play
+import ./sound
 import ./views/controls { AimControls, Bag, SecondChances }
 import ./views/gauges { Gauges }
 import ./views/keys
@@ -52,6 +53,9 @@ view Toolbar() {
       on.click={play.toggle_fast_forward()}
     >
       <Icon name={icons.fast_forward}/>
+    </IconButton>
+    <IconButton name="Sound" aria-pressed={sound.is_on} on.click={sound.toggle()}>
+      <Icon name={if sound.is_on { icons.volume_2 } else { icons.volume_x }}/>
     </IconButton>
     <IconButton name="How to play" on.click={play.set_reading_help(true)}>
       <Icon name={icons.circle_question_mark}/>

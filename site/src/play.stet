@@ -8,6 +8,7 @@ import ./rules/missions { missions }
 import ./rules/progress { Progress }
 import ./rules/session { Session }
 import ./rules/units { Point }
+import ./sound
 import ./words
 
 const fast_forward_rate = 3.0
@@ -105,6 +106,7 @@ pub fn advance(seconds: F64) {
 fn her_center() -> Point { @session.game.astronaut.body.center() }
 
 fn announce(event: Event) {
+  sound.play(event)
   @effects.add(event, her_center())
   if words.news(event) is some(sentence) { @news = sentence }
   if event == :ended(:home) and not @session.is_guided { save_result() }
