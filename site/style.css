@@ -23,7 +23,7 @@
 /* The picture is 3 by 2, and as wide as it can be while the page still fits the window. */
 .game {
   display: grid;
-  grid-template-columns: minmax(0, max(28rem, (100dvh - 208px) * 1.5)) 21rem;
+  grid-template-columns: minmax(0, max(28rem, (100dvh - 204px) * 1.5)) 21rem;
   place-content: start center;
   gap: 12px 14px;
   padding: 12px 16px;
@@ -38,6 +38,7 @@
   min-height: 44px;
 }
 
+h1, h3, #status { margin: 0 }
 h1 { flex: 1; font-size: 1.4rem; white-space: nowrap }
 h1 span { color: var(--amber) }
 
@@ -56,7 +57,11 @@ h1 span { color: var(--amber) }
 @media (max-width: 760px) {
   .game { grid-template-columns: minmax(0, 1fr); gap: 8px; padding: 8px }
   h1 { font-size: 1.05rem }
-  .console { gap: 10px; padding: 10px }
-  .console hgroup { order: 1 }
+
+  /* The briefing goes above the picture, so that the picture and the controls fit on one screen. */
+  .console { display: contents }
+  .game > header, .console hgroup { order: -1 }
+  .console h2 { font-size: 1.05rem }
+  .console hgroup p { margin-top: 0; font-size: 0.8rem }
   #status { min-height: 48px; font-size: 0.8rem }
 }

@@ -10,7 +10,7 @@ import ./figure { Pose, draw_astronaut, draw_beam, resting_hand }
 import ./hatch { doorway, draw_hatch, draw_limits, draw_reach }
 import ./hull { draw_part }
 import ./pen { Pen, glow, green, line, start_picture, white }
-import ./plan { draw_arrow, draw_forecast }
+import ./plan { draw_arrow, draw_forecast, label_forecast }
 import ./sky { draw_sky }
 import ./tools { draw_tool, shape_of }
 
@@ -39,6 +39,7 @@ pub fn draw_action(pen: Pen, session: Session, forecast: Forecast?, effects: Eff
     if item.place is :flying(flight) { draw_flying_tool(pen, item.tool, flight) }
   }
 
+  if forecast is some(foreseen) { label_forecast(pen, foreseen) }
   effects.draw_flashes(pen)
 }
 
@@ -46,7 +47,10 @@ fn draw_adrift(pen: Pen, session: Session) {
   her = session.game.astronaut.body
   aim = session.plan.aim
   var pose = Pose { center: her.center(), degrees: her.degrees() }
-  if session.is_aiming { pose.hand = aim.hand().rotate(toward(-pose.degrees)) }
+
+  // She holds the tool out along the line of the throw, where it doesn't hide her.
+  grip = aim.hand() + aim.forward() * 0.25
+  if session.is_aiming { pose.hand = grip.rotate(toward(-pose.degrees)) }
 
   limit = session.game.setup.airlock.facing_limit
   draw_beam(
@@ -58,7 +62,7 @@ fn draw_adrift(pen: Pen, session: Session) {
   draw_astronaut(pen, pose)
   if session.is_aiming {
     draw_arrow(pen, pose.center, aim)
-    draw_tool(pen, session.tool(), pose.center + aim.hand(), F64(aim.direction))
+    draw_tool(pen, session.tool(), pose.center + grip + aim.forward() * 0.18, F64(aim.direction))
   }
 }
 

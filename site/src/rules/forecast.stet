@@ -6,7 +6,7 @@ import ./event { Event }
 import ./game { Game, Throw }
 import ./units { Point, ticks_per_second }
 
-pub const horizon_seconds = 15
+pub const horizon_seconds = 20
 
 // A tool's flight, and the place that it's in at the end of the forecast.
 pub data Track { tool: Tool, path: List<Point> = [], place: Place }

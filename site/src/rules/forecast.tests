@@ -27,7 +27,7 @@ test "the forecast is what then happens" (aimed: Aim) {
   if forecast.outcome is some(outcome) {
     expect events.has(outcome)
   } else {
-    expect game.ticks == 1800
+    expect game.ticks == 2400
   }
 
   expect forecast.tracks[0].path.is_empty()

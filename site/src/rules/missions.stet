@@ -128,7 +128,7 @@ const tumble = Mission {
 
 const round_the_corner = Mission {
   name: "Round the Corner",
-  briefing: "One throw won't do it. Push off along the lab, stop time once she's clear of it, "
+  briefing: "The lab is in her way. Push off along its side, stop time once she's clear of it, "
     + "and throw again to turn the corner.",
   setup: Setup {
     parts: [

@@ -18,7 +18,9 @@ test "the forecast says what would become of the tool and of her" {
 
   tab.click("Undo")
   tab.type("Direction", "90")
-  expect status(tab).ends_with("the hammer is lost and she is still adrift after 15 seconds.")
+  expect status(tab).ends_with("the hammer is lost and she drifts away.")
+  tab.type("Strength", "50")
+  expect status(tab).ends_with("the hammer is lost and she is still adrift after 20 seconds.")
 }
 
 test "her course is drawn opposite the throw, in green only if it gets her home" {
