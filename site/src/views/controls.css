@@ -25,8 +25,9 @@
 .tool.lost small { color: var(--red) }
 
 .sliders { display: grid; gap: 8px }
-label { grid-template-columns: 1fr auto; gap: 2px }
-input { grid-column: 1 / -1; width: 100%; accent-color: var(--amber) }
+.slider { display: grid; grid-template-columns: 1fr auto; align-items: center }
+.track { grid-column: 1 / -1; display: flex; align-items: center; gap: 4px }
+input { flex: 1; width: 0; accent-color: var(--amber) }
 .reading { color: var(--amber); font-variant-numeric: tabular-nums; text-align: end }
 
 .buttons { display: flex; gap: 6px }
@@ -36,6 +37,7 @@ input { grid-column: 1 / -1; width: 100%; accent-color: var(--amber) }
 
 @media (max-width: 760px) {
   .tool svg { width: 30px; height: 30px }
-  label { grid-template-columns: 5rem 1fr 4.5rem; align-items: center }
-  input { grid-area: 1 / 2 }
+  .sliders { gap: 0 }
+  .slider { grid-template-columns: 4.5rem 1fr 4rem }
+  .track { grid-area: 1 / 2 }
 }

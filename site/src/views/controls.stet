@@ -39,6 +39,11 @@ view ToolPicture(tool: Tool) {
 }
 
 pub view AimControls() {
+  <Sliders/>
+  <ThrowButtons/>
+}
+
+view Sliders() {
   <div class="sliders">
     <Slider
       name="Direction"
@@ -46,6 +51,7 @@ pub view AimControls() {
       range={(0, 359)}
       setting={@planned.direction}
       on.slide={play.set_aim(Aim { ..@planned, direction: value })}
+      on.step={play.set_aim(@planned.nudged(direction: value))}
     />
     <Slider
       name="Strength"
@@ -53,6 +59,7 @@ pub view AimControls() {
       range={(least_strength, 100)}
       setting={@planned.strength}
       on.slide={play.set_aim(Aim { ..@planned, strength: value })}
+      on.step={play.set_aim(@planned.nudged(strength: value))}
     />
     <Slider
       name="Off center"
@@ -60,8 +67,12 @@ pub view AimControls() {
       range={(-widest_offset, widest_offset)}
       setting={@planned.offset}
       on.slide={play.set_aim(Aim { ..@planned, offset: value })}
+      on.step={play.set_aim(@planned.nudged(offset: value))}
     />
   </div>
+}
+
+view ThrowButtons() {
   <div class="buttons main">
     <button id="throw" class="primary" disabled={not @can_aim} on.click={play.throw_or_aim()}>
       if @is_aiming {
@@ -78,22 +89,41 @@ pub view AimControls() {
   </div>
 }
 
-view Slider(name: Str, reading: Str, range: (Int, Int), setting: Int, on.slide: Int) {
-  <label>
+// One step can decide a throw, and that's finer than a finger can slide, so there are buttons too.
+view Slider(name: Str, reading: Str, range: (Int, Int), setting: Int, on.slide: Int, on.step: Int) {
+  <div class="slider">
     <span>{name}</span>
     <span class="reading">{reading}</span>
-    <input
-      type="range"
-      aria-label={name}
-      aria-valuetext={reading}
-      min={range.0}
-      max={range.1}
-      value={setting}
-      disabled={not @can_aim}
-      on.keydown={if event.key.starts_with("Arrow") { event.stop_propagation() }}
-      on.input={on.slide(value)}
-    />
-  </label>
+    <div class="track">
+      <button
+        class="ghost icon small"
+        aria-label="{name} down"
+        disabled={not @can_aim}
+        on.click={on.step(-1)}
+      >
+        <Icon name={icons.minus}/>
+      </button>
+      <input
+        type="range"
+        aria-label={name}
+        aria-valuetext={reading}
+        min={range.0}
+        max={range.1}
+        value={setting}
+        disabled={not @can_aim}
+        on.keydown={if event.key.starts_with("Arrow") { event.stop_propagation() }}
+        on.input={on.slide(value)}
+      />
+      <button
+        class="ghost icon small"
+        aria-label="{name} up"
+        disabled={not @can_aim}
+        on.click={on.step(1)}
+      >
+        <Icon name={icons.plus}/>
+      </button>
+    </div>
+  </div>
 }
 
 pub view SecondChances() {

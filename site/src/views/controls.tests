@@ -55,3 +55,12 @@ test "with an empty bag there's nothing to aim, until a restart" {
   expect tool_places(tab) == ["in the bag", "in the bag", "in the bag"]
   expect aim_readings(tab) == ["180°", "50%", "centered"]
 }
+
+test "the buttons beside a slider move it by one step" {
+  tab = open_game()
+  for button in ["Direction down", "Strength up", "Strength up", "Off center up"] {
+    tab.click(button)
+  }
+
+  expect aim_readings(tab) == ["179°", "52%", "1 cm ↻"]
+}
