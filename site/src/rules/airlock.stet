@@ -39,42 +39,21 @@ pub spec fn may_enter(body: Body, lock: Airlock) -> Bool {
     and are_within(body.heading, lock.bearing_from(body), lock.facing_limit)
 }
 
-fn root_rounded_up(square: Int) -> Int {
-  require square >= 0
-  claim result >= 0 and square <= result * result
-  claim result == 0 or (result - 1) * (result - 1) < square
+fn squared(number: Int) -> i128 { i128(number) * i128(number) }
 
-  root = square.isqrt()
-  if root * root == square { root } else { root + 1 }
-}
-
-proof fn compares_as_its_square(square: Int, root: Int, unit: Int, limit: Int) {
-  require unit > 0 and limit >= 0 and root >= 0 and square <= root * root
-  require root == 0 or (root - 1) * (root - 1) < square
-  claim (root.ceil_div(unit) <= limit) == (square <= (limit * unit) * (limit * unit))
-
-  spec most = limit * unit
-  prove (root.ceil_div(unit) <= limit) == (root <= most)
-  prove if root <= most {
-    root * root <= most * most
-  } else {
-    most * most <= (root - 1) * (root - 1)
-  }
-}
-
+// Counting up finds the speed exactly, where a square root would round it.
 fn speed_of(body: Body) -> Int {
   claim every limit: u8 { (result <= limit) == is_no_faster_than(body, limit) }
 
-  squared = body.momentum.x * body.momentum.x + body.momentum.y * body.momentum.y
-  momentum = root_rounded_up(squared)
-  unit = centimeter * body.mass
-  prove every limit: u8 {
-    (momentum.ceil_div(unit) <= limit) == is_no_faster_than(body, limit)
-  } by {
-    compares_as_its_square(squared, momentum, unit, limit)
+  momentum_squared = squared(body.momentum.x) + squared(body.momentum.y)
+  var speed = 0
+  while squared(speed * centimeter * body.mass) < momentum_squared {
+    invariant speed >= 0 and every slower in 0..speed { not is_no_faster_than(body, slower) }
+
+    speed += 1
   }
 
-  momentum.ceil_div(unit)
+  speed
 }
 
 fn degrees_between(one: Heading, other: Heading) -> Int {

@@ -45,3 +45,7 @@ test "from any side, she has to face the handle and not have her back to it" (de
     heading: heading(facing + each(-21.0, 21.0, 180.0)),
   })
 }
+
+test "the gauge can read any speed that throwing and catching could build up" {
+  expect lock.reading(Body { ..arriving, momentum: exact(vec2(36000.0, 48000.0)) }).speed == 100_000
+}
