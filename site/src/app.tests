@@ -1,5 +1,5 @@
-import test_tabs
-import ./helpers { open_game }
+import test_tabs { css }
+import ./helpers { open_game, pixel }
 
 with test_tabs
 
@@ -9,4 +9,24 @@ test "the sound stays off once it's turned off" {
   tab.click("Sound")
   tab.reload()
   expect tab.attribute("Sound", "aria-pressed") == "false"
+}
+
+test "the page fits a phone, even with four tools" {
+  tab = open_game()
+  tab.resize(360, 740)
+  tab.click("8: The Long Way Home, 0 stars")
+  expect not tab.overflows_horizontally(css("html"))
+}
+
+test "each mission paints its own station" {
+  tab = open_game()
+  (left, top) = pixel(tab, 2.8, 10.5)
+  expect tab.color_at(css("#scenery"), left, top).r < 150
+  tab.click("2: About Face, 0 stars")
+  expect tab.color_at(css("#scenery"), left, top).r > 150
+}
+
+test "clicking and typing at random breaks nothing" {
+  set_time_limit(120s)
+  open_game().run_random_steps(60)
 }

@@ -135,6 +135,11 @@ fn Astronaut.fly_tool(edit self, slot: Int, parts: [Part]) -> Event? {
 pub fn Astronaut.step(edit self, parts: [Part]) -> List<Event> {
   claim accounts_for(@items, old @items)
 
+  // Nothing but a throw can cost her a tool.
+  claim every slot in 0..@items.size {
+    if old @has_in_bag(slot) { @has_in_bag(slot) }
+  }
+
   var events = List<Event>()
   @body.drift()
   if bounce(edit @body, radius, parts) is some(point) { events.push(:bumped(point)) }

@@ -55,6 +55,7 @@ pub fn Game.throw(edit self, throw: Throw) -> Bool {
 // Moves on by one tick.
 pub fn Game.step(edit self) -> List<Event> {
   claim accounts_for(@astronaut.items, old @astronaut.items)
+  claim identical(@setup, old @setup)
 
   // The airlock never leaves her outside when she has done all that it asks, even on her last
   // breath.

@@ -1,4 +1,5 @@
 import test_tabs { BrowserTab, css, role, wait }
+import ../rules/missions { missions }
 import ../helpers { open_game, status }
 
 with test_tabs
@@ -102,4 +103,32 @@ test "Show me sets up each throw, and earns no stars" {
   expect report(tab)[0] == "That's one way home" and tab.count(css("nav .earned")) == 0
   tab.click("Try it yourself")
   expect tab.count(css(".guided")) == 0
+}
+
+test "the last mission's report adds up the stars, and leads to a mission that lacks some" {
+  set_time_limit(120s)
+  tab = open_game()
+  tab.store(:local, "progress", `{"best": {"First Push": 12, "About Face": 5}}`)
+  tab.click("8: The Long Way Home, 0 stars")
+  wait(1s)
+
+  mission = missions[7]
+  var tick = 0
+  for cue in mission.solution {
+    wait(1s * ((cue.tick - tick) / 120))
+    tick = cue.tick
+    tab.click(css("#{mission.setup.tools[cue.throw.slot].name}"))
+    tab.type("Direction", "{cue.throw.aim.direction}")
+    tab.type("Strength", "{cue.throw.aim.strength}")
+    tab.type("Off center", "{cue.throw.aim.offset}")
+    tab.click(css("#throw"))
+  }
+
+  wait(15s)
+  expect report(tab)[1..] == [
+    "She brought back 30 of 30 kg, after 4 throws.",
+    "That was the last mission. You have 7 of 24 stars.",
+  ]
+  tab.click("Go out again")
+  expect tab.texts(css("h2")) == ["Hard Brake"]
 }
