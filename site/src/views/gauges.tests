@@ -32,3 +32,10 @@ test "a spin turns the facing gauge red" {
   wait(4s)
   expect tab.texts(css(".gauge.good dt")) == ["Speed", "Equipment", "Air"]
 }
+
+test "a speed that's exactly the limit shows as good" {
+  tab = open_game()
+  tab.type("Strength", "99")
+  tab.click("Throw the hammer")
+  expect tab.texts(css(".gauge.good"))[0] == "Speed 0.90 m/s limit 0.90 m/s"
+}

@@ -100,3 +100,14 @@ test "once she's home she goes inside, and undoing brings her out again" {
   wait(1s)
   expect paint_at(tab, 7.0, 5.7).a == 255 and paint_at(tab, 14.65, 6.0) == door
 }
+
+test "her lamp shines the way she faces, and is green only when the handle is in its beam" {
+  tab = open_game()
+  tab.click("3: Hard Brake, 0 stars")
+  lit = paint_at(tab, 6.3, 7.0)
+  expect lit.a > 50 and lit.g > 200 and lit.r < 120
+  expect paint_at(tab, 6.3, 5.0).a == 0
+
+  tab.click("7: Short of Breath, 0 stars")
+  expect paint_at(tab, 14.4, 4.0).a > 50 and paint_at(tab, 14.4, 4.0).r > 230
+}
