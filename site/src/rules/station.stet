@@ -29,16 +29,17 @@ pub fn Part.nearest_on_axis(self, point: Point) -> Point {
 // away no speed and no spin, so the station can't be used as a brake.
 fn Part.deflect(self, edit body: Body, radius: F64) -> Point? {
   claim body.mass == old body.mass and body.spin == old body.spin
+  claim if result is none { body == old body }
 
   nearest = @nearest_on_axis(body.center())
   gap = body.center() - nearest
   if gap.length() >= @radius + radius { return none }
 
   outward = try gap.normalize()
-  body.position = exact(nearest + outward * (@radius + radius))
   closing = -body.momentum.point().dot(outward)
   if closing <= 0.0 { return none }
 
+  body.position = exact(nearest + outward * (@radius + radius))
   body.momentum = body.momentum.plus(exact(outward * (2.0 * closing)))
   nearest + outward * @radius
 }
@@ -46,6 +47,7 @@ fn Part.deflect(self, edit body: Body, radius: F64) -> Point? {
 // Bounces a round body off every part that it has run into, and returns the last place it touched.
 pub fn bounce(edit body: Body, radius: F64, parts: [Part]) -> Point? {
   claim body.mass == old body.mass and body.spin == old body.spin
+  claim if result is none { body == old body }
 
   var touched: Point? = none
   for part in parts {

@@ -13,10 +13,11 @@ test "a body leaves a wall at the angle that it came in at" {
   expect body.center() == vec2(9.5, 5.0)
 }
 
-test "a body that's already leaving isn't bounced back in" {
+test "a body that's already leaving isn't bounced back in, or moved" {
   var body = moving(vec2(9.6, 5.0), vec2(-3.0, 1.0))
   expect bounce(edit body, 0.25, [wall]) is none
   expect body.velocity() == vec2(-3.0, 1.0)
+  expect body.center() == vec2(9.6, 5.0)
 }
 
 test "a body passes beyond the end of a wall" {
