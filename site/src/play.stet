@@ -30,6 +30,9 @@ var dragging_pointer: Int? = none
 
 pub live mission = missions[@mission_index]
 
+// The scenery and the gauges show the mission's limits, and the game is judged by the session's.
+tested claim @session.game.setup == @mission.setup
+
 pub live forecast: Forecast? = if @session.is_aiming {
   Forecast(@session.game, @session.plan)
 } else {

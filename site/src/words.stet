@@ -11,6 +11,13 @@ pub fn speed(centimeters_a_second: Int) -> Text {
 
 expect speed(5) == "0.05 m/s" and speed(120) == "1.20 m/s"
 
+// The sign's claim relies on this.
+test "every speed that an airlock's limit can be is written exactly" {
+  for limit in 0..=255 {
+    expect speed(limit) == "{limit / 100}.{(limit % 100).zero_pad(2)} m/s"
+  }
+}
+
 // The arrow shows which way the throw turns her.
 pub fn offset(centimeters: Offset) -> Text {
   if centimeters == 0 { return "centered" }

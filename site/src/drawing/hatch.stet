@@ -11,6 +11,11 @@ pub fn doorway(lock: Airlock) -> Point { lock.handle - toward(lock.outward) * 0.
 
 // The ring in which she can take the handle. The hull is drawn over half of it.
 pub fn draw_reach(pen: Pen, lock: Airlock) {
+  claim ring.calls.size == 1
+  claim before ring(_, center, radius, _, _) {
+    identical(center, lock.handle) and radius == handle_reach
+  }
+
   glow(pen, lock.handle, 1.6 * handle_reach, green)
   faded(pen, 0.9, () => {
     pen.set_line_dash([0.12, 0.14])
@@ -46,6 +51,16 @@ pub fn draw_hatch(pen: Pen, lock: Airlock, opening: F64) {
 
 // The sign hangs on the hull, above the hatch or to its right.
 pub fn draw_limits(pen: Pen, lock: Airlock) {
+  // It says just these three things, so the limits that it marks are the airlock's own.
+  claim label.calls.size == 3
+  claim before label(_, _, text, _) {
+    text == match label.calls.size {
+      0 => "LIMITS"
+      1 => words.speed(lock.speed_limit)
+      else => "±{lock.facing_limit}°"
+    }
+  }
+
   is_on_a_side = toward(lock.outward).x.abs() > 0.5
   center = doorway(lock) + if is_on_a_side { vec2(0.0, -1.65) } else { vec2(1.9, 0.0) }
   box(pen, center, vec2(1.66, 1.2), 0.12, ink)

@@ -15,6 +15,11 @@ import ./sky { draw_sky }
 import ./tools { draw_tool, shape_of }
 
 pub fn draw_scenery(pen: Pen, setup: Setup, seed: Int) {
+  // The ring and the sign are those of this setup's airlock.
+  claim draw_reach.calls.size == 1 and draw_limits.calls.size == 1
+  claim before draw_reach(_, lock) { identical(lock, setup.airlock) }
+  claim before draw_limits(_, lock) { identical(lock, setup.airlock) }
+
   start_picture(pen)
   draw_sky(pen, seed)
   draw_reach(pen, setup.airlock)
