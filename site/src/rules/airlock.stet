@@ -1,9 +1,13 @@
 // The airlock, and whom it lets in.
 import ./body { Body }
-import ./units { Heading, Point, centimeter, degree, degrees_of, full_turn, heading }
+import ./units {
+  Heading, Point, centimeter, degree, degrees_of, exact, full_turn, heading, is_no_longer_than,
+  to_millionths,
+}
 
 // How close her center has to be for her to take the handle, in meters.
 pub const handle_reach = 1.25
+const exact_reach: Size = to_millionths(handle_reach)
 
 pub data Airlock {
   handle: Point,
@@ -34,7 +38,8 @@ spec fn are_within(one: Int, other: Int, degrees: Int) -> Bool {
 
 // She's at the handle, and both her speed and her facing are within the limits.
 pub spec fn may_enter(body: Body, lock: Airlock) -> Bool {
-  lock.is_in_reach(body)
+  handle = exact(lock.handle)
+  is_no_longer_than(body.position.x - handle.x, body.position.y - handle.y, 125 * centimeter)
     and is_no_faster_than(body, lock.speed_limit)
     and are_within(body.heading, lock.bearing_from(body), lock.facing_limit)
 }
@@ -68,7 +73,7 @@ pub fn Airlock.bearing_from(self, body: Body) -> Heading {
 }
 
 pub fn Airlock.is_in_reach(self, body: Body) -> Bool {
-  (@handle - body.center()).length() <= handle_reach
+  body.position.is_within(exact_reach, exact(@handle))
 }
 
 pub fn Airlock.reading(self, body: Body) -> Reading {

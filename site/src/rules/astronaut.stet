@@ -3,14 +3,15 @@ import ./aim { Aim, Tool }
 import ./body { Body, add_up_to }
 import ./event { Event }
 import ./station { Part, bounce, is_beyond_reach }
-import ./units { Point, exact, heading }
+import ./units { Point, exact, heading, is_no_longer_than, meter }
 
 pub const suited_mass = 60
 
 // These are in meters.
 pub const radius = 0.7
 pub const tool_radius = 0.2
-pub const catching_reach = 1.0
+
+const catching_reach = meter
 
 pub type Place = bag | flying(Body) | lost
 pub data Item { tool: Tool, place: Place }
@@ -89,14 +90,27 @@ pub fn Astronaut.throw(edit self, slot: Int, aim: Aim) -> Bool {
   true
 }
 
+// The tool is in flight within a meter of her, and coming closer.
+spec fn is_catchable(item: Item, her: Body) -> Bool {
+  :flying(tool) = item.place else return false
+  (x, y) = (tool.position.x - her.position.x, tool.position.y - her.position.y)
+
+  // This is the tool's velocity as she sees it, times both masses.
+  across = tool.momentum.x * her.mass - her.momentum.x * tool.mass
+  down = tool.momentum.y * her.mass - her.momentum.y * tool.mass
+  is_no_longer_than(x, y, meter) and x * across + y * down < 0
+}
+
 // She only reaches for a tool that's coming closer, so she never snatches back one just thrown.
 fn can_catch(catcher: Body, flight: Body) -> Bool {
-  gap = flight.center() - catcher.center()
-  gap.length() <= catching_reach and gap.dot(flight.velocity() - catcher.velocity()) < 0.0
+  if not flight.position.is_within(catching_reach, catcher.position) { return false }
+  gap = flight.position.minus(catcher.position)
+  gap.dot(flight.momentum) * catcher.mass < gap.dot(catcher.momentum) * flight.mass
 }
 
 // Returns false unless the tool is in flight, and she can reach it.
 fn Astronaut.try_catch(edit self, slot: Int) -> Bool {
+  claim result == is_catchable(old @items[slot], old @body)
   claim differ_only_at(@items, old @items, slot)
   claim if result {
     old @items[slot].place is :flying(flight)
@@ -122,7 +136,7 @@ fn Astronaut.fly_tool(edit self, slot: Int, parts: [Part]) -> Event? {
   var flight = before
   flight.drift()
   touched = bounce(edit flight, tool_radius, parts)
-  if is_beyond_reach(flight.center()) {
+  if is_beyond_reach(flight.position) {
     @items[slot].place = :lost
     return :lost(tool)
   }

@@ -75,3 +75,30 @@ test "a tool thrown from against a wall doesn't end up behind it" (tool: Tool, a
     if her.items[0].place is :flying(flight) { expect flight.center().x >= 2.45 }
   }
 }
+
+// She's at (6, 6), with her wrench in flight `gap` away.
+fn with_wrench_at(gap: Point, wrench_velocity: Point, velocity: Point = Point.zero()) -> Astronaut {
+  center = vec2(6.0, 6.0)
+  flight = Body { mass: 4, position: exact(center + gap), momentum: exact(wrench_velocity * 4.0) }
+  Astronaut {
+    body: Body { mass: 60, position: exact(center), momentum: exact(velocity * 60.0) },
+    items: [Item { tool: :wrench, place: :flying(flight) }],
+  }
+}
+
+test "she catches a tool from a meter away on any side, and from no farther" (degrees: u16) {
+  ray = units.toward(F64(degrees))
+
+  // In a tick, it comes a centimeter closer.
+  var near = with_wrench_at(ray * 1.0099, ray * -1.2)
+  var far = with_wrench_at(ray * 1.0101, ray * -1.2)
+  expect near.step([]) == [:caught(:wrench)]
+  expect far.step([]).is_empty()
+}
+
+test "she catches a tool that she overtakes, but not one that keeps pace with her" {
+  var faster = with_wrench_at(vec2(0.9, 0.0), vec2(1.2, 0.0), velocity: vec2(1.21, 0.0))
+  var as_fast = with_wrench_at(vec2(0.9, 0.0), vec2(1.2, 0.0), velocity: vec2(1.2, 0.0))
+  expect faster.step([]) == [:caught(:wrench)]
+  expect as_fast.step([]).is_empty()
+}

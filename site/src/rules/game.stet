@@ -82,7 +82,7 @@ pub fn Game.step(edit self) -> List<Event> {
 
 fn Game.ending_reached(self) -> Ending? {
   if @setup.airlock.accepts(@astronaut.body) { return :home }
-  if is_beyond_reach(@astronaut.body.center()) { return :drifted_away }
+  if is_beyond_reach(@astronaut.body.position) { return :drifted_away }
   if @air_seconds_left() <= 0 { return :out_of_air }
   none
 }

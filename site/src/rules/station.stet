@@ -1,14 +1,15 @@
 // The parts of the station, and how things bounce off them.
 import vectors { vec2 }
 import ./body { Body }
-import ./units { Point, exact }
+import ./units { Exact, Point, centimeter, exact }
 
 // The patch of space that the player sees, in meters.
 pub const field_width = 18.0
 pub const field_height = 12.0
 
 // Whatever strays this far beyond the field's edge is gone for good.
-const margin = 0.8
+const margin = 80 * centimeter
+const far_corner = exact(vec2(field_width, field_height))
 
 pub type Material = module | panel | truss | tank
 
@@ -57,6 +58,13 @@ pub fn bounce(edit body: Body, radius: F64, parts: [Part]) -> Point? {
   touched
 }
 
-pub fn is_beyond_reach(point: Point) -> Bool {
-  not (-margin <= point.x <= field_width + margin and -margin <= point.y <= field_height + margin)
+// It's more than 0.8 m outside the picture, which is 18 m by 12 m.
+pub spec fn is_out_of_bounds(x: Int, y: Int) -> Bool {
+  x < -800_000 or x > 18_800_000 or y < -800_000 or y > 12_800_000
+}
+
+pub fn is_beyond_reach(point: Exact) -> Bool {
+  claim result == is_out_of_bounds(point.x, point.y)
+
+  not (-margin <= point.x <= far_corner.x + margin and -margin <= point.y <= far_corner.y + margin)
 }

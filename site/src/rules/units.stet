@@ -21,6 +21,22 @@ pub fn Exact.plus(self, other: Exact) -> Exact { Exact { x: @x + other.x, y: @y 
 pub fn Exact.minus(self, other: Exact) -> Exact { Exact { x: @x - other.x, y: @y - other.y } }
 pub fn Exact.cross(self, other: Exact) -> Int { @x * other.y - @y * other.x }
 
+pub fn Exact.dot(self, other: Exact) -> i128 { i128(@x) * other.x + i128(@y) * other.y }
+
+pub spec fn is_no_longer_than(x: Int, y: Int, length: Int) -> Bool {
+  x * x + y * y <= length * length
+}
+
+pub fn Exact.is_within(self, length: Size, of: Exact) -> Bool {
+  claim result == is_no_longer_than(@x - of.x, @y - of.y, length)
+
+  // Ruling out what's far away first keeps the squares small.
+  gap = @minus(of)
+  gap.x.abs() <= length
+    and gap.y.abs() <= length
+    and gap.x * gap.x + gap.y * gap.y <= length * length
+}
+
 pub fn Exact.share(self, part: Int, whole: Int) -> Exact {
   Exact { x: @x * part / whole, y: @y * part / whole }
 }
