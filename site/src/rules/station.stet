@@ -1,7 +1,7 @@
 // The parts of the station, and how things bounce off them.
 import vectors { vec2 }
 import ./body { Body }
-import ./units { Exact, Point, centimeter, exact }
+import ./units { Exact, Point, are_as_long, centimeter, exact }
 
 // The patch of space that the player sees, in meters.
 pub const field_width = 18.0
@@ -30,6 +30,8 @@ pub fn Part.nearest_on_axis(self, point: Point) -> Point {
 // away no speed and no spin, so the station can't be used as a brake.
 fn Part.deflect(self, edit body: Body, radius: F64) -> Point? {
   claim body.mass == old body.mass and body.spin == old body.spin
+  claim body.heading == old body.heading
+  claim are_as_long(body.momentum, old body.momentum, 2)
   claim if result is none { body == old body }
 
   nearest = @nearest_on_axis(body.center())
@@ -37,21 +39,24 @@ fn Part.deflect(self, edit body: Body, radius: F64) -> Point? {
   if gap.length() >= @radius + radius { return none }
 
   outward = try gap.normalize()
-  closing = -body.momentum.point().dot(outward)
-  if closing <= 0.0 { return none }
+  if body.momentum.dot(exact(outward)) >= 0 { return none }
 
   body.position = exact(nearest + outward * (@radius + radius))
-  body.momentum = body.momentum.plus(exact(outward * (2.0 * closing)))
+  body.momentum = body.momentum.reflected(exact(outward))
   nearest + outward * @radius
 }
 
 // Bounces a round body off every part that it has run into, and returns the last place it touched.
 pub fn bounce(edit body: Body, radius: F64, parts: [Part]) -> Point? {
   claim body.mass == old body.mass and body.spin == old body.spin
+  claim body.heading == old body.heading
+  claim are_as_long(body.momentum, old body.momentum, 2 * parts.size)
   claim if result is none { body == old body }
 
   var touched: Point? = none
-  for part in parts {
+  for done, part in parts {
+    invariant are_as_long(body.momentum, old body.momentum, 2 * done)
+
     if part.deflect(edit body, radius) is some(point) { touched = point }
   }
 

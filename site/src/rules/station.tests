@@ -31,6 +31,19 @@ test "a round tank turns a glancing body aside" {
   expect body.velocity() == vec2(0.0, -2.0)
 }
 
+test "a wall at any angle turns back just the part of the motion that's into it" (
+  degrees: u16,
+  into: Speed,
+  along: i8,
+) {
+  (center, outward) = (vec2(9.0, 6.0), toward(F64(degrees)))
+  axis = outward.perpendicular()
+  slanted = Part { material: :panel, from: center - axis, to: center + axis, radius: 0.25 }
+  var body = moving(center + outward * 0.4, axis * F64(along) - outward * F64(into))
+  expect bounce(edit body, 0.25, [slanted]) is not none
+  expect (body.velocity() - (axis * F64(along) + outward * F64(into))).length() < 0.001
+}
+
 type Slant = Int where -60 <= it <= 60
 type Speed = Int where 2 <= it <= 40
 

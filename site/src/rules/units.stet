@@ -2,6 +2,8 @@
 // exactly what another loses. Floats are only for geometry and for drawing.
 import vectors { Vec2, vec2 }
 
+part proofs/units
+
 pub const meter = 1_000_000
 pub const centimeter = 10_000
 pub const degree = 1_000_000
@@ -35,6 +37,39 @@ pub fn Exact.is_within(self, length: Size, of: Exact) -> Bool {
   gap.x.abs() <= length
     and gap.y.abs() <= length
     and gap.x * gap.x + gap.y * gap.y <= length * length
+}
+
+// Their lengths differ by `slack` at most. Comparing each with every length avoids a square root.
+pub spec fn are_as_long(one: Exact, other: Exact, slack: Int) -> Bool {
+  is_nearly_as_short(one, other, slack) and is_nearly_as_short(other, one, slack)
+}
+
+spec data Length { value: Int }
+
+spec fn is_nearly_as_short(one: Exact, other: Exact, slack: Int) -> Bool {
+  every length: Length {
+    if length.value >= 0 and is_no_longer_than(other.x, other.y, length.value) {
+      is_no_longer_than(one.x, one.y, length.value + slack)
+    }
+  }
+}
+
+// Turns back the part that's along `normal`, as a mirror does.
+pub fn Exact.reflected(self, normal: Exact) -> Exact {
+  require normal != Exact {}
+  claim are_as_long(result, self, 2)
+
+  scale = normal.dot(normal)
+  twice = 2 * @dot(normal)
+  after = Exact { x: @x - Int(twice * normal.x / scale), y: @y - Int(twice * normal.y / scale) }
+  proof rounding_keeps_length(
+    self,
+    after,
+    @x * scale - twice * normal.x,
+    @y * scale - twice * normal.y,
+    scale,
+  )
+  after
 }
 
 pub fn Exact.share(self, part: Int, whole: Int) -> Exact {
