@@ -2,8 +2,9 @@
 import ./aim { Aim, Tool }
 import ./body { Body, add_up_to }
 import ./event { Event }
+import ./laws
 import ./station { Part, bounce, is_beyond_reach }
-import ./units { Point, exact, heading, is_no_longer_than, meter }
+import ./units { Point, exact, heading, meter }
 
 pub const suited_mass = 60
 
@@ -90,17 +91,6 @@ pub fn Astronaut.throw(edit self, slot: Int, aim: Aim) -> Bool {
   true
 }
 
-// The tool is in flight within a meter of her, and coming closer.
-spec fn is_catchable(item: Item, her: Body) -> Bool {
-  :flying(tool) = item.place else return false
-  (x, y) = (tool.position.x - her.position.x, tool.position.y - her.position.y)
-
-  // This is the tool's velocity as she sees it, times both masses.
-  across = tool.momentum.x * her.mass - her.momentum.x * tool.mass
-  down = tool.momentum.y * her.mass - her.momentum.y * tool.mass
-  is_no_longer_than(x, y, meter) and x * across + y * down < 0
-}
-
 // She only reaches for a tool that's coming closer, so she never snatches back one just thrown.
 fn can_catch(catcher: Body, flight: Body) -> Bool {
   if not flight.position.is_within(catching_reach, catcher.position) { return false }
@@ -110,7 +100,8 @@ fn can_catch(catcher: Body, flight: Body) -> Bool {
 
 // Returns false unless the tool is in flight, and she can reach it.
 fn Astronaut.try_catch(edit self, slot: Int) -> Bool {
-  claim result == is_catchable(old @items[slot], old @body)
+  claim result == laws.is_catchable(old @items[slot], old @body)
+  claim laws.have_same_motion(self, old self)
   claim differ_only_at(@items, old @items, slot)
   claim if result {
     old @items[slot].place is :flying(flight)
@@ -130,23 +121,85 @@ fn Astronaut.try_catch(edit self, slot: Int) -> Bool {
 // Moves a tool on by one tick, if it's in flight.
 fn Astronaut.fly_tool(edit self, slot: Int, parts: [Part]) -> Event? {
   claim differ_only_at(@items, old @items, slot) and @body == old @body
+  claim result is none | some(:tool_bounced(..) | :lost(_))
+  claim laws.has_flown(
+    @items[slot],
+    old @items[slot],
+    parts,
+    result is some(:tool_bounced(..)),
+    result is some(:lost(_)),
+  )
 
   :flying(before) = @items[slot].place else return none
   tool = @items[slot].tool
   var flight = before
   flight.drift()
-  touched = bounce(edit flight, tool_radius, parts)
   if is_beyond_reach(flight.position) {
     @items[slot].place = :lost
     return :lost(tool)
   }
 
+  touched = bounce(edit flight, tool_radius, parts)
   @items[slot].place = :flying(flight)
   :tool_bounced(tool, try touched)
 }
 
+// The first half of a tick, in which everything moves by itself.
+fn Astronaut.coast(edit self, parts: [Part]) -> List<Event> {
+  claim laws.has_coasted(self, old self, parts, result)
+  claim every event in result { event is :bumped(_) | :tool_bounced(..) | :lost(_) }
+
+  var events = List<Event>()
+  @body.drift()
+  if bounce(edit @body, radius, parts) is some(point) { events.push(:bumped(point)) }
+  for slot in 0..@items.size {
+    invariant every done in 0..slot {
+      laws.has_flown(
+        @items[done],
+        (old @items)[done],
+        parts,
+        events.any(laws.is_tool_bounce),
+        events.any(laws.is_loss),
+      )
+    }
+
+    invariant every later in slot..@items.size { @items[later] == (old @items)[later] }
+
+    if @fly_tool(slot, parts) is some(event) { events.push(event) }
+  }
+
+  events
+}
+
+// The second half of a tick.
+fn Astronaut.catch_tools(edit self) -> List<Event> {
+  claim laws.has_caught(self, old self, result)
+  claim every event in result { event is :caught(_) }
+
+  spec first = @items.find_where(item => laws.is_catchable(item, @body))
+  var events = List<Event>()
+  for slot in 0..@items.size {
+    invariant laws.have_same_motion(self, old self)
+    invariant every later in slot..@items.size { @items[later] == (old @items)[later] }
+    invariant if first is some(caught) and caught < slot {
+      events.any(laws.is_catch) and @items[caught].place is :bag and every done in 0..slot {
+        @items[done] == (old @items)[done] or (done >= caught and @items[done].place is :bag)
+      }
+    } else {
+      identical(self, old self) and events.is_empty()
+    }
+
+    if @try_catch(slot) { events.push(:caught(@items[slot].tool)) }
+  }
+
+  events
+}
+
 // Moves her and her tools on by one tick.
 pub fn Astronaut.step(edit self, parts: [Part]) -> List<Event> {
+  claim laws.has_stepped(self, old self, parts, result)
+  claim laws.keeps_motion(self, old self, result)
+  claim if laws.is_isolated(result) { laws.keeps_angular_momentum(self, old self) }
   claim accounts_for(@items, old @items)
 
   // Nothing but a throw can cost her a tool.
@@ -154,13 +207,8 @@ pub fn Astronaut.step(edit self, parts: [Part]) -> List<Event> {
     if old @has_in_bag(slot) { @has_in_bag(slot) }
   }
 
-  var events = List<Event>()
-  @body.drift()
-  if bounce(edit @body, radius, parts) is some(point) { events.push(:bumped(point)) }
-  for slot in 0..@items.size {
-    if @fly_tool(slot, parts) is some(event) { events.push(event) }
-    if @try_catch(slot) { events.push(:caught(@items[slot].tool)) }
-  }
-
+  var events = @coast(parts)
+  proof if laws.is_isolated(events) { laws.coasting_keeps_motion(self, old self, parts, events) }
+  events.append(@catch_tools())
   events
 }

@@ -102,3 +102,26 @@ test "she catches a tool that she overtakes, but not one that keeps pace with he
   expect faster.step([]) == [:caught(:wrench)]
   expect as_fast.step([]).is_empty()
 }
+
+test "she bounces off the hull 0.7 m from her center, as fast as before and with all her spin" {
+  start = Start {
+    position: vec2(4.15, 6.0),
+    facing: 0.0,
+    velocity: vec2(-1.2, 0.6),
+    turn_rate: 60.0,
+  }
+
+  var her = Astronaut(start, [:wrench])
+  expect drift_for(edit her, 2, [wall]) is [:bumped(_)]
+  expect her.body.velocity() == vec2(1.2, 0.6)
+  expect her.body.turn_rate() == 60 * units.degree and her.body.degrees() == 120.0
+  expect (her.body.center() - vec2(4.15, 7.2)).length() < 0.011
+}
+
+test "two tools that reach her in the same tick are both caught" {
+  var her = with_wrench_at(vec2(0.9, 0.0), vec2(-7.0, 0.0))
+  hammer = Body { mass: 6, position: exact(vec2(6.0, 6.9)), momentum: exact(vec2(0.0, -42.0)) }
+  her.items.push(Item { tool: :hammer, place: :flying(hammer) })
+  expect her.step([]) == [:caught(:wrench), :caught(:hammer)]
+  expect her.body.velocity() == vec2(-0.4, -0.6)
+}

@@ -36,9 +36,30 @@ pub fn Body.degrees(self) -> F64 { from_millionths(@heading) }
 // In millionths of a degree each second, clockwise.
 pub fn Body.turn_rate(self) -> Int { @spin / (@mass * inertia_per_kilogram) }
 
+// It has slid and turned for one tick, with nothing in its way.
+pub spec fn has_drifted(now: Body, before: Body) -> Bool {
+  now.mass == before.mass
+    and now.momentum == before.momentum
+    and now.spin == before.spin
+    and (now.position.x, now.position.y) == next_position(before)
+    and now.heading == next_heading(before)
+}
+
+pub spec fn next_position(body: Body) -> (Int, Int) {
+  (
+    body.position.x + body.momentum.x / (body.mass * ticks_per_second),
+    body.position.y + body.momentum.y / (body.mass * ticks_per_second),
+  )
+}
+
+pub spec fn next_heading(body: Body) -> Int {
+  turn = body.spin / (body.mass * inertia_per_kilogram) / ticks_per_second
+  (body.heading + turn).floor_mod(full_turn)
+}
+
 // Moves on by one tick.
 pub fn Body.drift(edit self) {
-  claim @mass == old @mass and @momentum == old @momentum and @spin == old @spin
+  claim has_drifted(self, old self)
 
   @position = @position.plus(@momentum.share(1, @mass * ticks_per_second))
   @heading = (@heading + @turn_rate() / ticks_per_second).floor_mod(full_turn)

@@ -1,6 +1,6 @@
 // The parts of the station, and how things bounce off them.
 import vectors { vec2 }
-import ./body { Body }
+import ./body { Body, has_drifted, next_heading }
 import ./units { Exact, Point, are_as_long, centimeter, exact }
 
 // The patch of space that the player sees, in meters.
@@ -51,7 +51,7 @@ pub fn bounce(edit body: Body, radius: F64, parts: [Part]) -> Point? {
   claim body.mass == old body.mass and body.spin == old body.spin
   claim body.heading == old body.heading
   claim are_as_long(body.momentum, old body.momentum, 2 * parts.size)
-  claim if result is none { body == old body }
+  claim if result is none { body == old body } else { parts.size > 0 }
 
   var touched: Point? = none
   for done, part in parts {
@@ -61,6 +61,17 @@ pub fn bounce(edit body: Body, radius: F64, parts: [Part]) -> Point? {
   }
 
   touched
+}
+
+// It has moved for one tick. If it met the station, then it has a new direction, but the same spin
+// and, apart from rounding, the same speed.
+pub spec fn has_moved(now: Body, before: Body, parts: [Part], has_bounced: Bool) -> Bool {
+  if not has_bounced { return has_drifted(now, before) }
+  parts.size > 0
+    and now.mass == before.mass
+    and now.spin == before.spin
+    and now.heading == next_heading(before)
+    and are_as_long(now.momentum, before.momentum, 2 * parts.size)
 }
 
 // It's more than 0.8 m outside the picture, which is 18 m by 12 m.
