@@ -68,7 +68,7 @@ pub spec fn accounts_for(now: [Item], before: [Item]) -> Bool {
   }
 }
 
-spec fn differ_only_at(now: [Item], before: [Item], slot: Int) -> Bool {
+pub spec fn differ_only_at(now: [Item], before: [Item], slot: Int) -> Bool {
   accounts_for(now, before)
     and every other in 0..before.size { other == slot or now[other] == before[other] }
 }
@@ -201,6 +201,7 @@ pub fn Astronaut.step(edit self, parts: [Part]) -> List<Event> {
   claim laws.keeps_motion(self, old self, result)
   claim if laws.is_isolated(result) { laws.keeps_angular_momentum(self, old self) }
   claim accounts_for(@items, old @items)
+  claim every event in result { event is not :ended(_) }
 
   // Nothing but a throw can cost her a tool.
   claim every slot in 0..@items.size {

@@ -2,9 +2,9 @@
 import ./aim { Aim, Tool }
 import ./airlock { Airlock, Reading, may_enter }
 import ./astronaut { Astronaut, Start, accounts_for }
-import ./body { add_up_to }
 import ./event { Ending, Event }
-import ./station { Part, is_beyond_reach }
+import ./laws
+import ./station { Part, is_beyond_reach, is_out_of_bounds }
 import ./units { ticks_per_second }
 
 pub data Setup {
@@ -22,7 +22,7 @@ pub data Throw { slot: Int, aim: Aim }
 pub type Game {
   pub readonly setup: Setup,
   pub readonly astronaut: Astronaut,
-  pub readonly ticks: Int = 0,
+  pub readonly ticks: Size = 0,
   pub readonly ending: Ending? = none,
 }
   // Nobody is ever home who wasn't at the handle and within both limits.
@@ -32,6 +32,9 @@ pub type Game {
   claim every slot in 0..@setup.tools.size { @astronaut.items[slot].tool == @setup.tools[slot] }
 
 pub fn Game.new(setup: Setup) -> Game {
+  claim identical(result.setup, setup) and result.ticks == 0 and result.ending is none
+  claim every item in result.astronaut.items { item.place is :bag }
+
   Game { setup, astronaut: Astronaut(setup.start, setup.tools) }
 }
 
@@ -43,8 +46,8 @@ pub fn Game.air_seconds_left(self) -> Int { @setup.air_seconds - @ticks / ticks_
 pub fn Game.throw(edit self, throw: Throw) -> Bool {
   claim result == (old @ending is none and old @astronaut.has_in_bag(throw.slot))
   claim if result {
-    @astronaut.items[throw.slot].place is :flying(flight)
-      and add_up_to(@astronaut.body, flight, old @astronaut.body)
+    laws.has_thrown(@astronaut, old @astronaut, throw.slot)
+      and identical(self, Game { ..old self, astronaut: @astronaut })
   } else {
     identical(self, old self)
   }
@@ -64,6 +67,24 @@ pub fn Game.step(edit self) -> List<Event> {
   } else {
     identical(self, old self)
   }
+
+  claim if old @ending is none {
+    laws.has_stepped(@astronaut, old @astronaut, @setup.parts, result) and @ticks == old @ticks + 1
+  }
+
+  claim laws.keeps_motion(@astronaut, old @astronaut, result)
+  claim if laws.is_isolated(result) { laws.keeps_angular_momentum(@astronaut, old @astronaut) }
+
+  // If she isn't home, the game goes on until she's out of bounds or out of air.
+  claim if old @ending is none and @ending != :home {
+    (x, y) = (@astronaut.body.position.x, @astronaut.body.position.y)
+    (@ending == :drifted_away) == is_out_of_bounds(x, y)
+      and (@ending is none)
+        == (not is_out_of_bounds(x, y) and @ticks < @setup.air_seconds * ticks_per_second)
+  }
+
+  // The page gives out stars when it hears that she's home.
+  claim result.has(:ended(:home)) == (old @ending is none and @ending == :home)
 
   if @ending is not none { return [] }
   lock = @setup.airlock

@@ -1,4 +1,5 @@
 import vectors { vec2 }
+import ./body
 
 // She floats between a wall on her left and the airlock on her right.
 pub const corridor = Setup {

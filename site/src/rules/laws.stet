@@ -1,6 +1,7 @@
-// What a tick may do to the astronaut and her tools. This is only for claims, and never runs.
-import ./astronaut { Astronaut, Item, accounts_for }
-import ./body { Body, angular_momentum, next_position }
+// What a throw or a tick may do to the astronaut and her tools. This is only for claims, and never
+// runs.
+import ./astronaut { Astronaut, Item, accounts_for, differ_only_at }
+import ./body { Body, add_up_to, angular_momentum, next_position }
 import ./event { Event }
 import ./station { Part, has_moved, is_out_of_bounds }
 import ./units { is_no_longer_than, meter }
@@ -30,6 +31,14 @@ pub spec fn have_same_momentum(one: Astronaut, other: Astronaut) -> Bool {
 
 pub spec fn have_same_motion(one: Astronaut, other: Astronaut) -> Bool {
   have_same_momentum(one, other) and total(one, angular_momentum) == total(other, angular_momentum)
+}
+
+// That one tool has left the bag, and it and she have between them just the motion that she had.
+pub spec fn has_thrown(now: Astronaut, before: Astronaut, slot: Int) -> Bool {
+  differ_only_at(now.items, before.items, slot)
+    and before.has_in_bag(slot)
+    and now.items[slot].place is :flying(flight)
+    and add_up_to(now.body, flight, before.body)
 }
 
 // In a tick, everything first moves by itself, and then she catches what she can.

@@ -1,12 +1,15 @@
 // A game as it's played: time stands still while the player aims, and a throw can be taken back.
 import ./aim { Aim, Tool }
+import ./astronaut { accounts_for }
 import ./event { Event }
 import ./game { Game, Setup, Throw }
+import ./laws
 import ./missions { Cue, Mission }
 import ./units { degrees_of, ticks_per_second }
 
 // The game as it was just before a throw, and that throw.
 type Checkpoint { game: Game, plan: Throw, cues: List<Cue> }
+  claim @game.ending is none and @game.astronaut.has_in_bag(@plan.slot)
 
 pub type Session {
   pub readonly game: Game,
@@ -23,6 +26,13 @@ pub type Session {
   claim if @is_aiming {
     @game.ending is none and @game.astronaut.has_in_bag(@plan.slot)
   }
+
+// The game, the throws that can be undone and whether it earns stars are all as they were.
+spec fn is_same_run(now: Session, before: Session) -> Bool {
+  identical(now.game, before.game)
+    and identical(now.history, before.history)
+    and now.is_guided == before.is_guided
+}
 
 // The first aim is the obvious one, straight away from the handle.
 pub fn Session.new(setup: Setup) -> Session {
@@ -44,6 +54,8 @@ pub fn Session.guided(mission: Mission) -> Session {
 }
 
 fn Session.follow_cue(edit self) {
+  claim is_same_run(self, old self)
+
   cue = @cues.first() else return
   if cue.tick < @game.ticks {
     @cues.clear()
@@ -64,6 +76,8 @@ pub fn Session.can_aim(self) -> Bool { @game.setup.tools.size.any_below(slot => 
 
 // Stops time to aim this tool, if it can be thrown.
 pub fn Session.choose(edit self, slot: Int) {
+  claim is_same_run(self, old self)
+
   if not @can_throw(slot) { return }
   @plan.slot = slot
   @is_aiming = true
@@ -71,6 +85,8 @@ pub fn Session.choose(edit self, slot: Int) {
 
 // Aims the next tool that's in the bag, going round to the first after the last.
 pub fn Session.choose_next(edit self) {
+  claim is_same_run(self, old self)
+
   count = @game.setup.tools.size
   for step in 1..=count {
     slot = (@plan.slot + step) % count
@@ -80,18 +96,37 @@ pub fn Session.choose_next(edit self) {
 
 // Aims the tool that was last chosen, or else the next that's in the bag.
 pub fn Session.start_aiming(edit self) {
+  claim is_same_run(self, old self)
+
   @choose(@plan.slot)
   if not @is_aiming { @choose_next() }
 }
 
-pub fn Session.stop_aiming(edit self) { @is_aiming = false }
+pub fn Session.stop_aiming(edit self) {
+  claim is_same_run(self, old self)
+
+  @is_aiming = false
+}
 
 pub fn Session.set_aim(edit self, wanted: Aim) {
+  claim is_same_run(self, old self)
+
   @start_aiming()
   if @is_aiming { @plan.aim = wanted }
 }
 
 pub fn Session.throw(edit self) -> Event? {
+  claim (result is not none) == old @is_aiming and @is_guided == old @is_guided
+  claim if result is none {
+    identical(self, old self)
+  } else {
+    laws.has_thrown(@game.astronaut, old @game.astronaut, old @plan.slot)
+      and identical(
+        @history,
+        old @history + [Checkpoint { game: old @game, plan: old @plan, cues: old @cues }],
+      )
+  }
+
   if not @is_aiming { return none }
   @history.push(Checkpoint { game: @game, plan: @plan, cues: @cues })
   is_on_cue = @cues.first() == Cue { tick: @game.ticks, throw: @plan }
@@ -103,6 +138,16 @@ pub fn Session.throw(edit self) -> Event? {
 
 // Goes back to the moment of the last throw, with that throw aimed and ready to adjust.
 pub fn Session.undo(edit self) {
+  claim @is_guided == old @is_guided
+  claim if (old @history).last() is some(last) {
+    identical(@game, last.game)
+      and @plan == last.plan
+      and @is_aiming
+      and identical(old @history, @history + [last])
+  } else {
+    identical(self, old self)
+  }
+
   checkpoint = @history.pop() else return
   @is_aiming = false
   @game = checkpoint.game
@@ -113,6 +158,10 @@ pub fn Session.undo(edit self) {
 
 pub fn Session.advance(edit self, seconds: F64) -> List<Event> {
   claim if old @is_aiming { identical(self, old self) }
+  claim identical(@history, old @history) and @is_guided == old @is_guided
+  claim accounts_for(@game.astronaut.items, old @game.astronaut.items)
+  claim laws.keeps_motion(@game.astronaut, old @game.astronaut, result)
+  claim result.has(:ended(:home)) == (old @game.ending is none and @game.ending == :home)
 
   var events = List<Event>()
   if @is_aiming { return events }
