@@ -1,0 +1,147 @@
+// Random play in the real missions, checked against physics that's worked out afresh in floats.
+// This covers the geometry that the claims leave out.
+import vectors { vec2 }
+import ./aim { Aim }
+import ./forecast { Forecast }
+import ./game { Game, Throw }
+import ./missions { missions }
+import ./units { Point }
+
+type MissionIndex = Int where 0 <= it < 8
+type Slot = Int where 0 <= it <= 3
+type Turn { slot: Slot, aim: Aim, pause: u8 }
+type Turns = List<Turn> where it.size <= 8
+
+expect missions.size == 8
+
+// Calls `check` after every tick, and returns the game as it's left.
+fn play(index: MissionIndex, turns: [Turn], check: fn(Game, [Event])) -> Game {
+  var game = Game(missions[index].setup)
+  for turn in turns {
+    _ = game.throw(Throw { slot: turn.slot, aim: turn.aim })
+    for _ in 0..3 * Int(turn.pause) {
+      if game.ending is not none { return game }
+      events = game.step()
+      check(game, events)
+    }
+  }
+
+  game
+}
+
+// How far a point is outside the station. It's negative inside.
+fn clearance(parts: [Part], point: Point) -> F64 {
+  parts.map(part => distance_from_axis(part, point) - part.radius).min() else panic("no station")
+}
+
+fn distance_from_axis(part: Part, point: Point) -> F64 {
+  axis = part.to - part.from
+  if (point - part.from).dot(axis) <= 0.0 { return (point - part.from).length() }
+  if (point - part.to).dot(axis) >= 0.0 { return (point - part.to).length() }
+  axis.cross(point - part.from).abs() / axis.length()
+}
+
+test "nothing gets inside the station, or bounces off anything else" (
+  index: MissionIndex,
+  turns: Turns,
+) {
+  _ = play(index, turns, (game, events) => {
+    parts = game.setup.parts
+    expect clearance(parts, game.astronaut.body.center()) > 0.3
+    for item in game.astronaut.items {
+      if item.place is :flying(flight) { expect clearance(parts, flight.center()) > 0.0 }
+    }
+
+    for event in events {
+      if event is :bumped(point) | :tool_bounced(_, point) {
+        expect parts.any(part => clearance([part], point).abs() < 0.0001)
+      }
+    }
+  })
+}
+
+fn direction_of(degrees: F64) -> Point {
+  vec2(degrees.to_radians().cos(), degrees.to_radians().sin())
+}
+
+test "the gauges read her true speed, and the true angle between her lamp and the handle" (
+  index: MissionIndex,
+  turns: Turns,
+) {
+  _ = play(index, turns, (game, _) => {
+    her = game.astronaut.body
+    to_handle = game.setup.airlock.handle - her.center()
+    lamp = direction_of(her.degrees())
+    angle = lamp.cross(to_handle).atan2(lamp.dot(to_handle)).abs().to_degrees()
+
+    // Both are rounded up to a whole number.
+    expect -0.00001 < F64(game.reading().degrees_off) - angle < 1.00001
+    expect -0.00001 < F64(game.reading().speed) - 100.0 * her.velocity().length() < 1.00001
+  })
+}
+
+// In radians a second.
+fn turn_rate(body: Body) -> F64 { (F64(body.turn_rate()) / 1e6).to_radians() }
+
+test "at any point in a game, a throw slides and turns her as much as physics says" (
+  index: MissionIndex,
+  turns: Turns,
+  slot: Slot,
+  aim: Aim,
+) {
+  var game = play(index, turns, (_, _) => {})
+  before = copy game.astronaut.body
+  if not game.throw(Throw { slot, aim }) { return }
+  (her, item) = (game.astronaut.body, game.astronaut.items[slot])
+  :flying(flight) = item.place else panic("it was just thrown")
+
+  forward = direction_of(F64(aim.direction))
+  push = forward * (item.tool.top_speed * F64(aim.strength) / 100.0)
+  recoil = push * (-F64(flight.mass) / F64(her.mass))
+  expect (flight.velocity() - before.velocity() - push).length() < 0.0001
+  expect (her.velocity() - before.velocity() - recoil).length() < 0.0001
+  expect her.heading == before.heading
+
+  // The tool leaves 0.3 m ahead of where her center was, and their common center doesn't move.
+  hand = forward * 0.3 + direction_of(F64(aim.direction + 90)) * (F64(aim.offset) / 100.0)
+  shift = hand * (-F64(flight.mass) / F64(her.mass))
+  expect (flight.center() - before.center() - hand).length() < 0.0001
+  expect (her.center() - before.center() - shift).length() < 0.0001
+
+  // Her mass turns as if it lay 0.8 m out, and the recoil acts at the tool.
+  turn = (hand - shift).cross(recoil) / (0.8 * 0.8)
+  expect (turn_rate(her) - turn_rate(before) - turn).abs() < 0.001
+}
+
+test "at any point in a game, the forecast shows what then becomes of her and of every tool" (
+  index: MissionIndex,
+  turns: Turns,
+  slot: Slot,
+  aim: Aim,
+) {
+  var game = play(index, turns, (_, _) => {})
+  forecast = Forecast(game, Throw { slot, aim })
+  if not game.throw(Throw { slot, aim }) { return }
+
+  var events = List<Event>()
+  for tick, foreseen in forecast.course {
+    if tick > 0 { events = game.step() }
+    expect game.astronaut.body == foreseen
+    for other, item in game.astronaut.items {
+      if item.place is :flying(flight) {
+        expect forecast.tracks[other].path[tick] == flight.center()
+      }
+    }
+  }
+
+  match forecast.outcome {
+    some(outcome) => expect events.has(outcome)
+    none => expect game.ending is none and forecast.course.size == 20 * 120 + 1
+  }
+
+  // After a refusal, the tools are followed a little longer than she is.
+  if forecast.outcome is not some(:refused(..)) {
+    expect forecast.tracks.map(track => Item { tool: track.tool, place: track.place })
+      == game.astronaut.items
+  }
+}
