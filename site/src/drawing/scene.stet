@@ -28,6 +28,9 @@ pub fn draw_scenery(pen: Pen, setup: Setup, seed: Int) {
 }
 
 pub fn draw_action(pen: Pen, session: Session, forecast: Forecast?, effects: Effects) {
+  // Her beam is drawn for this airlock's limit, and so is the one at the end of her course.
+  claim before draw_beam(_, _, limit, _) { limit == session.game.setup.airlock.facing_limit }
+
   start_picture(pen)
   lock = session.game.setup.airlock
   effects.draw_trail(pen)

@@ -73,6 +73,21 @@ test "her lamp's beam is as wide as the limit on her facing" {
   })
 }
 
+test "the handle is drawn where the airlock has it, and her visor the way that she faces" {
+  set_time_limit(120s)
+  in_every_mission((picture, setup) => {
+    // The handle's bar stands 18 cm out from the hull, and is 40 cm long.
+    (handle, outward) = (setup.airlock.handle, toward(setup.airlock.outward))
+    for side in [-0.17, 0.17] {
+      bar = picture.color("#action", handle + vec2(0.18, side).rotate(outward))
+      expect bar.r > 200 and bar.b < 130 and bar.a == 255
+    }
+
+    visor = setup.start.position + vec2(0.12, -0.42).rotate(toward(setup.start.facing))
+    expect picture.color("#action", visor) == TestColor { r: 233, g: 166, b: 44, a: 255 }
+  })
+}
+
 const outlines = [
   TestColor { r: 217, g: 166, b: 74, a: 255 },
   TestColor { r: 169, g: 182, b: 207, a: 255 },
