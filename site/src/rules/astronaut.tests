@@ -125,3 +125,10 @@ test "two tools that reach her in the same tick are both caught" {
   expect her.step([]) == [:caught(:wrench), :caught(:hammer)]
   expect her.body.velocity() == vec2(-0.4, -0.6)
 }
+
+test "a tool bounces off the hull 0.2 m from its center" {
+  var her = at_rest([:wrench])
+  expect her.throw(0, leftward)
+  while her.step([wall]).is_empty() {}
+  expect her.items[0].place is :flying(flight) and flight.center() == vec2(2.45, 6.0)
+}

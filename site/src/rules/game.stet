@@ -110,5 +110,10 @@ fn Game.ending_reached(self) -> Ending? {
 
 // Getting home earns one star, half of the equipment by mass earns two, and all of it three.
 pub fn stars(kept: Int, total: Int) -> Int {
+  claim 1 <= result <= 3
+  claim if total >= 0 {
+    (result >= 2) == (kept >= total - kept) and (result == 3) == (kept >= total)
+  }
+
   if kept >= total { 3 } else if 2 * kept >= total { 2 } else { 1 }
 }

@@ -33,3 +33,10 @@ test "she starts clear of the station, and the handle is on a module's surface" 
 fn clearance(part: Part, point: units.Point) -> F64 {
   (point - part.nearest_on_axis(point)).length() - part.radius
 }
+
+test "the missions keep the names that players' stars are saved under" {
+  expect missions.map(mission => mission.name) == [
+    "First Push", "About Face", "Hard Brake", "Tumble", "Round the Corner", "Bank Shot",
+    "Short of Breath", "The Long Way Home",
+  ]
+}

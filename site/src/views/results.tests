@@ -49,6 +49,25 @@ test "a tool that's still in flight doesn't count, and a worse run doesn't repla
   expect tab.count(css(".report .earned")) == 2 and tab.count(css("nav .earned")) == 3
 }
 
+test "less than half of the equipment earns one star" {
+  tab = open_game()
+  tab.click("Throw the hammer")
+  wait(6s)
+
+  // These two nearly cancel, and leave her with just the flashlight.
+  for (tool, direction) in [("hammer", "90"), ("wrench", "270")] {
+    tab.click(css("#{tool}"))
+    tab.type("Direction", direction)
+    tab.type("Strength", "10")
+    tab.click("Throw the {tool}")
+  }
+
+  wait(3s)
+  expect report(tab)
+    == ["Home", "She brought back 2 of 12 kg, after 3 throws. Half of it earns a second star."]
+  expect tab.count(css("nav .earned")) == 1
+}
+
 test "two tabs that play at the same time keep each other's stars" {
   (one, other) = (open_game(), open_game())
   other.click("2: About Face, 0 stars")
