@@ -53,6 +53,7 @@ fn speed_of(body: Body) -> Int {
   momentum_squared = squared(body.momentum.x) + squared(body.momentum.y)
   var speed = 0
   while squared(speed * centimeter * body.mass) < momentum_squared {
+    // Every speed that has been tried is less than hers.
     invariant speed >= 0 and every slower in 0..speed { not is_no_faster_than(body, slower) }
 
     speed += 1

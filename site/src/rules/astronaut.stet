@@ -179,6 +179,7 @@ fn Astronaut.catch_tools(edit self) -> List<Event> {
   spec first = @items.find_where(item => laws.is_catchable(item, @body))
   var events = List<Event>()
   for slot in 0..@items.size {
+    // Each catch conserves motion, so any number of them do.
     invariant laws.have_same_motion(self, old self)
     invariant every later in slot..@items.size { @items[later] == (old @items)[later] }
     invariant if first is some(caught) and caught < slot {

@@ -7,9 +7,10 @@ proof fn rounding_turns_little(x: Int, y: Int, divisor: Int) {
 
   spec turn = (x / divisor) * y - (y / divisor) * x
   prove turn * divisor == (y % divisor) * x - (x % divisor) * y
+
+  // Only the remainders turn it, and each is less than the divisor.
   prove ((y % divisor) * x).abs() <= divisor * x.abs()
-  prove ((x % divisor) * y).abs() <= divisor * y.abs()
-  prove turn.abs() * divisor <= (x.abs() + y.abs()) * divisor
+    and ((x % divisor) * y).abs() <= divisor * y.abs()
 }
 
 proof fn drift_turns_little(now: Body, before: Body) {

@@ -1,17 +1,9 @@
 // Why a reflection keeps its length, even though it's rounded.
 part of units
 
-proof fn scaling_keeps_order(x: Int, y: Int, length: Int, scale: Int) {
-  require scale > 0
-  claim is_no_longer_than(x, y, length) == is_no_longer_than(x * scale, y * scale, length * scale)
-}
-
 proof fn square_grows_little(x: Int, moved: Int, length: Int, step: Int) {
   require -length <= x <= length, -step <= moved - x <= step
   claim moved * moved <= x * x + 2 * length * step + step * step
-
-  prove x * (moved - x) <= length * step
-  prove (moved - x) * (moved - x) <= step * step
 }
 
 proof fn nudge_adds_little(x: Int, y: Int, new_x: Int, new_y: Int, length: Int, step: Int) {
@@ -36,9 +28,7 @@ proof fn rounding_keeps_length(before: Exact, after: Exact, x: Int, y: Int, scal
       is_no_longer_than(after.x, after.y, length.value + 2)
     }
   } by {
-    scaling_keeps_order(before.x, before.y, length.value, scale)
     nudge_adds_little(x, y, after.x * scale, after.y * scale, length.value * scale, scale)
-    scaling_keeps_order(after.x, after.y, length.value + 2, scale)
   }
 
   prove every length: Length {
@@ -46,8 +36,6 @@ proof fn rounding_keeps_length(before: Exact, after: Exact, x: Int, y: Int, scal
       is_no_longer_than(before.x, before.y, length.value + 2)
     }
   } by {
-    scaling_keeps_order(after.x, after.y, length.value, scale)
     nudge_adds_little(after.x * scale, after.y * scale, x, y, length.value * scale, scale)
-    scaling_keeps_order(before.x, before.y, length.value + 2, scale)
   }
 }
