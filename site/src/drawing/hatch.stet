@@ -7,25 +7,25 @@ import ../words
 import ./pen { Pen, amber, box, disc, faded, glow, green, ink, label, line, placed, ring }
 
 // The middle of the door that she goes in by.
-pub fn doorway(lock: Airlock) -> Point { lock.handle - toward(lock.outward) * 0.95 }
+pub fn doorway(lock: Airlock) -> Point { lock.handle.point() - toward(lock.outward) * 0.95 }
 
 // The ring in which she can take the handle. The hull is drawn over half of it.
 pub fn draw_reach(pen: Pen, lock: Airlock) {
   claim ring.calls.size == 1
   claim before ring(_, center, radius, _, _) {
-    identical(center, lock.handle) and radius == handle_reach
+    identical(center, lock.handle.point()) and radius == handle_reach
   }
 
-  glow(pen, lock.handle, 1.6 * handle_reach, green)
+  glow(pen, lock.handle.point(), 1.6 * handle_reach, green)
   faded(pen, 0.9, () => {
     pen.set_line_dash([0.12, 0.14])
-    ring(pen, lock.handle, handle_reach, 0.04, green)
+    ring(pen, lock.handle.point(), handle_reach, 0.04, green)
   })
 }
 
 // `opening` goes from 0, which is shut, to 1.
 pub fn draw_hatch(pen: Pen, lock: Airlock, opening: F64) {
-  placed(pen, lock.handle, lock.outward, () => {
+  placed(pen, lock.handle.point(), lock.outward, () => {
     door = vec2(-0.95, 0.0)
     box(pen, vec2(-0.9, 0.0), vec2(1.8, 1.9), 0.16, "#273050")
     for stripe in -4..=4 {

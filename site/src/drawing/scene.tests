@@ -35,9 +35,9 @@ test "the green ring is 1.25 m from the handle" {
     rays = List.filled_by(8, step => toward(lock.outward - 70.0 + 20.0 * F64(step)))
 
     // The ring is dashed, and 4 cm wide.
-    expect rays.count(ray => picture.is_green(lock.handle + ray * 1.25)) >= 3
+    expect rays.count(ray => picture.is_green(lock.handle.point() + ray * 1.25)) >= 3
     for meters in [1.21, 1.29] {
-      expect not rays.any(ray => picture.is_green(lock.handle + ray * meters))
+      expect not rays.any(ray => picture.is_green(lock.handle.point() + ray * meters))
     }
   })
 }
@@ -77,7 +77,7 @@ test "the handle is drawn where the airlock has it, and her visor the way that s
   set_time_limit(120s)
   in_every_mission((picture, setup) => {
     // The handle's bar stands 18 cm out from the hull, and is 40 cm long.
-    (handle, outward) = (setup.airlock.handle, toward(setup.airlock.outward))
+    (handle, outward) = (setup.airlock.handle.point(), toward(setup.airlock.outward))
     for side in [-0.17, 0.17] {
       bar = picture.color("#action", handle + vec2(0.18, side).rotate(outward))
       expect bar.r > 200 and bar.b < 130 and bar.a == 255

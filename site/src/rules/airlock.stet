@@ -1,7 +1,7 @@
 // The airlock, and whom it lets in.
 import ./body { Body }
 import ./units {
-  Heading, Point, centimeter, degree, degrees_of, exact, full_turn, heading, is_no_longer_than,
+  Exact, Heading, centimeter, degree, degrees_of, full_turn, heading, is_no_longer_than,
   to_millionths,
 }
 
@@ -10,7 +10,7 @@ pub const handle_reach = 1.25
 const exact_reach: Size = to_millionths(handle_reach)
 
 pub data Airlock {
-  handle: Point,
+  handle: Exact,
   // The way that the hatch faces, in degrees.
   outward: F64,
   // In centimeters a second.
@@ -38,7 +38,7 @@ spec fn are_within(one: Int, other: Int, degrees: Int) -> Bool {
 
 // She's at the handle, and both her speed and her facing are within the limits.
 pub spec fn may_enter(body: Body, lock: Airlock) -> Bool {
-  handle = exact(lock.handle)
+  handle = lock.handle
   is_no_longer_than(body.position.x - handle.x, body.position.y - handle.y, 125 * centimeter)
     and is_no_faster_than(body, lock.speed_limit)
     and are_within(body.heading, lock.bearing_from(body), lock.facing_limit)
@@ -70,11 +70,11 @@ fn degrees_between(one: Heading, other: Heading) -> Int {
 }
 
 pub fn Airlock.bearing_from(self, body: Body) -> Heading {
-  heading(degrees_of(@handle - body.center()))
+  heading(degrees_of(@handle.point() - body.center()))
 }
 
 pub fn Airlock.is_in_reach(self, body: Body) -> Bool {
-  body.position.is_within(exact_reach, exact(@handle))
+  body.position.is_within(exact_reach, @handle)
 }
 
 pub fn Airlock.reading(self, body: Body) -> Reading {

@@ -1,7 +1,12 @@
 import vectors { vec2 }
-import ./units { Exact, exact, toward }
+import ./units { exact, toward }
 
-const lock = Airlock { handle: vec2(10.0, 5.0), outward: 180.0, speed_limit: 50, facing_limit: 20 }
+const lock = Airlock {
+  handle: exact(vec2(10.0, 5.0)),
+  outward: 180.0,
+  speed_limit: 50,
+  facing_limit: 20,
+}
 
 // She's a meter to the left of the handle, facing it, at exactly the speed limit.
 const arriving = Body {
@@ -37,7 +42,7 @@ test "she has to be within reach of the handle" {
 
 test "from any side, she has to face the handle and not have her back to it" (degrees: u16) {
   facing = F64(degrees)
-  position = exact(lock.handle - toward(facing))
+  position = exact(lock.handle.point() - toward(facing))
   expect lock.accepts(Body { mass: 60, position, heading: heading(facing) })
   expect not lock.accepts(Body {
     mass: 60,

@@ -1,5 +1,6 @@
 import vectors { vec2 }
 import ./body
+import ./units { exact }
 
 // She floats between a wall on her left and the airlock on her right.
 pub const corridor = Setup {
@@ -7,7 +8,12 @@ pub const corridor = Setup {
     Part(:truss, (2.0, 2.0), (2.0, 10.0), 0.25),
     Part(:module, (11.0, 2.0), (11.0, 10.0), 1.0),
   ],
-  airlock: Airlock { handle: vec2(10.0, 6.0), outward: 180.0, speed_limit: 70, facing_limit: 20 },
+  airlock: Airlock {
+    handle: exact(vec2(10.0, 6.0)),
+    outward: 180.0,
+    speed_limit: 70,
+    facing_limit: 20,
+  },
   start: Start { position: vec2(6.0, 6.0), facing: 0.0 },
   tools: [:wrench, :battery],
   air_seconds: 30,

@@ -70,7 +70,7 @@ test "the gauges read her true speed, and the true angle between her lamp and th
 ) {
   _ = play(index, turns, (game, _) => {
     her = game.astronaut.body
-    to_handle = game.setup.airlock.handle - her.center()
+    to_handle = game.setup.airlock.handle.point() - her.center()
     lamp = direction_of(her.degrees())
     angle = lamp.cross(to_handle).atan2(lamp.dot(to_handle)).abs().to_degrees()
 

@@ -5,7 +5,7 @@ import ./airlock { Airlock }
 import ./astronaut { Start }
 import ./game { Setup, Throw }
 import ./station { Part }
-import ./units { ticks_per_second }
+import ./units { exact, ticks_per_second }
 
 // A throw, and when to make it.
 pub data Cue { tick: Int, throw: Throw }
@@ -50,7 +50,12 @@ const first_push = Mission {
       Part(:module, (15.0, 8.2), (20.0, 8.2), 0.85),
       Part(:module, (15.0, 1.9), (15.0, 9.2), 1.3),
     ],
-    airlock: Airlock { handle: vec2(13.7, 6.0), outward: 180.0, speed_limit: 90, facing_limit: 35 },
+    airlock: Airlock {
+      handle: exact(vec2(13.7, 6.0)),
+      outward: 180.0,
+      speed_limit: 90,
+      facing_limit: 35,
+    },
     start: Start { position: vec2(7.0, 6.0), facing: 0.0 },
     tools: [:hammer, :wrench, :flashlight],
     air_seconds: 60,
@@ -71,7 +76,12 @@ const about_face = Mission {
       Part(:module, (-2.0, 4.0), (2.8, 4.0), 0.85),
       Part(:module, (2.8, 1.7), (2.8, 10.0), 1.3),
     ],
-    airlock: Airlock { handle: vec2(4.1, 7.5), outward: 0.0, speed_limit: 80, facing_limit: 30 },
+    airlock: Airlock {
+      handle: exact(vec2(4.1, 7.5)),
+      outward: 0.0,
+      speed_limit: 80,
+      facing_limit: 30,
+    },
     start: Start { position: vec2(11.0, 5.0), facing: -20.0 },
     tools: [:wrench, :hammer, :flashlight],
     air_seconds: 60,
@@ -89,7 +99,12 @@ const hard_brake = Mission {
       Part(:panel, (10.0, 9.8), (16.0, 9.8), 0.45),
       Part(:module, (16.0, -2.0), (16.0, 14.0), 1.3),
     ],
-    airlock: Airlock { handle: vec2(14.7, 6.0), outward: 180.0, speed_limit: 60, facing_limit: 30 },
+    airlock: Airlock {
+      handle: exact(vec2(14.7, 6.0)),
+      outward: 180.0,
+      speed_limit: 60,
+      facing_limit: 30,
+    },
     start: Start {
       position: vec2(5.0, 6.0),
       facing: 25.0,
@@ -113,7 +128,12 @@ const tumble = Mission {
       Part(:tank, (16.6, 4.8), (16.6, 6.2), 0.7),
       Part(:module, (7.0, 10.4), (20.0, 10.4), 1.3),
     ],
-    airlock: Airlock { handle: vec2(10.5, 9.1), outward: 270.0, speed_limit: 85, facing_limit: 25 },
+    airlock: Airlock {
+      handle: exact(vec2(10.5, 9.1)),
+      outward: 270.0,
+      speed_limit: 85,
+      facing_limit: 25,
+    },
     start: Start {
       position: vec2(3.0, 4.0),
       facing: 200.0,
@@ -141,7 +161,12 @@ const round_the_corner = Mission {
       Part(:tank, (5.0, 10.8), (5.0, 10.8), 0.8),
       Part(:module, (11.0, 10.8), (20.0, 10.8), 1.3),
     ],
-    airlock: Airlock { handle: vec2(14.4, 9.5), outward: 270.0, speed_limit: 90, facing_limit: 25 },
+    airlock: Airlock {
+      handle: exact(vec2(14.4, 9.5)),
+      outward: 270.0,
+      speed_limit: 90,
+      facing_limit: 25,
+    },
     start: Start { position: vec2(4.4, 3.1), facing: 0.0 },
     tools: [:hammer, :drill, :wrench],
     air_seconds: 50,
@@ -162,7 +187,7 @@ const bank_shot = Mission {
       Part(:module, (16.2, 1.6), (16.2, 14.0), 1.3),
     ],
     airlock: Airlock {
-      handle: vec2(14.9, 8.0),
+      handle: exact(vec2(14.9, 8.0)),
       outward: 180.0,
       speed_limit: 100,
       facing_limit: 20,
@@ -185,7 +210,12 @@ const short_of_breath = Mission {
       Part(:tank, (7.6, 10.6), (10.4, 10.6), 0.7),
       Part(:module, (1.8, -2.0), (1.8, 10.2), 1.3),
     ],
-    airlock: Airlock { handle: vec2(3.1, 5.6), outward: 0.0, speed_limit: 45, facing_limit: 20 },
+    airlock: Airlock {
+      handle: exact(vec2(3.1, 5.6)),
+      outward: 0.0,
+      speed_limit: 45,
+      facing_limit: 20,
+    },
     start: Start { position: vec2(14.4, 5.6), facing: 270.0 },
     tools: [:battery, :drill, :wrench],
     air_seconds: 12,
@@ -208,7 +238,12 @@ const long_way_home = Mission {
       Part(:tank, (10.8, 4.4), (10.8, 5.4), 0.7),
       Part(:module, (16.7, -2.0), (16.7, 14.0), 1.3),
     ],
-    airlock: Airlock { handle: vec2(15.4, 4.6), outward: 180.0, speed_limit: 60, facing_limit: 15 },
+    airlock: Airlock {
+      handle: exact(vec2(15.4, 4.6)),
+      outward: 180.0,
+      speed_limit: 60,
+      facing_limit: 15,
+    },
     start: Start { position: vec2(2.8, 8.6), facing: 0.0 },
     tools: [:drill, :battery, :hammer, :wrench],
     air_seconds: 75,

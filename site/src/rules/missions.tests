@@ -26,7 +26,7 @@ test "she starts clear of the station, and the handle is on a module's surface" 
   setup = each(missions).setup
   expect setup.parts.all(part => clearance(part, setup.start.position) > astronaut.radius)
   expect setup.parts.any(
-    part => part.material == :module and clearance(part, setup.airlock.handle).abs() < 0.001
+    part => part.material == :module and clearance(part, setup.airlock.handle.point()).abs() < 0.001
   )
 }
 

@@ -36,7 +36,7 @@ spec fn is_same_run(now: Session, before: Session) -> Bool {
 
 // The first aim is the obvious one, straight away from the handle.
 pub fn Session.new(setup: Setup) -> Session {
-  direction = aim.nearest_direction(degrees_of(setup.start.position - setup.airlock.handle))
+  direction = aim.nearest_direction(degrees_of(setup.start.position - setup.airlock.handle.point()))
   var session = Session {
     game: Game(setup),
     plan: Throw { slot: 0, aim: Aim { direction, strength: 50 } },

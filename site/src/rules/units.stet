@@ -33,10 +33,8 @@ pub fn Exact.is_within(self, length: Size, of: Exact) -> Bool {
   claim result == is_no_longer_than(@x - of.x, @y - of.y, length)
 
   // Ruling out what's far away first keeps the squares small.
-  gap = @minus(of)
-  gap.x.abs() <= length
-    and gap.y.abs() <= length
-    and gap.x * gap.x + gap.y * gap.y <= length * length
+  (x, y) = (@x - of.x, @y - of.y)
+  -length <= x <= length and -length <= y <= length and x * x + y * y <= length * length
 }
 
 // Their lengths differ by `slack` at most. Comparing each with every length avoids a square root.
