@@ -15,13 +15,13 @@ Getting home earns a star, half of the equipment by mass earns two, and all of i
 
 ## The rules, and what's proved
 
-The proofs cover calls that return, and freedom from panics isn't proved. The rules count in whole millionths, and the claims about them reach up to `Game.throw` and `Game.step`, which are the page's only ways to change a game. rules/laws.stet says what a throw or a tick may do.
+The proofs cover calls that return, and freedom from panics isn't proved. The rules count in whole millionths, and the claims about them reach up to `Game.throw` and `Game.step`, which are the page's only ways to move a game on. rules/laws.stet says what a throw or a tick may do.
 
 **Every throw and catch conserves momentum and spin.** It's proved that she and her tools have exactly the same mass, momentum and angular momentum after a throw or a catch as before it, even in a tick with a bounce or several catches. The size and direction of the recoil are only tested.
 
 **Nothing but a throw, a catch or a bounce changes her motion.** It's proved that she and each tool in flight slide and turn as their momentum and spin say, to the millionth in each tick. A bounce keeps all of the spin, and all of the momentum's size but a few millionths of a kg m/s for each part of the station. When a bounce happens, where it leaves things and which way it sends them are worked out in floats, and are only tested, up to 40 m/s. Above about 55 m/s, a tool could cross a truss within one tick.
 
-**She catches a tool that comes toward her within a meter.** It's proved that in each tick she catches one if and only if there's such a tool. If there are two, she takes the first in the bag's order, and the other is judged from where that leaves her.
+**She catches a tool that comes toward her within a meter.** It's proved that in each tick she catches one if and only if there's such a tool, starting with the first in the bag's order. Any other is judged from where that catch leaves her, and that she goes on to try for it in the same tick is only tested.
 
 **Each tool is in the bag, in flight or lost.** It's proved that each tool she set out with always has exactly one of those places, and that her mass counts just those in the bag. Until the game ends, a tool can be thrown if and only if it's in the bag. As time passes, none falls out of the bag and none that's lost comes back. One in flight is lost exactly when it drifts more than 0.8 m beyond the picture.
 
