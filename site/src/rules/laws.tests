@@ -1,7 +1,7 @@
 // Random play in the real missions, checked against physics that's worked out afresh in floats.
 // This covers the geometry that the claims leave out.
 import vectors { vec2 }
-import ./aim { Aim }
+import ./aim { Aim, Direction, Offset, Strength }
 import ./forecast { Forecast }
 import ./game { Game, Throw }
 import ./missions { missions }
@@ -58,6 +58,34 @@ test "nothing gets inside the station, or bounces off anything else" (
       }
     }
   })
+}
+
+// Each row has a tick, a slot, a direction, a strength and an offset. Every throw is made in the
+// tick of the last catch, and leaves her just not moving toward the truss that she's beside.
+const juggling: List<(Int, Slot, Direction, Strength, Offset)> = [
+  (0, 2, 337, 67, 0), (808, 2, 91, 11, 0), (828, 1, 167, 95, 40), (868, 1, 35, 36, -40),
+  (897, 1, 41, 48, -40), (912, 1, 35, 45, -40), (928, 2, 29, 70, -40), (939, 1, 19, 99, -40),
+  (961, 1, 163, 68, 40), (991, 1, 164, 69, 40), (1016, 1, 169, 99, 40), (1044, 1, 12, 99, -40),
+  (1067, 3, 37, 50, 40),
+]
+
+test "juggling beside a truss doesn't work her into it, or put a tool through it" {
+  var game = Game(missions[7].setup)
+  for (tick, slot, direction, strength, offset) in juggling {
+    while game.ticks < tick { _ = game.step() }
+    _ = game.throw(Throw { slot, aim: Aim { direction, strength, offset } })
+  }
+
+  // The truss runs along the bottom of the picture, and its top is at 11.12 m.
+  her = game.astronaut.body.center()
+  for _ in 0..30 {
+    _ = game.step()
+    for item in game.astronaut.items {
+      if item.place is :flying(flight) { expect flight.center().y < 11.12 }
+    }
+  }
+
+  expect clearance(game.setup.parts, her) > 0.3
 }
 
 fn direction_of(degrees: F64) -> Point {
