@@ -2,6 +2,7 @@
 // This covers the geometry that the claims leave out.
 import vectors { vec2 }
 import ./aim { Aim, Direction, Offset, Strength }
+import ./astronaut { Start }
 import ./forecast { Forecast }
 import ./game { Game, Throw }
 import ./missions { missions }
@@ -58,6 +59,37 @@ test "nothing gets inside the station, or bounces off anything else" (
       }
     }
   })
+}
+
+// Long runs of throws can bring her to the hull in ways that random play never finds, so these
+// tests put her there. A Spot is a point in the picture, in centimeters.
+type Spot { x: Int where 0 <= it <= 1800, y: Int where 0 <= it <= 1200 }
+type Centimeters = Int where 0 <= it <= 70
+
+// The point that's `meters` out from the surface nearest to `spot`, unless another part is closer.
+fn beside_hull(parts: [Part], spot: Spot, meters: F64) -> Point? {
+  point = vec2(F64(spot.x), F64(spot.y)) / 100.0
+  part = try parts.min_by(part => clearance([part], point))
+  base = part.nearest_on_axis(point)
+  found = base + (try (point - base).normalize()) * (part.radius + meters)
+  if clearance(parts, found) < meters - 0.001 { none } else { found }
+}
+
+test "whichever way she's moving, a tick never leaves her deep in the hull" (
+  index: MissionIndex,
+  spot: Spot,
+  depth: Centimeters,
+  course: Direction,
+  speed: u8,
+) {
+  parts = missions[index].setup.parts
+  position = beside_hull(parts, spot, 0.7 - F64(depth) / 100.0) else return
+  velocity = direction_of(F64(course)) * (F64(speed) / 100.0)
+  var her = Astronaut(Start { position, facing: 0.0, velocity }, [])
+  _ = her.step(parts)
+
+  // Her arm is 0.5 m long, so from here it can't reach into the hull.
+  expect clearance(parts, her.body.center()) > 0.5
 }
 
 // Each row has a tick, a slot, a direction, a strength and an offset. Every throw is made in the
