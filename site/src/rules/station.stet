@@ -11,6 +11,10 @@ pub const field_height = 12.0
 const margin = 80 * centimeter
 const far_corner = exact(vec2(field_width, field_height))
 
+// A throw beside the hull shifts her up to 0.1 m into it, which isn't a bounce if she's leaving.
+// Anything that's deeper than this many meters is put back, so that such shifts can't add up.
+const deepest_overlap = 0.12
+
 pub type Material = module | panel | truss | tank
 
 // Every part is a capsule: all the points within `radius` of the line between two ends.
@@ -36,13 +40,15 @@ fn Part.deflect(self, edit body: Body, radius: F64) -> Point? {
 
   nearest = @nearest_on_axis(body.center())
   gap = body.center() - nearest
-  if gap.length() >= @radius + radius { return none }
+  overlap = @radius + radius - gap.length()
+  if overlap <= 0.0 { return none }
 
   outward = try gap.normalize()
-  if body.momentum.dot(exact(outward)) >= 0 { return none }
+  is_closing = body.momentum.dot(exact(outward)) < 0
+  if not is_closing and overlap <= deepest_overlap { return none }
 
   body.position = exact(nearest + outward * (@radius + radius))
-  body.momentum = body.momentum.reflected(exact(outward))
+  if is_closing { body.momentum = body.momentum.reflected(exact(outward)) }
   nearest + outward * @radius
 }
 

@@ -20,6 +20,13 @@ test "a body that's already leaving isn't bounced back in, or moved" {
   expect body.center() == vec2(9.6, 5.0)
 }
 
+test "a body that's leaving from deep in a wall is put back on it, and goes on its way" {
+  var body = moving(vec2(9.63, 5.0), vec2(-3.0, 1.0))
+  expect bounce(edit body, 0.25, [wall]) == vec2(9.75, 5.0)
+  expect body.velocity() == vec2(-3.0, 1.0)
+  expect body.center() == vec2(9.5, 5.0)
+}
+
 test "a body passes beyond the end of a wall" {
   var body = moving(vec2(9.9, 10.6), vec2(3.0, 0.0))
   expect bounce(edit body, 0.25, [wall]) is none
