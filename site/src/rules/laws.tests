@@ -120,6 +120,20 @@ test "juggling beside a truss doesn't work her into it, or put a tool through it
   expect clearance(game.setup.parts, her) > 0.3
 }
 
+test "a tool thrown at a truss as she races toward it doesn't go through" {
+  setup = missions[7].setup
+  start = Start { position: vec2(7.893, 10.4), facing: 0.0, velocity: vec2(2.08, 33.68) }
+  var her = Astronaut(start, setup.tools)
+  expect her.throw(1, Aim { direction: 301, strength: 100, offset: -40 })
+  expect her.throw(3, Aim { direction: 330, strength: 100, offset: -40 })
+  expect her.throw(0, Aim { direction: 239, strength: 10, offset: 40 })
+  expect her.throw(2, Aim { direction: 47, strength: 100, offset: 40 })
+  for _ in 0..10 {
+    _ = her.step(setup.parts)
+    if her.items[2].place is :flying(flight) { expect flight.center().y < 11.12 }
+  }
+}
+
 fn direction_of(degrees: F64) -> Point {
   vec2(degrees.to_radians().cos(), degrees.to_radians().sin())
 }
