@@ -4,7 +4,7 @@ import vectors { vec2 }
 import ./aim { Aim, Direction, Offset, Strength }
 import ./astronaut { Start }
 import ./forecast { Forecast }
-import ./game { Game, Throw }
+import ./game { Game, Setup, Throw }
 import ./missions { missions }
 import ./units { Point }
 
@@ -90,6 +90,52 @@ test "whichever way she's moving, a tick never leaves her deep in the hull" (
 
   // Her arm is 0.5 m long, so from here it can't reach into the hull.
   expect clearance(parts, her.body.center()) > 0.5
+}
+
+type Gap = Int where 45 <= it <= 120
+type Speed = Int where 0 <= it <= 100
+
+// The line between two points passes through the middle of this part.
+fn crosses(part: Part, from: Point, to: Point) -> Bool {
+  (axis, way) = (part.to - part.from, to - from)
+  axis.cross(from - part.from) * axis.cross(to - part.from) < 0.0
+    and way.cross(part.from - from) * way.cross(part.to - from) < 0.0
+}
+
+// Her center, and then that of the tool in each slot. A tool that's in the bag is where she is.
+fn centers(her: Astronaut) -> List<Point?> {
+  [some(her.body.center())] + her.items.map(item => match item.place {
+    :bag => some(her.body.center())
+    :flying(flight) => some(flight.center())
+    :lost => none
+  })
+}
+
+// A search for ways to speed her up got her to 37 m/s before her air ran low.
+test "at any speed, whatever she throws beside the hull, nothing gets into it or through it" (
+  index: MissionIndex,
+  spot: Spot,
+  gap: Gap,
+  course: Direction,
+  speed: Speed,
+  aims: [Aim; 4],
+) {
+  Setup { parts, tools, .. } = missions[index].setup
+  position = beside_hull(parts, spot, F64(gap) / 100.0) else return
+  velocity = direction_of(F64(course)) * F64(speed)
+  var her = Astronaut(Start { position, facing: 0.0, velocity }, tools)
+  var before = centers(her)
+  for slot in 0..tools.size { expect her.throw(slot, aims[slot]) }
+
+  for _ in 0..30 {
+    _ = her.step(parts)
+    for which, center in centers(her) {
+      (some(from), some(to)) = (before[which], center) else continue
+      expect clearance(parts, to) > 0.0 and not parts.any(part => crosses(part, from, to))
+    }
+
+    before = centers(her)
+  }
 }
 
 // Each row has a tick, a slot, a direction, a strength and an offset. Every throw is made in the
