@@ -3,7 +3,7 @@ import ./aim { Aim, Tool }
 import ./body { Body, add_up_to }
 import ./event { Event }
 import ./laws
-import ./station { Part, bounce, is_beyond_reach }
+import ./station { Part, bounce_on_way, is_beyond_reach }
 import ./units { Point, exact, heading, meter }
 
 pub const suited_mass = 60
@@ -139,7 +139,7 @@ fn Astronaut.fly_tool(edit self, slot: Int, parts: [Part]) -> Event? {
     return :lost(tool)
   }
 
-  touched = bounce(edit flight, tool_radius, parts)
+  touched = bounce_on_way(edit flight, before.position, tool_radius, parts)
   @items[slot].place = :flying(flight)
   :tool_bounced(tool, try touched)
 }
@@ -150,8 +150,9 @@ fn Astronaut.coast(edit self, parts: [Part]) -> List<Event> {
   claim every event in result { event is :bumped(_) | :tool_bounced(..) | :lost(_) }
 
   var events = List<Event>()
+  start = @body.position
   @body.drift()
-  if bounce(edit @body, radius, parts) is some(point) { events.push(:bumped(point)) }
+  if bounce_on_way(edit @body, start, radius, parts) is some(point) { events.push(:bumped(point)) }
   for slot in 0..@items.size {
     invariant every done in 0..slot {
       laws.has_flown(

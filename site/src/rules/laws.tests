@@ -166,7 +166,7 @@ test "juggling beside a truss doesn't work her into it, or put a tool through it
   expect clearance(game.setup.parts, her) > 0.3
 }
 
-test "a tool thrown at a truss as she races toward it doesn't go through" {
+test "a tool thrown at a truss as she races toward it bounces back to her" {
   setup = missions[7].setup
   start = Start { position: vec2(7.893, 10.4), facing: 0.0, velocity: vec2(2.08, 33.68) }
   var her = Astronaut(start, setup.tools)
@@ -174,10 +174,21 @@ test "a tool thrown at a truss as she races toward it doesn't go through" {
   expect her.throw(3, Aim { direction: 330, strength: 100, offset: -40 })
   expect her.throw(0, Aim { direction: 239, strength: 10, offset: 40 })
   expect her.throw(2, Aim { direction: 47, strength: 100, offset: 40 })
-  for _ in 0..10 {
-    _ = her.step(setup.parts)
-    if her.items[2].place is :flying(flight) { expect flight.center().y < 11.12 }
+  for _ in 0..10 { _ = her.step(setup.parts) }
+  expect her.has_in_bag(2)
+}
+
+test "the last of four tools, which leaves her hand deep in a truss, still bounces back" {
+  setup = missions[7].setup
+  start = Start { position: vec2(7.9, 10.67), facing: 0.0, velocity: vec2(0.0, F64(each(0..30))) }
+  var her = Astronaut(start, setup.tools)
+  for slot in [1, 0, 2] {
+    expect her.throw(slot, Aim { direction: 217, strength: 10, offset: 40 })
   }
+
+  expect her.throw(3, Aim { direction: 37, strength: 100, offset: 40 })
+  _ = her.step(setup.parts)
+  expect her.has_in_bag(3)
 }
 
 fn direction_of(degrees: F64) -> Point {

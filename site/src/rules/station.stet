@@ -1,7 +1,7 @@
 // The parts of the station, and how things bounce off them.
 import vectors { vec2 }
 import ./body { Body, has_drifted, next_heading }
-import ./units { Exact, Point, are_as_long, centimeter, exact }
+import ./units { Exact, Point, are_as_long, centimeter, exact, to_millionths }
 
 // The patch of space that the player sees, in meters.
 pub const field_width = 18.0
@@ -11,9 +11,15 @@ pub const field_height = 12.0
 const margin = 80 * centimeter
 const far_corner = exact(vec2(field_width, field_height))
 
+// Rounding can leave a body that has bounced up to this many meters into the hull.
+const least_overlap = 0.000002
+
 // A throw beside the hull shifts her up to 0.1 m into it, which isn't a bounce if she's leaving.
 // Anything that's deeper than this many meters is put back, so that such shifts can't add up.
 const deepest_overlap = 0.12
+
+// How far a body moves between two looks for a bounce. It's less than any body's radius.
+const longest_stride = 15 * centimeter
 
 pub type Material = module | panel | truss | tank
 
@@ -41,7 +47,7 @@ fn Part.deflect(self, edit body: Body, radius: F64) -> Point? {
   nearest = @nearest_on_axis(body.center())
   gap = body.center() - nearest
   overlap = @radius + radius - gap.length()
-  if overlap <= 0.0 { return none }
+  if overlap < least_overlap { return none }
 
   outward = try gap.normalize()
   is_closing = body.momentum.dot(exact(outward)) < 0
@@ -53,7 +59,7 @@ fn Part.deflect(self, edit body: Body, radius: F64) -> Point? {
 }
 
 // Bounces a round body off every part that it has run into, and returns the last place it touched.
-pub fn bounce(edit body: Body, radius: F64, parts: [Part]) -> Point? {
+fn bounce(edit body: Body, radius: F64, parts: [Part]) -> Point? {
   claim body.mass == old body.mass and body.spin == old body.spin
   claim body.heading == old body.heading
   claim are_as_long(body.momentum, old body.momentum, 2 * parts.size)
@@ -67,6 +73,28 @@ pub fn bounce(edit body: Body, radius: F64, parts: [Part]) -> Point? {
   }
 
   touched
+}
+
+// Bounces a body that has just drifted here from `start`, at the first place on its way that it ran
+// into the station. A fast one could be through a part and out again by now.
+pub fn bounce_on_way(edit body: Body, start: Exact, radius: F64, parts: [Part]) -> Point? {
+  claim body.mass == old body.mass and body.spin == old body.spin
+  claim body.heading == old body.heading
+  claim are_as_long(body.momentum, old body.momentum, 2 * parts.size)
+  claim if result is none { body == old body } else { parts.size > 0 }
+
+  way = body.position.minus(start)
+  strides = max(1, to_millionths(way.point().length()).ceil_div(longest_stride))
+
+  // It looks at the start too, since a tool can leave her hand already in the hull.
+  for stride in 0..=strides {
+    var passing = Body { ..body, position: start.plus(way.share(stride, strides)) }
+    touched = bounce(edit passing, radius, parts) else continue
+    body = passing
+    return touched
+  }
+
+  none
 }
 
 // It has moved for one tick. If it met the station, then it has a new direction, but the same spin

@@ -52,13 +52,14 @@ test "a wall at any angle turns back just the part of the motion that's into it"
 }
 
 type Slant = Int where -60 <= it <= 60
-type Speed = Int where 2 <= it <= 40
+type Speed = Int where 2 <= it <= 120
 
 test "nothing passes through a thin wall, or loses speed on it" (slant: Slant, speed: Speed) {
   var body = moving(vec2(8.0, 6.0), toward(F64(slant)) * F64(speed))
   for _ in 0..240 {
+    start = body.position
     body.drift()
-    _ = bounce(edit body, 0.2, [wall])
+    _ = bounce_on_way(edit body, start, 0.2, [wall])
     expect body.center().x <= 9.55
   }
 
