@@ -44,7 +44,7 @@ createServer(({ url }, response) => {
   }
 }).listen(process.env.PORT, "127.0.0.1")
 
-// Chromium takes commands on its fourth pipe and answers on its fifth, and stops when they close.
+// Chromium takes commands on its fourth pipe and answers on its fifth.
 const profile = mkdtempSync(join(tmpdir(), "wiped-canvas-"))
 const flags = [
   "--headless", "--no-sandbox", "--disable-gpu", "--disable-dev-shm-usage",
@@ -79,7 +79,9 @@ async function check() {
 }
 
 const problem = await Promise.race([check(), sleep(120_000, "The page didn't answer.")])
-chromium.kill()
+
+// If it were killed, its helpers would go on writing to the profile as that's removed.
+send("Browser.close")
 await new Promise(resolve => chromium.on("close", resolve))
 rmSync(profile, { recursive: true, force: true, maxRetries: 5 })
 if (problem) console.error(problem)

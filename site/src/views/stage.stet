@@ -14,6 +14,13 @@ fn paint_scenery(canvas: HTMLCanvasElement) {
   scene.draw_scenery(pen, play.mission.setup, play.mission_index)
 }
 
+fn keep_scenery_painted(canvas: HTMLCanvasElement) {
+  paint_scenery(canvas)
+
+  // The browser wipes a canvas when its graphics process restarts.
+  canvas.on_contextrestored(_ => paint_scenery(canvas))
+}
+
 fn animate(canvas: HTMLCanvasElement) {
   pen = canvas.get_context("2d") else return
   var last_frame = await Window.next_frame()
@@ -37,7 +44,7 @@ pub view Stage() {
       width="1800"
       height="1200"
       aria-hidden="true"
-      on.mount={paint_scenery(element)}
+      on.mount={keep_scenery_painted(element)}
     ></canvas>
     <canvas
       id="action"
