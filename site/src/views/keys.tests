@@ -43,6 +43,15 @@ test "Space throws whichever control has the focus, and then moves on to the nex
   expect tab.texts(css("h2")) == ["About Face"] and tab.is_visible("Throw the wrench")
 }
 
+test "a Space that's still held when she gets home doesn't skip the report" {
+  tab = open_game()
+  tab.key_down("space")
+  wait(8s)
+  tab.key_repeat("space")
+  tab.key_up("space")
+  expect tab.texts(css(".report h3")) == ["Home with everything"]
+}
+
 test "a slider that has the focus keeps its arrow keys" {
   tab = open_game()
   tab.press_in("Off center", "right")
