@@ -1,4 +1,4 @@
-import test_tabs { BrowserTab, css, wait }
+import test_tabs { BrowserTab, becomes_true, css, wait }
 import ../helpers { aim_readings, field, open_game, tool_places }
 
 with test_tabs
@@ -43,13 +43,22 @@ test "Space throws whichever control has the focus, and then moves on to the nex
   expect tab.texts(css("h2")) == ["About Face"] and tab.is_visible("Throw the wrench")
 }
 
-test "a Space that's still held when she gets home doesn't skip the report" {
+test "a key that's still held when the game ends doesn't press the report's button" {
+  set_time_limit(120s)
+  (mission, title) = each(("1: First Push", "Home with everything"), ("3: Hard Brake", "Adrift"))
+  key = each("space", "enter")
   tab = open_game()
-  tab.key_down("space")
-  wait(8s)
-  tab.key_repeat("space")
-  tab.key_up("space")
-  expect tab.texts(css(".report h3")) == ["Home with everything"]
+  tab.click("{mission}, 0 stars")
+  tab.click("Fast forward")
+  tab.focus(css("#throw"))
+  tab.key_down(key)
+  expect becomes_true(10s, () => tab.count(css(".report")) == 1)
+  tab.key_repeat(key)
+  tab.key_up(key)
+  expect tab.texts(css(".report h3")) == [title]
+
+  tab.press(key)
+  expect tab.count(css(".report")) == 0
 }
 
 test "a slider that has the focus keeps its arrow keys" {
