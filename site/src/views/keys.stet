@@ -37,6 +37,9 @@ var listener = shortcuts.Listener()
 pub fn press(key: KeyEvent) {
   is_over = play.session.game.ending is not none
 
+  // A Space that's still held from the last throw would press the report's button.
+  if key.repeat and key.key == " " { key.prevent_default() }
+
   // Once the game is over, Space is left to press the report's button.
   available = commands.filter(command => not is_over or command.id is :undo | :restart)
   action = @listener.press(key, available) else return
