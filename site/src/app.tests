@@ -1,5 +1,5 @@
 import test_tabs { css }
-import ./helpers { open_game, pixel }
+import ./helpers { field, open_game, pixel }
 
 with test_tabs
 
@@ -16,6 +16,13 @@ test "the page fits a phone, even with four tools" {
   tab.resize(360, 740)
   tab.click("8: The Long Way Home, 0 stars")
   expect not tab.overflows_horizontally(css("html"))
+}
+
+// A finger on the picture aims, so it can scroll only from somewhere else.
+test "the picture doesn't fill the screen of a phone that's held sideways" {
+  tab = open_game()
+  tab.resize(667, 375)
+  expect tab.bounding_box(field).height < 375.0
 }
 
 test "each mission paints its own station" {
