@@ -19,10 +19,17 @@ test "the page fits a phone, even with four tools" {
 }
 
 // A finger on the picture aims, so it can scroll only from somewhere else.
-test "the picture doesn't fill the screen of a phone that's held sideways" {
+test "in any window, the picture keeps its shape and leaves room to scroll by" {
   tab = open_game()
-  tab.resize(667, 375)
-  expect tab.bounding_box(field).height < 375.0
+  for width in [320, 568, 667, 760, 761, 844, 1280, 2560] {
+    for height in [300, 375, 480, 740, 1440] {
+      tab.resize(width, height)
+      picture = tab.bounding_box(field)
+      expect picture.height <= 0.8 * F64(height) or picture.width <= 0.9 * F64(width)
+      expect picture.height <= F64(height) and (picture.width - 1.5 * picture.height).abs() < 1.0
+      expect picture == tab.bounding_box(css("#scenery")) and picture.width > 280.0
+    }
+  }
 }
 
 test "each mission paints its own station" {
