@@ -21,12 +21,17 @@ pub spec fn angular_momentum(body: Body) -> Int {
   body.spin + body.position.x * body.momentum.y - body.position.y * body.momentum.x
 }
 
-// Between them, two parts have exactly the mass, momentum and angular momentum of the whole.
+// Between them, two parts have exactly the mass, momentum and angular momentum of the whole. Their
+// common center is the whole's, to the millionth, and `one` faces the same way as the whole.
 pub spec fn add_up_to(one: Body, other: Body, whole: Body) -> Bool {
+  (x, y) = (whole.position.x, whole.position.y)
   one.mass + other.mass == whole.mass
     and one.momentum.x + other.momentum.x == whole.momentum.x
     and one.momentum.y + other.momentum.y == whole.momentum.y
     and angular_momentum(one) + angular_momentum(other) == angular_momentum(whole)
+    and (one.mass * (one.position.x - x) + other.mass * (other.position.x - x)).abs() < whole.mass
+    and (one.mass * (one.position.y - y) + other.mass * (other.position.y - y)).abs() < whole.mass
+    and one.heading == whole.heading
 }
 
 pub fn Body.center(self) -> Point { @position.point() }
