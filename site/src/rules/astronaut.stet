@@ -102,14 +102,8 @@ fn can_catch(catcher: Body, flight: Body) -> Bool {
 fn Astronaut.try_catch(edit self, slot: Int) -> Bool {
   claim result == laws.is_catchable(old @items[slot], old @body)
   claim laws.have_same_motion(self, old self)
-  claim differ_only_at(@items, old @items, slot)
-  claim if result {
-    old @items[slot].place is :flying(flight)
-      and add_up_to(old @body, flight, @body)
-      and @items[slot].place is :bag
-  } else {
-    identical(self, old self)
-  }
+  claim laws.has_tried(self, old self, slot)
+  claim result or identical(self, old self)
 
   :flying(incoming) = @items[slot].place else return false
   if not can_catch(@body, incoming) { return false }
@@ -182,6 +176,7 @@ fn Astronaut.catch_tools(edit self) -> List<Event> {
   for slot in 0..@items.size {
     // Each catch conserves motion, so any number of them do.
     invariant laws.have_same_motion(self, old self)
+    invariant laws.has_tried_each(self, old self, slot)
     invariant every later in slot..@items.size { @items[later] == (old @items)[later] }
     invariant if first is some(caught) and caught < slot {
       events.any(laws.is_catch) and @items[caught].place is :bag and every done in 0..slot {

@@ -90,12 +90,32 @@ pub spec fn is_catchable(item: Item, her: Body) -> Bool {
   is_no_longer_than(x, y, meter) and x * speed_x + y * speed_y < 0
 }
 
-// She has caught the first tool that she could, and perhaps others from where that left her.
-// However many there were, the momentum and the angular momentum add up exactly as before.
+// She has caught this tool if she could, and otherwise nothing has changed.
+pub spec fn has_tried(now: Astronaut, before: Astronaut, slot: Int) -> Bool {
+  if not is_catchable(before.items[slot], before.body) { return now == before }
+  before.items[slot].place is :flying(flight)
+    and add_up_to(before.body, flight, now.body)
+    and differ_only_at(now.items, before.items, slot)
+    and now.items[slot].place is :bag
+}
+
+// She has tried for the first `count` tools in turn, each from where the one before left her.
+pub spec fn has_tried_each(now: Astronaut, before: Astronaut, count: Int) -> Bool {
+  if count <= 0 { return now == before }
+  any midway: Astronaut {
+    count <= midway.items.size
+      and has_tried_each(midway, before, count - 1)
+      and has_tried(now, midway, count - 1)
+  }
+}
+
+// She has tried for every tool, and so has caught the first that she could. However many she
+// caught, the momentum and the angular momentum add up exactly as before.
 pub spec fn has_caught(now: Astronaut, before: Astronaut, events: [Event]) -> Bool {
   first = before.items.find_where(item => is_catchable(item, before.body))
     else return now == before and not events.any(is_catch)
   events.any(is_catch)
+    and has_tried_each(now, before, before.items.size)
     and accounts_for(now.items, before.items)
     and now.items[first].place is :bag
     and every slot in 0..before.items.size {
