@@ -44,6 +44,14 @@ pub spec fn may_enter(body: Body, lock: Airlock) -> Bool {
     and are_within(body.heading, lock.bearing_from(body), lock.facing_limit)
 }
 
+// Whatever a limit is, the reading is within it exactly when she is.
+pub spec fn reads_truly(reading: Reading, body: Body, lock: Airlock) -> Bool {
+  every limit: u8 {
+    (reading.speed <= limit) == is_no_faster_than(body, limit)
+      and (reading.degrees_off <= limit) == are_within(body.heading, lock.bearing_from(body), limit)
+  }
+}
+
 fn squared(number: Int) -> i128 { i128(number) * i128(number) }
 
 // Counting up finds the speed exactly, where a square root would round it.

@@ -58,7 +58,12 @@ pub fn Astronaut.has_in_bag(self, slot: Int) -> Bool {
   0 <= slot < @items.size and @items[slot].place is :bag
 }
 
-pub fn Astronaut.carried_mass(self) -> Int { @items.sum(Item.mass_in_bag) }
+// The stars go by this, so it counts only what she's really carrying.
+pub fn Astronaut.carried_mass(self) -> Int {
+  claim result == @body.mass - suited_mass
+
+  @items.sum(Item.mass_in_bag)
+}
 
 // No tool has appeared, vanished or turned into another, and none that was lost has come back.
 pub spec fn accounts_for(now: [Item], before: [Item]) -> Bool {

@@ -1,6 +1,6 @@
 // One attempt to get home, from its start to its ending.
 import ./aim { Aim, Tool }
-import ./airlock { Airlock, Reading, may_enter }
+import ./airlock { Airlock, Reading, may_enter, reads_truly }
 import ./astronaut { Astronaut, Start, accounts_for }
 import ./event { Ending, Event }
 import ./laws
@@ -38,13 +38,17 @@ pub fn Game.new(setup: Setup) -> Game {
   Game { setup, astronaut: Astronaut(setup.start, setup.tools) }
 }
 
-pub fn Game.reading(self) -> Reading { @setup.airlock.reading(@astronaut.body) }
+pub fn Game.reading(self) -> Reading {
+  claim reads_truly(result, @astronaut.body, @setup.airlock)
+
+  @setup.airlock.reading(@astronaut.body)
+}
 
 pub fn Game.air_seconds_left(self) -> Int { @setup.air_seconds - @ticks / ticks_per_second }
 
 // Returns false if the game is over, or the tool isn't in the bag.
 pub fn Game.throw(edit self, throw: Throw) -> Bool {
-  claim result == (old @ending is none and old @astronaut.has_in_bag(throw.slot))
+  claim result == (old @ending is none and (old @astronaut.items).get(throw.slot)?.place == :bag)
   claim if result {
     laws.has_thrown(@astronaut, old @astronaut, throw.slot)
       and identical(self, Game { ..old self, astronaut: @astronaut })

@@ -36,6 +36,8 @@ spec fn is_same_run(now: Session, before: Session) -> Bool {
 
 // The first aim is the obvious one, straight away from the handle.
 pub fn Session.new(setup: Setup) -> Session {
+  claim identical(result.game.setup, setup) and not result.is_guided
+
   direction = aim.nearest_direction(degrees_of(setup.start.position - setup.airlock.handle.point()))
   var session = Session {
     game: Game(setup),
@@ -48,6 +50,8 @@ pub fn Session.new(setup: Setup) -> Session {
 
 // A run that stops at each throw of the mission's solution, and aims it for the player.
 pub fn Session.guided(mission: Mission) -> Session {
+  claim identical(result.game.setup, mission.setup) and result.is_guided
+
   var session = Session { ..Session(mission.setup), is_guided: true, cues: mission.solution }
   session.follow_cue()
   session
@@ -77,6 +81,7 @@ pub fn Session.can_aim(self) -> Bool { @game.setup.tools.size.any_below(slot => 
 // Stops time to aim this tool, if it can be thrown.
 pub fn Session.choose(edit self, slot: Int) {
   claim is_same_run(self, old self)
+  claim if @can_throw(slot) { @is_aiming and @plan == Throw { slot, aim: old @plan.aim } }
 
   if not @can_throw(slot) { return }
   @plan.slot = slot
@@ -103,13 +108,16 @@ pub fn Session.start_aiming(edit self) {
 }
 
 pub fn Session.stop_aiming(edit self) {
-  claim is_same_run(self, old self)
+  claim is_same_run(self, old self) and not @is_aiming
 
   @is_aiming = false
 }
 
 pub fn Session.set_aim(edit self, wanted: Aim) {
   claim is_same_run(self, old self)
+  claim if @can_throw(old @plan.slot) {
+    @is_aiming and @plan == Throw { slot: old @plan.slot, aim: wanted }
+  }
 
   @start_aiming()
   if @is_aiming { @plan.aim = wanted }
@@ -117,6 +125,7 @@ pub fn Session.set_aim(edit self, wanted: Aim) {
 
 pub fn Session.throw(edit self) -> Event? {
   claim (result is not none) == old @is_aiming and @is_guided == old @is_guided
+  claim before Game.throw(_, thrown) { thrown == old @plan }
   claim if result is none {
     identical(self, old self)
   } else {
@@ -159,6 +168,7 @@ pub fn Session.undo(edit self) {
 pub fn Session.advance(edit self, seconds: F64) -> List<Event> {
   claim if old @is_aiming { identical(self, old self) }
   claim identical(@history, old @history) and @is_guided == old @is_guided
+  claim identical(@game.setup, old @game.setup)
   claim accounts_for(@game.astronaut.items, old @game.astronaut.items)
   claim laws.keeps_motion(@game.astronaut, old @game.astronaut, result)
   claim result.has(:ended(:home)) == (old @game.ending is none and @game.ending == :home)
