@@ -1,0 +1,86 @@
+// Opens the built site in Chromium, for the checks that a page test can't make.
+import { spawn } from "node:child_process"
+import { mkdtempSync, readFileSync, rmSync } from "node:fs"
+import { createServer } from "node:http"
+import { tmpdir } from "node:os"
+import { extname, join } from "node:path"
+import { setTimeout as sleep } from "node:timers/promises"
+
+// This runs in the page, and makes the steps that a check is given.
+function steps() {
+  const frames = async count => { while (count--) await new Promise(requestAnimationFrame) }
+  const open_mission = async number => {
+    while (!document.querySelector("nav")) await frames(1)
+    document.querySelector(`nav button:nth-child(${number})`).click()
+    await frames(5)
+  }
+
+  return { frames, open_mission }
+}
+
+function serve_site() {
+  const types = { ".html": "text/html", ".css": "text/css", ".js": "text/javascript" }
+  createServer(({ url }, response) => {
+    const file = join(process.env.SITE, url === "/" ? "index.html" : url)
+    try {
+      const body = readFileSync(file)
+      response.writeHead(200, { "content-type": types[extname(file)] ?? "text/plain" }).end(body)
+    } catch {
+      response.writeHead(404).end()
+    }
+  }).listen(process.env.PORT, "127.0.0.1")
+}
+
+// Chromium takes commands on its fourth pipe, and answers on its fifth.
+function start_chromium() {
+  const profile = mkdtempSync(join(tmpdir(), "drift-home-"))
+  const flags = [
+    "--headless", "--no-sandbox", "--disable-gpu", "--disable-dev-shm-usage",
+    "--remote-debugging-pipe", `--user-data-dir=${profile}`,
+  ]
+
+  const chromium = spawn(process.env.CHROME_PATH ?? "chromium", flags, {
+    stdio: ["ignore", "ignore", "ignore", "pipe", "pipe"],
+  })
+
+  const waiting = []
+  let unread = ""
+  chromium.stdio[4].setEncoding("utf8").on("data", text => {
+    const messages = (unread + text).split("\0")
+    unread = messages.pop()
+    for (const { id, result } of messages.map(message => JSON.parse(message))) waiting[id]?.(result)
+  })
+
+  const send = (method, params, sessionId) => new Promise(resolve => {
+    const id = waiting.push(resolve) - 1
+    chromium.stdio[3].write(JSON.stringify({ id, method, params, sessionId }) + "\0")
+  })
+
+  // If it were killed, its helpers would go on writing to the profile as that's removed.
+  const close = async () => {
+    send("Browser.close")
+    await new Promise(resolve => chromium.on("close", resolve))
+    rmSync(profile, { recursive: true, force: true, maxRetries: 5 })
+  }
+
+  return { send, close }
+}
+
+async function run(send, check) {
+  const { targetId } = await send("Target.createTarget", { url: "about:blank" })
+  const { sessionId } = await send("Target.attachToTarget", { targetId, flatten: true })
+  await send("Page.navigate", { url: `http://127.0.0.1:${process.env.PORT}/` }, sessionId)
+  const call = { expression: `(${check})((${steps})())`, awaitPromise: true, returnByValue: true }
+  const { result, exceptionDetails } = await send("Runtime.evaluate", call, sessionId)
+  return exceptionDetails ? result.description : result.value
+}
+
+// Runs `check` in the page, and ends the script. It fails if `check` returns a problem, in words.
+export async function check_in_page(check) {
+  serve_site()
+  const { send, close } = start_chromium()
+  const problem = await Promise.race([run(send, check), sleep(120_000, "The page didn't answer.")])
+  await close()
+  if (problem) console.error(problem)
+  process.exit(problem ? 1 : 0)
+}
