@@ -18,9 +18,10 @@ function steps() {
   return { frames, open_mission }
 }
 
-function serve_site() {
+// Returns the site's address.
+async function serve_site() {
   const types = { ".html": "text/html", ".css": "text/css", ".js": "text/javascript" }
-  createServer(({ url }, response) => {
+  const server = createServer(({ url }, response) => {
     const file = join(process.env.SITE, url === "/" ? "index.html" : url)
     try {
       const body = readFileSync(file)
@@ -28,7 +29,10 @@ function serve_site() {
     } catch {
       response.writeHead(404).end()
     }
-  }).listen(process.env.PORT, "127.0.0.1")
+  })
+
+  await new Promise(resolve => server.listen(0, "127.0.0.1", resolve))
+  return `http://127.0.0.1:${server.address().port}/`
 }
 
 // Chromium takes commands on its fourth pipe, and answers on its fifth.
@@ -66,10 +70,10 @@ function start_chromium() {
   return { send, close }
 }
 
-async function run(send, check) {
+async function run(send, url, check) {
   const { targetId } = await send("Target.createTarget", { url: "about:blank" })
   const { sessionId } = await send("Target.attachToTarget", { targetId, flatten: true })
-  await send("Page.navigate", { url: `http://127.0.0.1:${process.env.PORT}/` }, sessionId)
+  await send("Page.navigate", { url }, sessionId)
   const call = { expression: `(${check})((${steps})())`, awaitPromise: true, returnByValue: true }
   const { result, exceptionDetails } = await send("Runtime.evaluate", call, sessionId)
   return exceptionDetails ? result.description : result.value
@@ -77,9 +81,10 @@ async function run(send, check) {
 
 // Runs `check` in the page, and ends the script. It fails if `check` returns a problem, in words.
 export async function check_in_page(check) {
-  serve_site()
+  const url = await serve_site()
   const { send, close } = start_chromium()
-  const problem = await Promise.race([run(send, check), sleep(120_000, "The page didn't answer.")])
+  const too_late = sleep(120_000, "The page didn't answer.")
+  const problem = await Promise.race([run(send, url, check), too_late])
   await close()
   if (problem) console.error(problem)
   process.exit(problem ? 1 : 0)
