@@ -111,7 +111,7 @@ fn centers(her: Astronaut) -> List<Point?> {
   })
 }
 
-// A search for ways to speed her up got her to 37 m/s before her air ran low.
+// A search for ways to speed her up got her to 45 m/s before her air ran out.
 test "at any speed, whatever she throws beside the hull, nothing gets into it or through it" (
   index: MissionIndex,
   spot: Spot,
