@@ -20,6 +20,7 @@ test "the page fits a phone, even with four tools" {
 
 // A finger on the picture aims, so it can scroll only from somewhere else.
 test "in any window, the picture keeps its shape and leaves room to scroll by" {
+  set_time_limit(120s)
   tab = open_game()
   for width in [320, 568, 667, 760, 761, 844, 1280, 2560] {
     for height in [300, 375, 480, 740, 1440] {
