@@ -7,12 +7,6 @@ An astronaut has come loose with nothing but a bag of tools. Throw them, and the
     stet prove
     stet release           # writes the site to site/dist
 
-## Questions for the owner
-
-- **Should the airlock limit her spin too?** It takes her in the first tick that her speed and facing are within the limits, so she can get home while cartwheeling, and a fast spin makes the facing limit easy to meet. A third limit would change the missions' solutions.
-- **Should a run be harder to lose?** Only stars are saved. Restart, Show me, a mission's button and a reload all drop the throws so far without asking, and R is next to two of the aiming keys. Undo could be made to take back a restart.
-- **What should a guided run do when the player strays?** The guide lets go, though its notice still says that time will stop at each throw. It could say that it has let go, or refuse any other throw.
-
 ## Playing
 
 Choose a tool, drag on the picture to aim, and press **Throw** or Space. The **Off center** slider sets her turning. Time stands still while you aim, and a forecast shows the next 20 seconds. Reach the green ring within the speed limit, with the handle in her lamp's beam, before her air runs out.
@@ -47,6 +41,13 @@ These are only tested: that the forecast is what then happens, that the frame ra
 - Whatever goes 0.8 m beyond the picture's edge is lost. A tool that's still in flight when she gets home doesn't count.
 - Facing is measured against the line from her center to the handle.
 - Everything turns as if its mass lay 0.8 m from its center, which is slower than life and easier to steer.
+- The airlock doesn't limit her spin. Grabbing the handle in mid-cartwheel is part of the fun.
+
+## Guided runs and restarts
+
+**The player may stray from a guided run.** The guide lets go at a throw that isn't its next one, or once time moves past the moment for it. Its notice then says so, and that Show me starts it again. The run still earns no stars. If Undo takes back a throw that was made while the guide had hold, the guide has hold again, and at the moment of one of its own throws it sets its tool and aim in place of the player's.
+
+**Undo takes back a restart.** Restarting a run that has a throw sets it aside, whether by Restart, Show me, the mission's own button or the report's. Restarting a run with no throws leaves what was set aside alone. While a run is set aside, the status line says that Undo brings it back. It comes back just as it was, with time stopped if she has a tool to aim, or with its report if it had ended. The next throw, opening another mission or a reload forgets it. Nothing asks "Are you sure?"
 
 ## The code
 
