@@ -9,6 +9,8 @@ pub fn open_game() -> BrowserTab {
 }
 
 pub fn status(tab: BrowserTab) -> Text { tab.texts(css("#status")).join("") }
+pub fn notice(tab: BrowserTab) -> Text { tab.texts(css("hgroup p")).join("") }
+pub fn gauges(tab: BrowserTab) -> List<Text> { tab.texts(css(".gauge b")) }
 pub fn tool_places(tab: BrowserTab) -> List<Text> { tab.texts(css(".tool small")) }
 pub fn aim_readings(tab: BrowserTab) -> List<Text> { tab.texts(css(".sliders .reading")) }
 
