@@ -8,6 +8,7 @@ import ./views/gauges { Gauges }
 import ./views/keys
 import ./views/results { MissionList, Report }
 import ./views/stage { Stage }
+import ./words
 
 view Page() {
   <main class="dark game" on.keydown={keys.press(event)}>
@@ -24,10 +25,8 @@ view Page() {
     <section class="console" aria-label="Controls">
       <hgroup>
         <h2>{play.mission.name}</h2>
-        if play.session.is_guided {
-          <p class="guided">
-            "This is a guided run. Time stops at each throw, with the aim set for you, so just throw. Restart to play for stars."
-          </p>
+        if words.notice(play.session) is some(notice) {
+          <p class="guided">{notice}</p>
         } else {
           <p>{play.mission.briefing}</p>
         }

@@ -4,6 +4,7 @@ import ./rules/airlock { Reading, Refusal }
 import ./rules/astronaut { Place }
 import ./rules/event { Event }
 import ./rules/forecast { Forecast, horizon_seconds }
+import ./rules/session { Session }
 
 pub fn speed(centimeters_a_second: Int) -> Text {
   "{(F64(centimeters_a_second) / 100.0).to_fixed(2)} m/s"
@@ -51,6 +52,12 @@ pub fn news(event: Event) -> Text? {
     :ended(:out_of_air) => "Her air has run out."
     :tool_bounced(..) | :bumped(_) => none
   }
+}
+
+// What a guided run shows in place of the briefing.
+pub fn notice(session: Session) -> Text? {
+  if not session.is_guided { return none }
+  "This is a guided run. Time stops at each throw, with the aim set for you, so just throw. Restart to play for stars."
 }
 
 pub fn prediction(forecast: Forecast, slot: Int) -> Text {
