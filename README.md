@@ -45,7 +45,7 @@ These are only tested: that the forecast is what then happens, that the frame ra
 
 ## Guided runs and restarts
 
-**The player may stray from a guided run.** The guide lets go at a throw that isn't its next one, or once time moves past the moment for it. Its notice then says so, and that Show me starts it again. The run still earns no stars. If Undo takes back a throw that was made while the guide had hold, the guide has hold again, and at the moment of one of its own throws it sets its tool and aim in place of the player's.
+**The player may stray from a guided run.** The guide lets go at a throw that isn't its next one, or once time moves past the moment for it. Its notice then says so, and that Show me starts it again. The run still earns no stars. If Undo takes back a throw that was made while the guide had hold, the guide has hold again, and at the moment of one of its own throws it sets its tool and aim in place of the player's. After the guide's last throw there's no stop left to promise, so the notice says to let her drift.
 
 **Undo takes back a restart.** Restarting a run that has a throw sets it aside, whether by Restart, Show me, the mission's own button or the report's. Restarting a run with no throws leaves what was set aside alone. While a run is set aside, the status line says that Undo brings it back. It comes back just as it was, with time stopped if she has a tool to aim, or with its report if it had ended. The next throw, opening another mission or a reload forgets it. Nothing asks "Are you sure?"
 

@@ -8,16 +8,19 @@ import ./missions { Cue, Mission }
 import ./units { degrees_of, ticks_per_second }
 
 // The game as it was just before a throw, and that throw.
-type Checkpoint { game: Game, plan: Throw, cues: List<Cue> }
+type Checkpoint { game: Game, plan: Throw, cues: List<Cue>? }
   claim @game.ending is none and @game.astronaut.has_in_bag(@plan.slot)
+
+// A guide leads until the player has made all of its throws, or has strayed.
+pub type Guide = absent | leading | finished | let_go
 
 pub type Session {
   pub readonly game: Game,
   pub readonly plan: Throw,
   pub readonly is_aiming: Bool = false,
   pub readonly is_guided: Bool = false,
-  // The throws that a guided run has still to set up. They're dropped if the player strays.
-  cues: List<Cue> = [],
+  // The throws that the guide has still to set up, or none if no guide has hold of the run.
+  cues: List<Cue>? = none,
   history: List<Checkpoint> = [],
   // The part of a tick that's left over from the last frame.
   spare_ticks: F64 = 0.0,
@@ -57,15 +60,24 @@ pub fn Session.guided(mission: Mission) -> Session {
   session
 }
 
+pub fn Session.guide(self) -> Guide {
+  if not @is_guided { return :absent }
+  cues = @cues else return :let_go
+  if cues.is_empty() { :finished } else { :leading }
+}
+
+fn Session.next_cue(self) -> Cue? { (try @cues).first() }
+
 fn Session.follow_cue(edit self) {
   claim is_same_run(self, old self)
 
-  cue = @cues.first() else return
-  if cue.tick < @game.ticks {
-    @cues.clear()
-  } else if cue.tick == @game.ticks {
-    @choose(cue.throw.slot)
-    @set_aim(cue.throw.aim)
+  cue = @next_cue() else return
+  if @game.ticks < cue.tick { return }
+  if @game.ticks == cue.tick and @can_throw(cue.throw.slot) {
+    @plan = cue.throw
+    @is_aiming = true
+  } else {
+    @cues = none
   }
 }
 
@@ -136,21 +148,27 @@ pub fn Session.throw(edit self) -> Event? {
       )
   }
 
+  // The guide keeps hold after its own next throw, and after no other.
+  claim if @is_guided and result is not none {
+    (@guide() != :let_go) == (old @next_cue() == Cue { tick: old @game.ticks, throw: old @plan })
+  }
+
   if not @is_aiming { return none }
   @history.push(Checkpoint { game: @game, plan: @plan, cues: @cues })
-  is_on_cue = @cues.first() == Cue { tick: @game.ticks, throw: @plan }
-  if is_on_cue { _ = @cues.remove(0) } else { @cues.clear() }
+  is_on_cue = @next_cue() == Cue { tick: @game.ticks, throw: @plan }
+  if is_on_cue and edit @cues is some(cues) { _ = cues.remove(0) } else { @cues = none }
   @is_aiming = false
   _ = @game.throw(@plan)
   :thrown(@tool())
 }
 
-// Goes back to the moment of the last throw, with that throw aimed and ready to adjust.
+// Goes back to the moment of the last throw, with that throw aimed and ready to adjust. If the
+// guide had a throw for that moment, its throw is aimed instead.
 pub fn Session.undo(edit self) {
   claim @is_guided == old @is_guided
   claim if (old @history).last() is some(last) {
     identical(@game, last.game)
-      and @plan == last.plan
+      and @plan == plan_after_undo(last)
       and @is_aiming
       and identical(old @history, @history + [last])
   } else {
@@ -163,6 +181,15 @@ pub fn Session.undo(edit self) {
   @plan = checkpoint.plan
   @cues = checkpoint.cues
   @start_aiming()
+  @follow_cue()
+}
+
+spec fn plan_after_undo(last: Checkpoint) -> Throw {
+  match last.cues {
+    some([cue, ..])
+      if cue.tick == last.game.ticks and last.game.astronaut.has_in_bag(cue.throw.slot) => cue.throw
+    else => last.plan
+  }
 }
 
 pub fn Session.advance(edit self, seconds: F64) -> List<Event> {
@@ -172,6 +199,11 @@ pub fn Session.advance(edit self, seconds: F64) -> List<Event> {
   claim accounts_for(@game.astronaut.items, old @game.astronaut.items)
   claim laws.keeps_motion(@game.astronaut, old @game.astronaut, result)
   claim result.has(:ended(:home)) == (old @game.ending is none and @game.ending == :home)
+
+  // Time never runs past a throw that the guide still promises. It stops there, with that aimed.
+  claim if @game.ticks != old @game.ticks and @next_cue() is some(cue) {
+    @game.ticks < cue.tick or (@game.ticks == cue.tick and @is_aiming and @plan == cue.throw)
+  }
 
   var events = List<Event>()
   if @is_aiming { return events }
