@@ -1,4 +1,5 @@
-// A game as it's played: time stands still while the player aims, and a throw can be taken back.
+// A game as it's played: time stands still while the player aims, and a throw or a restart can be
+// taken back.
 import ./aim { Aim, Tool }
 import ./astronaut { accounts_for }
 import ./event { Event }
@@ -24,22 +25,28 @@ pub type Session {
   history: List<Checkpoint> = [],
   // The part of a tick that's left over from the last frame.
   spare_ticks: F64 = 0.0,
+  // The run that a restart left, which Undo brings back.
+  set_aside: Frozen<Session>? = none,
 }
+  // Bringing a run back never costs the player a throw, since the next throw forgets that run.
+  claim @set_aside is none or @history.is_empty()
   // The player is never left aiming a throw that can't be made.
   claim if @is_aiming {
     @game.ending is none and @game.astronaut.has_in_bag(@plan.slot)
   }
 
-// The game, the throws that can be undone and whether it earns stars are all as they were.
+// The game, all that can be undone and whether it earns stars are as they were.
 spec fn is_same_run(now: Session, before: Session) -> Bool {
   identical(now.game, before.game)
     and identical(now.history, before.history)
+    and identical(now.set_aside, before.set_aside)
     and now.is_guided == before.is_guided
 }
 
 // The first aim is the obvious one, straight away from the handle.
 pub fn Session.new(setup: Setup) -> Session {
   claim identical(result.game.setup, setup) and not result.is_guided
+  claim result.history.is_empty() and result.set_aside is none
 
   direction = aim.nearest_direction(degrees_of(setup.start.position - setup.airlock.handle.point()))
   var session = Session {
@@ -54,10 +61,28 @@ pub fn Session.new(setup: Setup) -> Session {
 // A run that stops at each throw of the mission's solution, and aims it for the player.
 pub fn Session.guided(mission: Mission) -> Session {
   claim identical(result.game.setup, mission.setup) and result.is_guided
+  claim result.history.is_empty() and result.set_aside is none
 
   var session = Session { ..Session(mission.setup), is_guided: true, cues: mission.solution }
   session.follow_cue()
   session
+}
+
+// Starts over with `fresh`. Returns true if that sets this run aside, as it does if it has a throw.
+pub fn Session.restart(edit self, take fresh: Session) -> Bool {
+  require fresh.throw_count() == 0
+  claim result == (old @throw_count() > 0)
+  claim identical(self, Session { ..fresh, set_aside: @set_aside })
+  claim if result {
+    @set_aside is some(run) and identical(run.value, old self)
+  } else {
+    identical(@set_aside, old @set_aside)
+  }
+
+  left = replace(edit self, fresh)
+  has_thrown = left.throw_count() > 0
+  @set_aside = if has_thrown { some(Frozen.of(left)) } else { left.set_aside }
+  has_thrown
 }
 
 pub fn Session.guide(self) -> Guide {
@@ -83,6 +108,8 @@ fn Session.follow_cue(edit self) {
 
 pub fn Session.tool(self) -> Tool { @game.setup.tools[@plan.slot] }
 pub fn Session.throw_count(self) -> Int { @history.size }
+pub fn Session.has_set_aside(self) -> Bool { @set_aside is not none }
+pub fn Session.can_undo(self) -> Bool { @has_set_aside() or @throw_count() > 0 }
 
 pub fn Session.can_throw(self, slot: Int) -> Bool {
   @game.ending is none and @game.astronaut.has_in_bag(slot)
@@ -103,11 +130,12 @@ pub fn Session.choose(edit self, slot: Int) {
 // Aims the next tool that's in the bag, going round to the first after the last.
 pub fn Session.choose_next(edit self) {
   claim is_same_run(self, old self)
+  claim @is_aiming == @can_aim()
 
-  count = @game.setup.tools.size
-  for step in 1..=count {
-    slot = (@plan.slot + step) % count
-    if @can_throw(slot) { return @choose(slot) }
+  for first in [@plan.slot + 1, 0] {
+    for slot in first..@game.setup.tools.size {
+      if @can_throw(slot) { return @choose(slot) }
+    }
   }
 }
 
@@ -142,6 +170,7 @@ pub fn Session.throw(edit self) -> Event? {
     identical(self, old self)
   } else {
     laws.has_thrown(@game.astronaut, old @game.astronaut, old @plan.slot)
+      and @set_aside is none
       and identical(
         @history,
         old @history + [Checkpoint { game: old @game, plan: old @plan, cues: old @cues }],
@@ -154,6 +183,7 @@ pub fn Session.throw(edit self) -> Event? {
   }
 
   if not @is_aiming { return none }
+  @set_aside = none
   @history.push(Checkpoint { game: @game, plan: @plan, cues: @cues })
   is_on_cue = @next_cue() == Cue { tick: @game.ticks, throw: @plan }
   if is_on_cue and edit @cues is some(cues) { _ = cues.remove(0) } else { @cues = none }
@@ -162,17 +192,24 @@ pub fn Session.throw(edit self) -> Event? {
   :thrown(@tool())
 }
 
-// Goes back to the moment of the last throw, with that throw aimed and ready to adjust. If the
-// guide had a throw for that moment, its throw is aimed instead.
+// Brings back the run that was set aside, or else goes back to the moment of the last throw. That
+// throw is aimed and ready to adjust, unless the guide had its own for that moment.
 pub fn Session.undo(edit self) {
-  claim @is_guided == old @is_guided
-  claim if (old @history).last() is some(last) {
+  claim if old @set_aside is some(run) {
+    is_brought_back(self, run.value)
+  } else if (old @history).last() is some(last) {
     identical(@game, last.game)
+      and @is_guided == old @is_guided
       and @plan == plan_after_undo(last)
       and @is_aiming
       and identical(old @history, @history + [last])
   } else {
     identical(self, old self)
+  }
+
+  if @set_aside.take() is some(run) {
+    self = run.into_owned()
+    return @start_aiming()
   }
 
   checkpoint = @history.pop() else return
@@ -182,6 +219,15 @@ pub fn Session.undo(edit self) {
   @cues = checkpoint.cues
   @start_aiming()
   @follow_cue()
+}
+
+// It's the same in every way, except that time is stopped if she has a tool to aim. That's the tool
+// that was chosen, if it's in the bag.
+spec fn is_brought_back(now: Session, run: Session) -> Bool {
+  identical(now, Session { ..run, plan: now.plan, is_aiming: now.is_aiming })
+    and now.is_aiming == run.can_aim()
+    and now.plan.aim == run.plan.aim
+    and (now.plan.slot == run.plan.slot or not run.can_throw(run.plan.slot))
 }
 
 spec fn plan_after_undo(last: Checkpoint) -> Throw {
@@ -195,7 +241,7 @@ spec fn plan_after_undo(last: Checkpoint) -> Throw {
 pub fn Session.advance(edit self, seconds: F64) -> List<Event> {
   claim if old @is_aiming { identical(self, old self) }
   claim identical(@history, old @history) and @is_guided == old @is_guided
-  claim identical(@game.setup, old @game.setup)
+  claim identical(@game.setup, old @game.setup) and identical(@set_aside, old @set_aside)
   claim accounts_for(@game.astronaut.items, old @game.astronaut.items)
   claim laws.keeps_motion(@game.astronaut, old @game.astronaut, result)
   claim result.has(:ended(:home)) == (old @game.ending is none and @game.ending == :home)

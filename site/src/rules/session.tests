@@ -98,3 +98,56 @@ test "the guide lets go if the player changes a throw, and picks up again once t
   _ = session.advance(5.0)
   expect session.is_aiming and session.plan == missions[4].solution[1].throw
 }
+
+type RunMove = next_tool | harder | throw | drift(tenths: u8) | undo | restart | show_me
+
+// The model is a second session that's never restarted: it's swapped for a new one, and back.
+test "whatever the player does, a run that's brought back goes on as if it had never been left" (
+  moves: List<RunMove>,
+) {
+  set_time_limit(120s)
+  mission = missions[4]
+  var session = Session(mission.setup)
+  var model = copy session
+  var left: Session? = none
+  for move in moves {
+    match move {
+      :restart | :show_me => {
+        fresh = if move is :show_me { Session.guided(mission) } else { Session(mission.setup) }
+        expect session.restart(fresh) == (model.throw_count() > 0)
+        if model.throw_count() > 0 { left = model }
+        model = fresh
+      }
+      :undo if left is some(run) => {
+        session.undo()
+        model = run
+        model.start_aiming()
+        left = none
+        expect session.is_aiming == session.can_aim()
+      }
+      else => {
+        if move is :throw and model.is_aiming { left = none }
+        play(edit session, move)
+        play(edit model, move)
+      }
+    }
+
+    expect Session { ..session, set_aside: none } == model
+    expect session.has_set_aside() == (left is not none)
+    expect session.can_undo() == (left is not none or model.throw_count() > 0)
+  }
+}
+
+fn play(edit session: Session, move: RunMove) {
+  match move {
+    :next_tool => session.choose_next()
+    :harder => session.set_aim(session.plan.aim.nudged(strength: 1))
+    :throw => _ = session.throw()
+    :drift(tenths) => {
+      session.stop_aiming()
+      _ = session.advance(F64(tenths) / 10.0 + 0.003)
+    }
+    :undo => session.undo()
+    :restart | :show_me => panic("the test makes these moves itself")
+  }
+}
