@@ -25,6 +25,10 @@ pub var is_reading_help = false
 // The latest thing that happened, in words.
 var news = ""
 
+// These two come back with the run that the session has set aside.
+var effects_set_aside = Effects()
+var news_set_aside = ""
+
 // The pointer that's dragging the arrow. Whatever ends the aiming ends the drag too.
 var dragging_pointer: Int? = none
 
@@ -39,9 +43,15 @@ pub live forecast: Forecast? = if @session.is_aiming {
   none
 }
 
-pub live status = match @forecast {
+live outlook = match @forecast {
   some(foreseen) => words.prediction(foreseen, @session.plan.slot)
   none => @news
+}
+
+pub live status = if @session.has_set_aside() {
+  "{@outlook} Undo brings back your last run."
+} else {
+  @outlook
 }
 
 pub fn toggle_fast_forward() { @is_fast_forward = not @is_fast_forward }
@@ -66,24 +76,37 @@ pub fn end_drag(pointer: Int) {
 }
 
 pub fn undo() {
-  if @session.throw_count() == 0 { return }
-  @effects = Effects()
+  if not @session.can_undo() { return }
+  if @session.has_set_aside() {
+    @effects = @effects_set_aside
+    @news = @news_set_aside
+  } else {
+    @effects = Effects()
+  }
+
   @dragging_pointer = none
   @session.undo()
 }
 
 pub fn open_mission(index: Int) {
+  if index == @mission_index { return restart() }
   @effects = Effects()
   @dragging_pointer = none
   @mission_index = index
   @session = Session(missions[index].setup)
 }
 
-pub fn restart() { open_mission(@mission_index) }
+pub fn restart() { restart_with(Session(@mission.setup)) }
+pub fn show_how() { restart_with(Session.guided(@mission)) }
 
-pub fn show_how() {
-  restart()
-  @session = Session.guided(@mission)
+fn restart_with(take fresh: Session) {
+  if @session.restart(fresh) {
+    @effects_set_aside = @effects
+    @news_set_aside = @news
+  }
+
+  @effects = Effects()
+  @dragging_pointer = none
 }
 
 pub fn drift() {

@@ -128,7 +128,7 @@ view Slider(name: Str, reading: Str, range: (Int, Int), setting: Int, on.slide: 
 
 pub view SecondChances() {
   <div class="buttons">
-    <button class="ghost" disabled={play.session.throw_count() == 0} on.click={play.undo()}>
+    <button class="ghost" disabled={not play.session.can_undo()} on.click={play.undo()}>
       <Icon name={icons.undo_2}/>"Undo"
     </button>
     <button class="ghost" on.click={play.restart()}>
