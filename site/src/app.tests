@@ -1,4 +1,4 @@
-import test_tabs { css }
+import test_tabs { BrowserTab, css }
 import ./helpers { field, open_game, pixel }
 
 with test_tabs
@@ -31,6 +31,21 @@ test "in any window, the picture keeps its shape and leaves room to scroll by" {
       expect picture == tab.bounding_box(css("#scenery")) and picture.width > 280.0
     }
   }
+}
+
+const needed_together = [field, css("#status"), css("#throw"), "Drift"]
+
+fn is_on_screen(tab: BrowserTab, target: Str, window: (Int, Int)) -> Bool {
+  box = tab.bounding_box(target)
+  0.0 <= box.x <= F64(window.0) - box.width and 0.0 <= box.y <= F64(window.1) - box.height
+}
+
+test "a phone held sideways shows the picture, the status line, Throw and Drift together" {
+  window = each((844, 390), (667, 375))
+  tab = open_game()
+  tab.resize(window.0, window.1)
+  tab.click("8: The Long Way Home, 0 stars")
+  for target in needed_together { expect is_on_screen(tab, target, window) }
 }
 
 test "each mission paints its own station" {
