@@ -40,12 +40,52 @@ fn is_on_screen(tab: BrowserTab, target: Str, window: (Int, Int)) -> Bool {
   0.0 <= box.x <= F64(window.0) - box.width and 0.0 <= box.y <= F64(window.1) - box.height
 }
 
-test "a phone held sideways shows the picture, the status line, Throw and Drift together" {
+test "in a wide window of any height, each mission opens with the game and its buttons in sight" {
+  set_time_limit(120s)
+  tab = open_game()
+  phones = [(568, 320), (667, 375), (667, 300), (740, 360), (844, 390), (932, 430), (1024, 500)]
+  for window in phones[..] + [(800, 600), (800, 601), (1024, 601), (1280, 560), (1280, 800)] {
+    tab.resize(window.0, window.1)
+    for number in 1..=8 {
+      tab.click(css("nav button:nth-child({number})"))
+      for target in needed_together { expect is_on_screen(tab, target, window) }
+    }
+
+    expect not tab.overflows_horizontally(css("html"))
+  }
+}
+
+test "on a phone held sideways, a finger scrolls to the rest and the game stays in sight" {
+  set_time_limit(120s)
   window = each((844, 390), (667, 375))
   tab = open_game()
   tab.resize(window.0, window.1)
-  tab.click("8: The Long Way Home, 0 stars")
-  for target in needed_together { expect is_on_screen(tab, target, window) }
+
+  // With a run set aside, the status line is at its longest.
+  for button in [
+    "8: The Long Way Home, 0 stars",
+    "Throw the drill",
+    "8: The Long Way Home, 0 stars",
+  ] {
+    tab.click(button)
+  }
+
+  var unreached: List<Text> = [
+    css(".bag"), "Direction", "Strength", "Off center", "Undo", css("dl"),
+  ]
+  for _ in 0..12 {
+    for target in needed_together { expect is_on_screen(tab, target, window) }
+    buttons = tab.bounding_box(css(".main"))
+    unreached.retain(
+      target => not is_on_screen(tab, target, window) or tab.bounding_box(target).overlaps(buttons)
+    )
+
+    tab.finger_down(css("#status"), 20.0, 20.0)
+    tab.finger_move(css("#status"), 20.0, -40.0)
+    tab.finger_up()
+  }
+
+  expect unreached.is_empty()
 }
 
 test "each mission paints its own station" {
