@@ -43,6 +43,10 @@ These are only tested: that the forecast is what then happens, that the frame ra
 - Everything turns as if its mass lay 0.8 m from its center, which is slower than life and easier to steer.
 - The airlock doesn't limit her spin. Grabbing the handle in mid-cartwheel is part of the fun.
 
+## Small screens
+
+In a window that's at least 560 pixels wide and at most 600 high, such as a phone held sideways, the controls go beside the picture. The picture, the status line, Throw and Drift stay in sight while the rest scrolls by. A finger on the picture aims, so it scrolls from anywhere else.
+
 ## Guided runs and restarts
 
 **The player may stray from a guided run.** The guide lets go at a throw that isn't its next one, or once time moves past the moment for it. Its notice then says so, and that Show me starts it again. The run still earns no stars. If Undo takes back a throw that was made while the guide had hold, the guide has hold again, and at the moment of one of its own throws it sets its tool and aim in place of the player's. After the guide's last throw there's no stop left to promise, so the notice says to let her drift.

@@ -54,14 +54,43 @@ h1 span { color: var(--amber) }
 
 #status { display: grid; place-items: center; min-height: 42px; padding: 4px 12px; text-align: center }
 
-@media (max-width: 760px) {
+/* Any small window. */
+@media (width <= 760px), (height <= 600px) {
+  h1, .console h2 { font-size: 1.05rem }
+  .console hgroup p { margin-top: 0; font-size: 0.8rem }
+  #status { min-height: 48px; font-size: 0.8rem }
+}
+
+/* A narrow window, such as a phone held upright. */
+@media (width < 560px), (width <= 760px) and (height > 600px) {
   .game { grid-template-columns: minmax(0, 1fr); gap: 8px; padding: 8px }
-  h1 { font-size: 1.05rem }
 
   /* The briefing goes above the picture, so that the picture and the controls fit on one screen. */
   .console { display: contents }
   .game > header, .console hgroup { order: -1 }
-  .console h2 { font-size: 1.05rem }
-  .console hgroup p { margin-top: 0; font-size: 0.8rem }
-  #status { min-height: 48px; font-size: 0.8rem }
+}
+
+/* A short window, such as a phone held sideways. The picture leaves 128px for the status line and
+   the gauges, which stay in sight with it while the controls scroll by. If it can have 26rem and
+   still leave room for the header too, it does. */
+@media (width >= 560px) and (height <= 600px) {
+  .game {
+    --picture-width: max(clamp(18rem, (100svh - 128px) * 1.5, 26rem), (100svh - 176px) * 1.5);
+    grid-template-columns: minmax(0, var(--picture-width)) minmax(15.5rem, 1fr);
+    gap: 4px 8px;
+    max-width: calc(var(--picture-width) + 28rem);
+    margin-inline: auto;
+    padding: 6px 8px;
+  }
+
+  .game > header { flex-wrap: nowrap; gap: 6px }
+  h1 { flex: 1 0 8.5rem; font-size: 0.95rem; line-height: 1.15; white-space: normal }
+  h1 span { white-space: nowrap }
+
+  .window { position: sticky; top: 6px }
+  #status { padding: 0 8px; line-height: 1.2 }
+  .console { gap: 8px; padding: 8px }
+
+  /* A control that gets the focus is scrolled clear of Throw and Drift. */
+  :root { scroll-padding-bottom: 64px }
 }

@@ -41,17 +41,19 @@ fn is_on_screen(tab: BrowserTab, target: Str, window: (Int, Int)) -> Bool {
 }
 
 test "in a wide window of any height, each mission opens with the game and its buttons in sight" {
-  set_time_limit(120s)
+  set_time_limit(240s)
   tab = open_game()
   phones = [(568, 320), (667, 375), (667, 300), (740, 360), (844, 390), (932, 430), (1024, 500)]
-  for window in phones[..] + [(800, 600), (800, 601), (1024, 601), (1280, 560), (1280, 800)] {
-    tab.resize(window.0, window.1)
-    for number in 1..=8 {
-      tab.click(css("nav button:nth-child({number})"))
-      for target in needed_together { expect is_on_screen(tab, target, window) }
-    }
+  for number in 1..=8 {
+    tab.click(css("nav button:nth-child({number})"))
 
-    expect not tab.overflows_horizontally(css("html"))
+    // This has the longest name to go on Throw.
+    if tab.count(css("#flashlight")) == 1 { tab.click(css("#flashlight")) }
+    for window in phones[..] + [(800, 600), (800, 601), (1024, 601), (1280, 560), (1280, 800)] {
+      tab.resize(window.0, window.1)
+      for target in needed_together { expect is_on_screen(tab, target, window) }
+      expect not tab.overflows_horizontally(css("html, .main"))
+    }
   }
 }
 

@@ -35,9 +35,23 @@ input { flex: 1; width: 0; accent-color: var(--amber) }
 .main button { height: 46px; flex: 0 0 5.5rem }
 .main .primary { flex: 1; font-size: 1rem; font-weight: 650 }
 
-@media (max-width: 760px) {
+@media (width <= 760px), (height <= 600px) {
   .tool svg { width: 30px; height: 30px }
   .sliders { gap: 0 }
+}
+
+@media (width < 560px), (width <= 760px) and (height > 600px) {
   .slider { grid-template-columns: 4.5rem 1fr 4rem }
   .track { grid-area: 1 / 2 }
+}
+
+@media (width >= 560px) and (height <= 600px) {
+  .bag { gap: 2px }
+  .tool { padding-inline: 0 }
+  .buttons .ghost { gap: 4px; padding-inline: 2px }
+  .main button { flex-basis: 4.5rem }
+  .main .primary { min-width: 0; font-size: 0.9rem; line-height: 1.15; white-space: normal }
+
+  /* Throw and Drift wait at the window's bottom until their own place scrolls into sight. */
+  .main { position: sticky; bottom: 0; margin: -6px -8px; padding: 6px 8px; background: var(--card) }
 }

@@ -25,3 +25,7 @@ b { color: var(--tone); font-size: 1.2rem; font-variant-numeric: tabular-nums; w
   b { width: 100%; font-size: 0.95rem }
   dt, small { font-size: 0.7rem }
 }
+
+@media (width >= 560px) and (height <= 600px) {
+  .gauge { padding: 3px 6px 7px; line-height: 1.15 }
+}
