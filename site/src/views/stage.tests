@@ -43,6 +43,22 @@ test "the arrow shows the throw's direction, its strength and how far off center
   expect paint_at(tab, 5.0, 5.6) == arrow and paint_at(tab, 5.0, 6.0).a == 0
 }
 
+test "the last mission's first guided throw has no label on her boots or on the arrow" {
+  set_time_limit(120s)
+  tab = open_game()
+  tab.resize(each(1280, 390), 800)
+  tab.click("8: The Long Way Home, 0 stars")
+  tab.click("Show me")
+  wait(1s)
+
+  // She's at (2.8, 8.6), and throws straight down. "in 20 s" is blue.
+  for step in 0..20 {
+    expect paint_at(tab, 2.8, 9.8 + 0.04 * F64(step)) == arrow
+    expect paint_at(tab, 2.3 + 0.05 * F64(step), 9.3)
+      != TestColor { r: 127, g: 212, b: 255, a: 255 }
+  }
+}
+
 test "she and the tool are drawn where they've drifted to" {
   tab = open_game()
   tab.type("Direction", "90")
