@@ -70,21 +70,29 @@ function start_chromium() {
   return { send, close }
 }
 
-async function run(send, url, check) {
+async function run(send, url, check, [width, height]) {
   const { targetId } = await send("Target.createTarget", { url: "about:blank" })
   const { sessionId } = await send("Target.attachToTarget", { targetId, flatten: true })
+  const metrics = { width, height, deviceScaleFactor: 1, mobile: false }
+  await send("Emulation.setDeviceMetricsOverride", metrics, sessionId)
   await send("Page.navigate", { url }, sessionId)
   const call = { expression: `(${check})((${steps})())`, awaitPromise: true, returnByValue: true }
   const { result, exceptionDetails } = await send("Runtime.evaluate", call, sessionId)
+  await send("Target.closeTarget", { targetId })
   return exceptionDetails ? result.description : result.value
 }
 
-// Runs `check` in the page, and ends the script. It fails if `check` returns a problem, in words.
-export async function check_in_page(check) {
+// Runs `check` in the page, in a window of each size, and ends the script. It fails if `check`
+// returns a problem, in words.
+export async function check_in_page(check, windows = [[1280, 800]]) {
   const url = await serve_site()
   const { send, close } = start_chromium()
-  const too_late = sleep(120_000, "The page didn't answer.")
-  const problem = await Promise.race([run(send, url, check), too_late])
+  let problem
+  for (const window of windows) {
+    const too_late = sleep(120_000, "The page didn't answer.")
+    problem ??= await Promise.race([run(send, url, check, window), too_late])
+  }
+
   await close()
   if (problem) console.error(problem)
   process.exit(problem ? 1 : 0)
