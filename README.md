@@ -43,6 +43,10 @@ These are only tested: that the forecast is what then happens, that the frame ra
 - Everything turns as if its mass lay 0.8 m from its center, which is slower than life and easier to steer.
 - The airlock doesn't limit her spin. Grabbing the handle in mid-cartwheel is part of the fun.
 
+## The forecast's labels
+
+Each label goes beside what it names, inside the picture, and clear of her, the tool in her hand, the arrow and the other labels. Where there's no such place, it may lie on the arrow. If several crowd into a corner and even that leaves no room, it goes farther off. Their type is at least 12 pixels high in any picture that's 280 or more wide.
+
 ## Small screens
 
 In a window that's at least 560 pixels wide and at most 600 high, such as a phone held sideways, the controls go beside the picture. The picture, the status line, Throw and Drift stay in sight while the rest scrolls by. A finger on the picture aims, so it scrolls from anywhere else.

@@ -50,10 +50,15 @@ pub fn draw_hatch(pen: Pen, lock: Airlock, opening: F64) {
 }
 
 // The sign hangs on the hull, above the hatch or to its right.
+pub fn sign_center(lock: Airlock) -> Point {
+  is_on_a_side = toward(lock.outward).x.abs() > 0.5
+  doorway(lock) + if is_on_a_side { vec2(0.0, -1.65) } else { vec2(1.9, 0.0) }
+}
+
 pub fn draw_limits(pen: Pen, lock: Airlock) {
   // It says just these three things, so the limits that it marks are the airlock's own.
   claim label.calls.size == 3
-  claim before label(_, _, text, _) {
+  claim before label(_, _, text, _, _) {
     text == match label.calls.size {
       0 => "LIMITS"
       1 => words.speed(lock.speed_limit)
@@ -61,8 +66,7 @@ pub fn draw_limits(pen: Pen, lock: Airlock) {
     }
   }
 
-  is_on_a_side = toward(lock.outward).x.abs() > 0.5
-  center = doorway(lock) + if is_on_a_side { vec2(0.0, -1.65) } else { vec2(1.9, 0.0) }
+  center = sign_center(lock)
   box(pen, center, vec2(1.66, 1.2), 0.12, ink)
   label(pen, center + vec2(0.0, -0.34), "LIMITS", "#a9b6cf")
   label(pen, center + vec2(0.0, 0.02), words.speed(lock.speed_limit), green)

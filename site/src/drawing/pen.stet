@@ -85,15 +85,33 @@ pub fn within_field(point: Point) -> Point {
   vec2(point.x.clamp(1.2, field_width - 1.2), point.y.clamp(0.35, field_height - 0.35))
 }
 
-// Browsers set very small type badly, so this works in pixels.
-pub fn label(pen: Pen, center: Point, text: Str, color: Str) {
+// Browsers set very small type badly, so a label's is measured in the canvas's pixels.
+const usual_type = 29.0
+const outline_share = 0.31
+
+// Type that's at least 12 pixels on the screen, in any picture that's 280 or more wide.
+pub fn legible_type(pen: Pen) -> F64 {
+  shown_width = max(F64(pen.canvas.client_width), 280.0)
+  max(usual_type, 12.0 * field_width * pixels_per_meter / shown_width)
+}
+
+fn font(type_size: F64) -> Text { "600 {type_size}px system-ui, sans-serif" }
+
+// The room that a label takes, with its outline.
+pub fn label_size(pen: Pen, text: Str, type_size: F64) -> Point {
+  pen.font = font(type_size)
+  outline = type_size * outline_share
+  vec2(pen.measure_text(text).width + outline, type_size + outline) * (1.0 / pixels_per_meter)
+}
+
+pub fn label(pen: Pen, center: Point, text: Str, color: Str, type_size: F64 = usual_type) {
   placed(pen, center, 0.0, () => {
     pen.scale(1.0 / pixels_per_meter, 1.0 / pixels_per_meter)
-    pen.font = "600 29px system-ui, sans-serif"
+    pen.font = font(type_size)
     pen.text_align = :center
     pen.text_baseline = :middle
     pen.stroke_style = ink
-    pen.line_width = 9
+    pen.line_width = type_size * outline_share
     pen.stroke_text(text, 0, 0)
     pen.fill_style = color
     pen.fill_text(text, 0, 0)

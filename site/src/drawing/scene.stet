@@ -1,16 +1,17 @@
 // The whole picture, in two layers: the scenery, which is painted once, and all that moves.
-import ../rules/aim { Tool }
+import ../rules/aim { Aim, Tool }
 import ../rules/body { Body }
 import ../rules/forecast { Forecast }
 import ../rules/game { Game, Setup }
 import ../rules/session { Session }
-import ../rules/units { toward }
+import ../rules/units { Point, toward }
 import ./effects { Effects }
 import ./figure { Pose, draw_astronaut, draw_beam, resting_hand }
-import ./hatch { doorway, draw_hatch, draw_limits, draw_reach }
+import ./hatch { doorway, draw_hatch, draw_limits, draw_reach, sign_center }
 import ./hull { draw_part }
+import ./layout { Disc, Layout }
 import ./pen { Pen, glow, green, line, start_picture, white }
-import ./plan { draw_arrow, draw_forecast, label_forecast }
+import ./plan { arrow_discs, draw_arrow, draw_forecast, label_forecast }
 import ./sky { draw_sky }
 import ./tools { draw_tool, shape_of }
 
@@ -47,18 +48,33 @@ pub fn draw_action(pen: Pen, session: Session, forecast: Forecast?, effects: Eff
     if item.place is :flying(flight) { draw_flying_tool(pen, item.tool, flight) }
   }
 
-  if forecast is some(foreseen) { label_forecast(pen, foreseen) }
+  if forecast is some(foreseen) { label_forecast(pen, foreseen, layout_of(session)) }
   effects.draw_flashes(pen)
+}
+
+// She holds the tool out along the line of the throw, where it doesn't hide her.
+fn grip(aim: Aim) -> Point { aim.hand() + aim.forward() * 0.25 }
+fn held_tool(aim: Aim) -> Point { grip(aim) + aim.forward() * 0.18 }
+
+fn layout_of(session: Session) -> Layout {
+  center = session.game.astronaut.body.center()
+  aim = session.plan.aim
+  lock = session.game.setup.airlock
+  Layout {
+    her: [Disc { center, radius: 0.8 }, Disc { center: center + held_tool(aim), radius: 0.4 }],
+    arrow: arrow_discs(center, aim),
+    landmarks: [
+      Disc { center: sign_center(lock), radius: 1.0 },
+      Disc { center: lock.handle.point(), radius: 0.4 },
+    ],
+  }
 }
 
 fn draw_adrift(pen: Pen, session: Session) {
   her = session.game.astronaut.body
   aim = session.plan.aim
   var pose = Pose { center: her.center(), degrees: her.degrees() }
-
-  // She holds the tool out along the line of the throw, where it doesn't hide her.
-  grip = aim.hand() + aim.forward() * 0.25
-  if session.is_aiming { pose.hand = grip.rotate(toward(-pose.degrees)) }
+  if session.is_aiming { pose.hand = grip(aim).rotate(toward(-pose.degrees)) }
 
   limit = session.game.setup.airlock.facing_limit
   draw_beam(
@@ -70,7 +86,7 @@ fn draw_adrift(pen: Pen, session: Session) {
   draw_astronaut(pen, pose)
   if session.is_aiming {
     draw_arrow(pen, pose.center, aim)
-    draw_tool(pen, session.tool(), pose.center + grip + aim.forward() * 0.18, F64(aim.direction))
+    draw_tool(pen, session.tool(), pose.center + held_tool(aim), F64(aim.direction))
   }
 }
 
