@@ -11,7 +11,7 @@ An astronaut has come loose with nothing but a bag of tools. Throw them, and the
 
 Choose a tool, drag on the picture to aim, and press **Throw** or Space. The **Off center** slider sets her turning. Time stands still while you aim, and a forecast shows the next 20 seconds. Reach the green ring within the speed limit, with the handle in her lamp's beam, before her air runs out.
 
-Getting home earns a star, half of the equipment by mass earns two, and all of it three. The browser keeps your best for each mission. **Undo** takes back a throw, and **Show me** guides you through a run, which earns no stars. The **?** button lists the keys. Since Space throws, use Enter to press a button from the keyboard.
+Getting home earns a star, half of the equipment by mass earns two, and all of it three. The browser keeps your best for each mission. **Undo** takes back a throw or a restart, and **Show me** guides you through a run, which earns no stars. The **?** button lists the keys. Since Space throws, use Enter to press a button from the keyboard.
 
 ## The rules, and what's proved
 
@@ -29,9 +29,13 @@ The proofs cover calls that return, and freedom from panics isn't proved. The ru
 
 **The marked limits are the airlock's.** It's proved that the sign is given the airlock's two limits to write, the green ring the handle's position and reach, and her beam the limit on her facing. These proofs rest on Stet's experimental model of a page, and stop at the helpers that paint. Tests measure the ring, the beam, the handle and the hull in pixels, and check that a speed is put into words exactly, and that the picture and the game have the same mission. They also see that the sign's two lines show, and a script reads what's written on it in every mission.
 
-It's also proved that choosing a tool from the bag or changing its aim stops time and changes nothing in the game, that a throw is made with the aim that was set, that Undo brings back the game from just before the last throw, that a guided run stays one until it's restarted, how many stars a mass of tools earns, and that recording a result never lowers a best one.
+**A run that Undo brings back is the run that was set aside.** It's proved that a restart sets the whole run aside if it has a throw, and otherwise keeps what was set aside, that a throw forgets it, and that drifting and aiming leave it alone. Undo is proved to bring it back the same in every way, except that time is stopped if she has a tool to aim, and another tool is chosen if the chosen one isn't in the bag. Which buttons restart, that another mission or a reload forgets the run, and what the page shows of it are only tested.
 
-These are only tested: that the forecast is what then happens, that the frame rate doesn't change a throw's result, that every mission can be won with every tool, that a guided run earns no stars, saving, the controls, the gauges, that the picture comes back if the browser wipes it, and where the astronaut, the tools, the arrow and her course are drawn. The rest of the artwork was checked by eye. The sounds run in the tests, but nobody has listened to them.
+**The notice promises to stop time only while the guide will.** It's proved that the guide keeps hold after its own next throw and after no other, and that while it has hold, time stops at its next throw with that throw aimed. That it doesn't let go sooner, that Undo hands a run back to it, and what the notice says are only tested.
+
+It's also proved that choosing a tool from the bag or changing its aim stops time and changes nothing in the game, that a throw is made with the aim that was set, that with no run set aside Undo brings back the game from just before the last throw, that a guided run stays one until it's restarted or another is brought back, how many stars a mass of tools earns, and that recording a result never lowers a best one.
+
+These are only tested: that the forecast is what then happens, that the frame rate doesn't change a throw's result, that every mission can be won with every tool, that a guided run earns no stars, saving, the controls, the gauges, what fits in a small window, where the forecast's labels go, that the picture comes back if the browser wipes it, and where the astronaut, the tools, the arrow and her course are drawn. The rest of the artwork was checked by eye. The sounds run in the tests, but nobody has listened to them.
 
 ## Where the brief was silent
 
