@@ -55,11 +55,23 @@ Each label goes beside what it names, inside the picture, and clear of her, the 
 
 In a window that's at least 560 pixels wide and at most 600 high, such as a phone held sideways, the controls go beside the picture. The picture, the status line, Throw and Drift stay in sight while the rest scrolls by. A finger on the picture aims, so it scrolls from anywhere else.
 
+## The timeline
+
+**Moving Time stops time, and silently puts the game at that moment,** played yet or not. It can't pass the run's end. Reaching the end shows the report and earns what drifting there would, and going back puts the report away. The report doesn't take the focus from Time, but Space still does what its button does. Her trail starts afresh after a move, as it does after Undo.
+
+**The aim stays.** Where the chosen tool isn't in the bag, the next one stands in until it's back. Choosing a tool or throwing the stand-in ends that. Stopped with an empty bag, the forecast and the status line show what letting time run would do, with any throws ahead, and Drift or Space starts it.
+
+**Going back keeps the later throws ahead,** and at a throw's own moment it's still ahead. They're made again as time passes them, and while there are any, Drift reads "Replay". A new throw drops them all, so its forecast leaves them out. Undo takes back the newest throw wherever Time stands, and puts back those that it dropped.
+
+**Previous throw and Next throw go to a throw's moment, with its tool and aim set.** If several throws share a moment, Time stops before them all. These buttons and Undo go to one at a time, with the ones before it made.
+
+**A guided run keeps no throws ahead.** Going back drops them for good, so Undo doesn't bring them back, and the guide has hold again if it had then. While it has hold, Time can't be moved past its next throw. There it sets its tool and aim, even in place of a throw that Previous throw went back to.
+
 ## Guided runs and restarts
 
 **The player may stray from a guided run.** The guide lets go at a throw that isn't its next one, or once time moves past the moment for it. Its notice then says so, and that Show me starts it again. The run still earns no stars. If Undo takes back a throw that was made while the guide had hold, the guide has hold again, and at the moment of one of its own throws it sets its tool and aim in place of the player's. After the guide's last throw there's no stop left to promise, so the notice says to let her drift.
 
-**Undo takes back a restart.** Restarting a run that has a throw sets it aside, whether by Restart, Show me, the mission's own button or the report's. Restarting a run with no throws leaves what was set aside alone. While a run is set aside, the status line says that Undo brings it back. It comes back just as it was, with time stopped if she has a tool to aim, or with its report if it had ended. The next throw, opening another mission or a reload forgets it. Nothing asks "Are you sure?"
+**Undo takes back a restart.** Restarting a run that has a throw, made or ahead, sets it aside, whether by Restart, Show me, the mission's own button or the report's. Restarting a run with no throws leaves what was set aside alone. While a run is set aside, the status line says that Undo brings it back. It comes back just as it was, with time stopped if she has a tool to aim, or with its report if it had ended. The next throw, opening another mission or a reload forgets it, and moving Time doesn't. Nothing asks "Are you sure?"
 
 ## The code
 
