@@ -1,0 +1,112 @@
+// A run's throws, and the game at one moment of it. Any moment is reached by playing up to it.
+import ./astronaut { accounts_for }
+import ./event { Event }
+import ./game { Game, Setup, Throw }
+import ./laws
+import ./missions { Cue }
+
+pub type Timeline {
+  pub readonly game: Game,
+  pub readonly made: List<Cue> = [],
+  // The throws that time has gone back before, which are made again as it passes them.
+  pub readonly ahead: List<Cue> = [],
+}
+  // However a moment was reached, the game is what its throws give when played from the start.
+  claim identical(some(@game), played(@game.setup, @made, @game.ticks))
+  // No throw is made before its moment, and none is left out once its moment has passed.
+  claim @made.all(cue => 0 <= cue.tick <= @game.ticks)
+  claim @ahead.all(cue => cue.tick >= @game.ticks)
+  claim is_in_order(@made) and is_in_order(@ahead)
+
+// The game at `tick`, if it's played straight from the start with each throw made at its moment.
+spec fn played(setup: Setup, throws: [Cue], tick: Int) -> Game? {
+  decreases (throws.size, tick)
+
+  if throws.last() is some(last) and last.tick == tick {
+    return after_throw(try played(setup, throws[..throws.size - 1], tick), last.throw)
+  }
+
+  if tick <= 0 { at_start(setup) } else { after_tick(try played(setup, throws, tick - 1)) }
+}
+
+// A spec function calls the game through these, and reads a call that panics as none.
+fn at_start(setup: Setup) -> Game? { Game(setup) }
+
+fn after_throw(take game: Game, throw: Throw) -> Game? {
+  _ = game.throw(throw)
+  game
+}
+
+fn after_tick(take game: Game) -> Game? {
+  _ = game.step()
+  game
+}
+
+spec fn is_in_order(throws: [Cue]) -> Bool {
+  every later in 0..throws.size {
+    every earlier in 0..later { throws[earlier].tick <= throws[later].tick }
+  }
+}
+
+// They have the same throws at the same moments, whichever have been made so far.
+pub spec fn have_same_throws(one: Timeline, other: Timeline) -> Bool {
+  one.made + one.ahead == other.made + other.ahead and identical(one.game.setup, other.game.setup)
+}
+
+pub fn Timeline.new(setup: Setup) -> Timeline { Timeline { game: Game(setup) } }
+
+pub fn Timeline.throws(self) -> List<Cue> { @made + @ahead }
+
+// Makes a new throw, which drops all that were ahead.
+pub fn Timeline.throw(edit self, throw: Throw) {
+  require @game.ending is none and @game.astronaut.has_in_bag(throw.slot)
+  claim @made == old @made + [Cue { tick: @game.ticks, throw }] and @ahead.is_empty()
+
+  @drop_ahead()
+  @made.push(Cue { tick: @game.ticks, throw })
+  _ = @game.throw(throw)
+}
+
+pub fn Timeline.drop_ahead(edit self) { @ahead.clear() }
+
+// Whether the next throw ahead belongs to this very moment.
+pub fn Timeline.is_at_throw(self) -> Bool { @ahead.first()?.tick == @game.ticks }
+
+// Makes the throw that's due, or else moves on by one tick.
+pub fn Timeline.step(edit self) -> List<Event> {
+  claim have_same_throws(self, old self)
+
+  if not @is_at_throw() { return @game.step() }
+  cue = @ahead.remove(0)
+  @made.push(cue)
+  _ = @game.throw(cue.throw)
+  [:thrown(@game.setup.tools[cue.throw.slot])]
+}
+
+fn Timeline.rewind(edit self) {
+  claim have_same_throws(self, old self)
+
+  @made.extend(@ahead)
+  @ahead = replace(edit @made, [])
+  @game = Game(copy @game.setup)
+}
+
+// Goes to that moment, or to the run's end if that's sooner. A throw at that moment stays ahead.
+pub fn Timeline.go_to(edit self, tick: Size) {
+  claim have_same_throws(self, old self)
+  claim @game.ticks == tick or (@game.ticks < tick and @game.ending is not none)
+  claim @made.all(cue => cue.tick < tick)
+
+  if tick <= @game.ticks { @rewind() }
+  while @game.ticks < tick and @game.ending is none { _ = @step() }
+}
+
+// Goes to just before the throw that has `index` others before it, even if they share its moment.
+pub fn Timeline.go_to_throw(edit self, index: Int) -> Throw {
+  claim have_same_throws(self, old self)
+
+  cue = @throws()[index]
+  @go_to(cue.tick)
+  while @made.size < index and @is_at_throw() { _ = @step() }
+  cue.throw
+}
