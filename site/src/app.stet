@@ -32,7 +32,7 @@ view Page() {
         }
       </hgroup>
       <Bag/>
-      if play.session.game.ending is some(ending) {
+      if play.session.game().ending is some(ending) {
         <Report ending={ending}/>
       } else {
         <AimControls/>

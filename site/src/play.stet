@@ -35,10 +35,10 @@ var dragging_pointer: Int? = none
 pub live mission = missions[@mission_index]
 
 // The scenery and the gauges show the mission's limits, and the game is judged by the session's.
-tested claim @session.game.setup == @mission.setup
+tested claim @session.game().setup == @mission.setup
 
-pub live forecast: Forecast? = if @session.is_aiming {
-  Forecast(@session.game, @session.plan)
+pub live forecast: Forecast? = if @session.is_aiming() {
+  Forecast(@session.game(), @session.plan)
 } else {
   none
 }
@@ -111,7 +111,7 @@ fn restart_with(take fresh: Session) {
 
 pub fn drift() {
   @dragging_pointer = none
-  if @session.is_aiming { @news = "Drifting." }
+  if @session.is_aiming() { @news = "Drifting." }
   @session.stop_aiming()
 }
 
@@ -124,12 +124,12 @@ pub fn advance(seconds: F64) {
   @effects.advance(seconds, her_center())
 
   // Touching the session would have the forecast worked out again on every frame.
-  if @session.is_aiming or @is_reading_help { return }
+  if @session.is_aiming() or @is_reading_help { return }
   rate = if @is_fast_forward { fast_forward_rate } else { 1.0 }
   for event in @session.advance(seconds * rate) { announce(event) }
 }
 
-fn her_center() -> Point { @session.game.astronaut.body.center() }
+fn her_center() -> Point { @session.game().astronaut.body.center() }
 
 fn announce(event: Event) {
   sound.play(event)
@@ -140,6 +140,6 @@ fn announce(event: Event) {
 
 fn save_result() {
   name = missions[@mission_index].name
-  kept = @session.game.astronaut.carried_mass()
+  kept = @session.game().astronaut.carried_mass()
   @saved.change(it => it.record(name, kept))
 }

@@ -32,7 +32,7 @@ test "whatever the player does, the notice says what the guide will do" (
   var session = Session.guided(missions[index])
   var thrown = List<Cue>()
   for move in moves {
-    made = Cue { tick: session.game.ticks, throw: session.plan }
+    made = Cue { tick: session.game().ticks, throw: session.plan }
     match move {
       :throw | :throw_and_wait => if session.throw() is not none { thrown.push(made) }
       :harder => session.set_aim(session.plan.aim.nudged(strength: 1))
@@ -50,13 +50,13 @@ test "whatever the player does, the notice says what the guide will do" (
 
     next = solution.get(thrown.size)
     has_strayed = thrown != solution[..min(thrown.size, solution.size)]
-      or (next is some(missed) and missed.tick < session.game.ticks)
+      or (next is some(missed) and missed.tick < session.game().ticks)
 
     said = notice(session) else ""
     expect said.contains("no stars") or said.contains("Restart to play for stars")
     expect said.contains("has let go") == has_strayed
     expect said.contains("Time stops") == (not has_strayed and next is not none)
-    if next is some(cue) and not has_strayed and (has_undone or cue.tick > session.game.ticks) {
+    if next is some(cue) and not has_strayed and (has_undone or cue.tick > session.game().ticks) {
       expect_a_stop_at(cue, session)
     }
   }
@@ -64,7 +64,7 @@ test "whatever the player does, the notice says what the guide will do" (
 
 fn expect_a_stop_at(cue: Cue, now: Session) {
   var session = copy now
-  if session.game.ticks < cue.tick { session.stop_aiming() }
+  if session.game().ticks < cue.tick { session.stop_aiming() }
   _ = session.advance(30.0)
-  expect session.is_aiming and Cue { tick: session.game.ticks, throw: session.plan } == cue
+  expect session.is_aiming() and Cue { tick: session.game().ticks, throw: session.plan } == cue
 }

@@ -30,21 +30,21 @@ pub fn draw_scenery(pen: Pen, setup: Setup, seed: Int) {
 
 pub fn draw_action(pen: Pen, session: Session, forecast: Forecast?, effects: Effects) {
   // Her beam is drawn for this airlock's limit, and so is the one at the end of her course.
-  claim before draw_beam(_, _, limit, _) { limit == session.game.setup.airlock.facing_limit }
+  claim before draw_beam(_, _, limit, _) { limit == session.game().setup.airlock.facing_limit }
 
   start_picture(pen)
-  lock = session.game.setup.airlock
+  lock = session.game().setup.airlock
   effects.draw_trail(pen)
   draw_hatch(pen, lock, eased((effects.seconds_home else 0.0) / 0.6))
   if forecast is some(foreseen) { draw_forecast(pen, foreseen, lock.facing_limit) }
 
   if effects.seconds_home is some(seconds) {
-    draw_going_in(pen, session.game, seconds)
+    draw_going_in(pen, session.game(), seconds)
   } else {
     draw_adrift(pen, session)
   }
 
-  for item in session.game.astronaut.items {
+  for item in session.game().astronaut.items {
     if item.place is :flying(flight) { draw_flying_tool(pen, item.tool, flight) }
   }
 
@@ -57,9 +57,9 @@ fn grip(aim: Aim) -> Point { aim.hand() + aim.forward() * 0.25 }
 fn held_tool(aim: Aim) -> Point { grip(aim) + aim.forward() * 0.18 }
 
 fn layout_of(session: Session) -> Layout {
-  center = session.game.astronaut.body.center()
+  center = session.game().astronaut.body.center()
   aim = session.plan.aim
-  lock = session.game.setup.airlock
+  lock = session.game().setup.airlock
   Layout {
     her: [Disc { center, radius: 0.8 }, Disc { center: center + held_tool(aim), radius: 0.4 }],
     arrow: arrow_discs(center, aim),
@@ -71,20 +71,20 @@ fn layout_of(session: Session) -> Layout {
 }
 
 fn draw_adrift(pen: Pen, session: Session) {
-  her = session.game.astronaut.body
+  her = session.game().astronaut.body
   aim = session.plan.aim
   var pose = Pose { center: her.center(), degrees: her.degrees() }
-  if session.is_aiming { pose.hand = grip(aim).rotate(toward(-pose.degrees)) }
+  if session.is_aiming() { pose.hand = grip(aim).rotate(toward(-pose.degrees)) }
 
-  limit = session.game.setup.airlock.facing_limit
+  limit = session.game().setup.airlock.facing_limit
   draw_beam(
     pen,
     pose,
     limit,
-    if session.game.reading().degrees_off <= limit { green } else { white },
+    if session.game().reading().degrees_off <= limit { green } else { white },
   )
   draw_astronaut(pen, pose)
-  if session.is_aiming {
+  if session.is_aiming() {
     draw_arrow(pen, pose.center, aim)
     draw_tool(pen, session.tool(), pose.center + held_tool(aim), F64(aim.direction))
   }

@@ -6,19 +6,20 @@ import ./event { Event }
 import ./game { Game, Setup, Throw }
 import ./laws
 import ./missions { Cue, Mission }
+import ./timeline { Timeline }
 import ./units { degrees_of, ticks_per_second }
 
-// The game as it was just before a throw, and that throw.
-type Checkpoint { game: Game, plan: Throw, cues: List<Cue>? }
-  claim @game.ending is none and @game.astronaut.has_in_bag(@plan.slot)
+// The run as it was just before a throw, and that throw.
+type Checkpoint { timeline: Timeline, plan: Throw, cues: List<Cue>? }
+  claim @timeline.game.ending is none and @timeline.game.astronaut.has_in_bag(@plan.slot)
 
 // A guide leads until the player has made all of its throws, or has strayed.
 pub type Guide = absent | leading | finished | let_go
 
 pub type Session {
-  pub readonly game: Game,
+  pub readonly timeline: Timeline,
   pub readonly plan: Throw,
-  pub readonly is_aiming: Bool = false,
+  pub readonly is_stopped: Bool = false,
   pub readonly is_guided: Bool = false,
   // The throws that the guide has still to set up, or none if no guide has hold of the run.
   cues: List<Cue>? = none,
@@ -31,13 +32,13 @@ pub type Session {
   // Bringing a run back never costs the player a throw, since the next throw forgets that run.
   claim @set_aside is none or @history.is_empty()
   // The player is never left aiming a throw that can't be made.
-  claim if @is_aiming {
-    @game.ending is none and @game.astronaut.has_in_bag(@plan.slot)
+  claim if @is_stopped {
+    @timeline.game.ending is none and @timeline.game.astronaut.has_in_bag(@plan.slot)
   }
 
 // The game, all that can be undone and whether it earns stars are as they were.
 spec fn is_same_run(now: Session, before: Session) -> Bool {
-  identical(now.game, before.game)
+  identical(now.timeline, before.timeline)
     and identical(now.history, before.history)
     and identical(now.set_aside, before.set_aside)
     and now.is_guided == before.is_guided
@@ -45,12 +46,12 @@ spec fn is_same_run(now: Session, before: Session) -> Bool {
 
 // The first aim is the obvious one, straight away from the handle.
 pub fn Session.new(setup: Setup) -> Session {
-  claim identical(result.game.setup, setup) and not result.is_guided
+  claim identical(result.game().setup, setup) and not result.is_guided
   claim result.history.is_empty() and result.set_aside is none
 
   direction = aim.nearest_direction(degrees_of(setup.start.position - setup.airlock.handle.point()))
   var session = Session {
-    game: Game(setup),
+    timeline: Timeline(setup),
     plan: Throw { slot: 0, aim: Aim { direction, strength: 50 } },
   }
 
@@ -60,7 +61,7 @@ pub fn Session.new(setup: Setup) -> Session {
 
 // A run that stops at each throw of the mission's solution, and aims it for the player.
 pub fn Session.guided(mission: Mission) -> Session {
-  claim identical(result.game.setup, mission.setup) and result.is_guided
+  claim identical(result.game().setup, mission.setup) and result.is_guided
   claim result.history.is_empty() and result.set_aside is none
 
   var session = Session { ..Session(mission.setup), is_guided: true, cues: mission.solution }
@@ -97,43 +98,47 @@ fn Session.follow_cue(edit self) {
   claim is_same_run(self, old self)
 
   cue = @next_cue() else return
-  if @game.ticks < cue.tick { return }
-  if @game.ticks == cue.tick and @can_throw(cue.throw.slot) {
+  if @game().ticks < cue.tick { return }
+  if @game().ticks == cue.tick and @can_throw(cue.throw.slot) {
     @plan = cue.throw
-    @is_aiming = true
+    @is_stopped = true
   } else {
     @cues = none
   }
 }
 
-pub fn Session.tool(self) -> Tool { @game.setup.tools[@plan.slot] }
+pub fn Session.game(self) -> read Game { @timeline.game }
+pub fn Session.is_aiming(self) -> Bool { @is_stopped and @can_throw(@plan.slot) }
+pub fn Session.tool(self) -> Tool { @game().setup.tools[@plan.slot] }
 pub fn Session.throw_count(self) -> Int { @history.size }
 pub fn Session.has_set_aside(self) -> Bool { @set_aside is not none }
 pub fn Session.can_undo(self) -> Bool { @has_set_aside() or @throw_count() > 0 }
 
 pub fn Session.can_throw(self, slot: Int) -> Bool {
-  @game.ending is none and @game.astronaut.has_in_bag(slot)
+  @game().ending is none and @game().astronaut.has_in_bag(slot)
 }
 
-pub fn Session.can_aim(self) -> Bool { @game.setup.tools.size.any_below(slot => @can_throw(slot)) }
+pub fn Session.can_aim(self) -> Bool {
+  @game().setup.tools.size.any_below(slot => @can_throw(slot))
+}
 
 // Stops time to aim this tool, if it can be thrown.
 pub fn Session.choose(edit self, slot: Int) {
   claim is_same_run(self, old self)
-  claim if @can_throw(slot) { @is_aiming and @plan == Throw { slot, aim: old @plan.aim } }
+  claim if @can_throw(slot) { @is_aiming() and @plan == Throw { slot, aim: old @plan.aim } }
 
   if not @can_throw(slot) { return }
   @plan.slot = slot
-  @is_aiming = true
+  @is_stopped = true
 }
 
 // Aims the next tool that's in the bag, going round to the first after the last.
 pub fn Session.choose_next(edit self) {
   claim is_same_run(self, old self)
-  claim @is_aiming == @can_aim()
+  claim @is_aiming() == @can_aim()
 
   for first in [@plan.slot + 1, 0] {
-    for slot in first..@game.setup.tools.size {
+    for slot in first..@game().setup.tools.size {
       if @can_throw(slot) { return @choose(slot) }
     }
   }
@@ -144,51 +149,51 @@ pub fn Session.start_aiming(edit self) {
   claim is_same_run(self, old self)
 
   @choose(@plan.slot)
-  if not @is_aiming { @choose_next() }
+  if not @is_aiming() { @choose_next() }
 }
 
 pub fn Session.stop_aiming(edit self) {
-  claim is_same_run(self, old self) and not @is_aiming
+  claim is_same_run(self, old self) and not @is_aiming()
 
-  @is_aiming = false
+  @is_stopped = false
 }
 
 pub fn Session.set_aim(edit self, wanted: Aim) {
   claim is_same_run(self, old self)
   claim if @can_throw(old @plan.slot) {
-    @is_aiming and @plan == Throw { slot: old @plan.slot, aim: wanted }
+    @is_aiming() and @plan == Throw { slot: old @plan.slot, aim: wanted }
   }
 
   @start_aiming()
-  if @is_aiming { @plan.aim = wanted }
+  if @is_aiming() { @plan.aim = wanted }
 }
 
 pub fn Session.throw(edit self) -> Event? {
-  claim (result is not none) == old @is_aiming and @is_guided == old @is_guided
+  claim (result is not none) == old @is_aiming() and @is_guided == old @is_guided
   claim before Game.throw(_, thrown) { thrown == old @plan }
   claim if result is none {
     identical(self, old self)
   } else {
-    laws.has_thrown(@game.astronaut, old @game.astronaut, old @plan.slot)
+    laws.has_thrown(@game().astronaut, old @game().astronaut, old @plan.slot)
       and @set_aside is none
       and identical(
         @history,
-        old @history + [Checkpoint { game: old @game, plan: old @plan, cues: old @cues }],
+        old @history + [Checkpoint { timeline: old @timeline, plan: old @plan, cues: old @cues }],
       )
   }
 
   // The guide keeps hold after its own next throw, and after no other.
   claim if @is_guided and result is not none {
-    (@guide() != :let_go) == (old @next_cue() == Cue { tick: old @game.ticks, throw: old @plan })
+    (@guide() != :let_go) == (old @next_cue() == Cue { tick: old @game().ticks, throw: old @plan })
   }
 
-  if not @is_aiming { return none }
+  if not @is_aiming() { return none }
   @set_aside = none
-  @history.push(Checkpoint { game: @game, plan: @plan, cues: @cues })
-  is_on_cue = @next_cue() == Cue { tick: @game.ticks, throw: @plan }
+  @history.push(Checkpoint { timeline: @timeline, plan: @plan, cues: @cues })
+  is_on_cue = @next_cue() == Cue { tick: @game().ticks, throw: @plan }
   if is_on_cue and edit @cues is some(cues) { _ = cues.remove(0) } else { @cues = none }
-  @is_aiming = false
-  _ = @game.throw(@plan)
+  @is_stopped = false
+  @timeline.throw(@plan)
   :thrown(@tool())
 }
 
@@ -198,10 +203,10 @@ pub fn Session.undo(edit self) {
   claim if old @set_aside is some(run) {
     is_brought_back(self, run.value)
   } else if (old @history).last() is some(last) {
-    identical(@game, last.game)
+    identical(@timeline, last.timeline)
       and @is_guided == old @is_guided
       and @plan == plan_after_undo(last)
-      and @is_aiming
+      and @is_aiming()
       and identical(old @history, @history + [last])
   } else {
     identical(self, old self)
@@ -213,8 +218,8 @@ pub fn Session.undo(edit self) {
   }
 
   checkpoint = @history.pop() else return
-  @is_aiming = false
-  @game = checkpoint.game
+  @is_stopped = false
+  @timeline = checkpoint.timeline
   @plan = checkpoint.plan
   @cues = checkpoint.cues
   @start_aiming()
@@ -224,8 +229,8 @@ pub fn Session.undo(edit self) {
 // It's the same in every way, except that time is stopped if she has a tool to aim. That's the tool
 // that was chosen, if it's in the bag.
 spec fn is_brought_back(now: Session, run: Session) -> Bool {
-  identical(now, Session { ..run, plan: now.plan, is_aiming: now.is_aiming })
-    and now.is_aiming == run.can_aim()
+  identical(now, Session { ..run, plan: now.plan, is_stopped: now.is_stopped })
+    and now.is_aiming() == run.can_aim()
     and now.plan.aim == run.plan.aim
     and (now.plan.slot == run.plan.slot or not run.can_throw(run.plan.slot))
 }
@@ -233,30 +238,31 @@ spec fn is_brought_back(now: Session, run: Session) -> Bool {
 spec fn plan_after_undo(last: Checkpoint) -> Throw {
   match last.cues {
     some([cue, ..])
-      if cue.tick == last.game.ticks and last.game.astronaut.has_in_bag(cue.throw.slot) => cue.throw
+      if cue.tick == last.timeline.game.ticks
+        and last.timeline.game.astronaut.has_in_bag(cue.throw.slot) => cue.throw
     else => last.plan
   }
 }
 
 pub fn Session.advance(edit self, seconds: F64) -> List<Event> {
-  claim if old @is_aiming { identical(self, old self) }
+  claim if old @is_aiming() { identical(self, old self) }
   claim identical(@history, old @history) and @is_guided == old @is_guided
-  claim identical(@game.setup, old @game.setup) and identical(@set_aside, old @set_aside)
-  claim accounts_for(@game.astronaut.items, old @game.astronaut.items)
-  claim laws.keeps_motion(@game.astronaut, old @game.astronaut, result)
-  claim result.has(:ended(:home)) == (old @game.ending is none and @game.ending == :home)
+  claim identical(@game().setup, old @game().setup) and identical(@set_aside, old @set_aside)
+  claim accounts_for(@game().astronaut.items, old @game().astronaut.items)
+  claim laws.keeps_motion(@game().astronaut, old @game().astronaut, result)
+  claim result.has(:ended(:home)) == (old @game().ending is none and @game().ending == :home)
 
   // Time never runs past a throw that the guide still promises. It stops there, with that aimed.
-  claim if @game.ticks != old @game.ticks and @next_cue() is some(cue) {
-    @game.ticks < cue.tick or (@game.ticks == cue.tick and @is_aiming and @plan == cue.throw)
+  claim if @game().ticks != old @game().ticks and @next_cue() is some(cue) {
+    @game().ticks < cue.tick or (@game().ticks == cue.tick and @is_aiming() and @plan == cue.throw)
   }
 
   var events = List<Event>()
-  if @is_aiming { return events }
+  if @is_aiming() { return events }
   @spare_ticks += seconds * F64(ticks_per_second)
-  while @spare_ticks >= 1.0 and not @is_aiming {
+  while @spare_ticks >= 1.0 and not @is_aiming() {
     @spare_ticks -= 1.0
-    events.append(@game.step())
+    events.append(@timeline.step())
     @follow_cue()
   }
 

@@ -4,17 +4,17 @@ fn first_mission() -> Session { Session(missions[0].setup) }
 
 test "a mission opens with a throw aimed away from the handle" {
   session = first_mission()
-  expect session.is_aiming
+  expect session.is_aiming()
   expect session.plan == Throw { slot: 0, aim: Aim { direction: 180, strength: 50 } }
 }
 
 test "time passes only while the player isn't aiming" {
   var session = first_mission()
   _ = session.advance(1.0)
-  expect session.game.ticks == 0
+  expect session.game().ticks == 0
   session.stop_aiming()
   _ = session.advance(1.0)
-  expect session.game.ticks == 120
+  expect session.game().ticks == 120
 }
 
 test "a throw ends the same way at any frame rate" {
@@ -25,7 +25,7 @@ test "a throw ends the same way at any frame rate" {
 
   rate = each(24, 60, 144)
   for _ in 0..20 * rate { _ = smooth.advance(1.0 / F64(rate)) }
-  expect smooth.game == jerky.game and smooth.game.ending == :home
+  expect smooth.game() == jerky.game() and smooth.game().ending == :home
 }
 
 test "throwing twice in a row throws just one tool" {
@@ -41,7 +41,7 @@ test "aiming moves on to the next tool, until the bag is empty" {
     session.start_aiming()
   }
 
-  expect not session.is_aiming and not session.can_aim()
+  expect not session.is_aiming() and not session.can_aim()
 }
 
 type Slot = Int where -1 <= it <= 3
@@ -53,7 +53,7 @@ test "whatever the player does, undo puts back just what the last throw changed"
   var session = first_mission()
   var before_throws = List<(Game, Throw)>()
   for move in moves {
-    before = (session.game, session.plan)
+    before: (Game, Throw) = (session.game(), session.plan)
     match move {
       :choose(slot) => session.choose(slot)
       :aim(wanted) => session.set_aim(wanted)
@@ -64,7 +64,7 @@ test "whatever the player does, undo puts back just what the last throw changed"
       }
       :undo => {
         session.undo()
-        expect (session.game, session.plan) == (before_throws.pop() else before)
+        expect (session.game(), session.plan) == (before_throws.pop() else before)
       }
     }
 
@@ -75,13 +75,13 @@ test "whatever the player does, undo puts back just what the last throw changed"
 test "a guided run wins any mission with every tool, if the player just throws when it stops" {
   mission = each(missions)
   var session = Session.guided(mission)
-  while session.game.ending is none {
+  while session.game().ending is none {
     _ = session.throw()
     _ = session.advance(0.07)
   }
 
-  expect session.game.ending == :home and session.throw_count() == mission.solution.size
-  expect session.game.astronaut.carried_mass() == mission.setup.tool_mass()
+  expect session.game().ending == :home and session.throw_count() == mission.solution.size
+  expect session.game().astronaut.carried_mass() == mission.setup.tool_mass()
 }
 
 test "the guide lets go if the player changes a throw, and picks up again once that's put right" {
@@ -90,13 +90,13 @@ test "the guide lets go if the player changes a throw, and picks up again once t
   session.set_aim(Aim { ..suggested, strength: 20 })
   _ = session.throw()
   _ = session.advance(5.0)
-  expect not session.is_aiming
+  expect not session.is_aiming()
 
   session.undo()
   session.set_aim(suggested)
   _ = session.throw()
   _ = session.advance(5.0)
-  expect session.is_aiming and session.plan == missions[4].solution[1].throw
+  expect session.is_aiming() and session.plan == missions[4].solution[1].throw
 }
 
 type RunMove = next_tool | harder | throw | drift(tenths: u8) | undo | restart | show_me
@@ -123,10 +123,10 @@ test "whatever the player does, a run that's brought back goes on as if it had n
         model = run
         model.start_aiming()
         left = none
-        expect session.is_aiming == session.can_aim()
+        expect session.is_aiming() == session.can_aim()
       }
       else => {
-        if move is :throw and model.is_aiming { left = none }
+        if move is :throw and model.is_aiming() { left = none }
         play(edit session, move)
         play(edit model, move)
       }

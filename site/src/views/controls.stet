@@ -7,12 +7,12 @@ import ../words
 
 // These change far less often than the session, which moves on with every frame.
 live planned = play.session.plan.aim
-live is_aiming = play.session.is_aiming
+live is_aiming = play.session.is_aiming()
 live can_aim = play.session.can_aim()
 
 pub view Bag() {
   <div class="bag" role="group" aria-label="Tools">
-    for slot, item in play.session.game.astronaut.items key slot {
+    for slot, item in play.session.game().astronaut.items key slot {
       <button
         class="plain tool"
         id={item.tool.name}

@@ -6,9 +6,9 @@ const low_air_seconds = 10
 
 pub view Gauges() {
   live setup = play.mission.setup
-  live reading = play.session.game.reading()
-  live carried = play.session.game.astronaut.carried_mass()
-  live air = play.session.game.air_seconds_left()
+  live reading = play.session.game().reading()
+  live carried = play.session.game().astronaut.carried_mass()
+  live air = play.session.game().air_seconds_left()
 
   lock = @setup.airlock
 

@@ -35,7 +35,7 @@ const commands: List<Command<Action>> = [
 var listener = shortcuts.Listener()
 
 pub fn press(key: KeyEvent) {
-  is_over = play.session.game.ending is not none
+  is_over = play.session.game().ending is not none
 
   // A Space that's still held from the last throw would press the report's button.
   if key.repeat and key.key == " " { key.prevent_default() }

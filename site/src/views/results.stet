@@ -43,7 +43,7 @@ pub view Report(ending: Ending) {
 }
 
 view Welcome() {
-  kept = play.session.game.astronaut.carried_mass()
+  kept = play.session.game().astronaut.carried_mass()
   total = play.mission.setup.tool_mass()
   earned = stars(kept, total)
 
