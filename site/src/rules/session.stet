@@ -1,12 +1,12 @@
-// A game as it's played: time stands still while the player aims, and a throw or a restart can be
-// taken back.
+// A game as it's played: time stands still while the player aims, it can be moved to any moment,
+// and a throw or a restart can be taken back.
 import ./aim { Aim, Tool }
 import ./astronaut { accounts_for }
 import ./event { Event }
 import ./game { Game, Setup, Throw }
 import ./laws
 import ./missions { Cue, Mission }
-import ./timeline { Timeline }
+import ./timeline { Timeline, have_same_throws }
 import ./units { degrees_of, ticks_per_second }
 
 // The run as it was just before a throw, and that throw.
@@ -21,6 +21,10 @@ pub type Session {
   pub readonly plan: Throw,
   pub readonly is_stopped: Bool = false,
   pub readonly is_guided: Bool = false,
+  // The tool that was chosen when time was moved. If it isn't in the bag, the plan's stands in.
+  chosen: Int? = none,
+  // All of the guide's throws.
+  solution: List<Cue> = [],
   // The throws that the guide has still to set up, or none if no guide has hold of the run.
   cues: List<Cue>? = none,
   history: List<Checkpoint> = [],
@@ -31,10 +35,16 @@ pub type Session {
 }
   // Bringing a run back never costs the player a throw, since the next throw forgets that run.
   claim @set_aside is none or @history.is_empty()
-  // The player is never left aiming a throw that can't be made.
+  // The player is never left aiming a throw that can't be made, or with a tool and none aimed.
   claim if @is_stopped {
-    @timeline.game.ending is none and @timeline.game.astronaut.has_in_bag(@plan.slot)
+    @timeline.game.ending is none
+      and (@timeline.game.astronaut.has_in_bag(@plan.slot) or is_bag_empty(@timeline.game))
   }
+  claim if @is_guided { @timeline.ahead.is_empty() } else { @cues is none }
+
+spec fn is_bag_empty(game: Game) -> Bool {
+  every slot in 0..game.setup.tools.size { not game.astronaut.has_in_bag(slot) }
+}
 
 // The game, all that can be undone and whether it earns stars are as they were.
 spec fn is_same_run(now: Session, before: Session) -> Bool {
@@ -64,12 +74,19 @@ pub fn Session.guided(mission: Mission) -> Session {
   claim identical(result.game().setup, mission.setup) and result.is_guided
   claim result.history.is_empty() and result.set_aside is none
 
-  var session = Session { ..Session(mission.setup), is_guided: true, cues: mission.solution }
+  var session = Session {
+    ..Session(mission.setup),
+    is_guided: true,
+    solution: mission.solution,
+    cues: mission.solution,
+  }
+
   session.follow_cue()
   session
 }
 
-// Starts over with `fresh`. Returns true if that sets this run aside, as it does if it has a throw.
+// Starts over with `fresh`. Returns true if that sets this run aside, as it does if it has a throw,
+// made or ahead.
 pub fn Session.restart(edit self, take fresh: Session) -> Bool {
   require fresh.throw_count() == 0
   claim result == (old @throw_count() > 0)
@@ -101,6 +118,7 @@ fn Session.follow_cue(edit self) {
   if @game().ticks < cue.tick { return }
   if @game().ticks == cue.tick and @can_throw(cue.throw.slot) {
     @plan = cue.throw
+    @chosen = none
     @is_stopped = true
   } else {
     @cues = none
@@ -110,7 +128,7 @@ fn Session.follow_cue(edit self) {
 pub fn Session.game(self) -> read Game { @timeline.game }
 pub fn Session.is_aiming(self) -> Bool { @is_stopped and @can_throw(@plan.slot) }
 pub fn Session.tool(self) -> Tool { @game().setup.tools[@plan.slot] }
-pub fn Session.throw_count(self) -> Int { @history.size }
+pub fn Session.throw_count(self) -> Int { @timeline.made.size + @timeline.ahead.size }
 pub fn Session.has_set_aside(self) -> Bool { @set_aside is not none }
 pub fn Session.can_undo(self) -> Bool { @has_set_aside() or @throw_count() > 0 }
 
@@ -129,6 +147,7 @@ pub fn Session.choose(edit self, slot: Int) {
 
   if not @can_throw(slot) { return }
   @plan.slot = slot
+  @chosen = none
   @is_stopped = true
 }
 
@@ -137,25 +156,36 @@ pub fn Session.choose_next(edit self) {
   claim is_same_run(self, old self)
   claim @is_aiming() == @can_aim()
 
-  for first in [@plan.slot + 1, 0] {
+  @choose(@first_to_throw(@plan.slot + 1) else return)
+}
+
+// The first tool from this slot on that can be thrown, going round to the first after the last.
+fn Session.first_to_throw(self, from: Int) -> Int? {
+  claim if result is some(slot) { @can_throw(slot) } else { not @can_aim() }
+  claim if @can_throw(from) { result == from }
+
+  for first in [from, 0] {
     for slot in first..@game().setup.tools.size {
-      if @can_throw(slot) { return @choose(slot) }
+      if @can_throw(slot) { return slot }
     }
   }
+
+  none
 }
 
 // Aims the tool that was last chosen, or else the next that's in the bag.
 pub fn Session.start_aiming(edit self) {
   claim is_same_run(self, old self)
 
-  @choose(@plan.slot)
-  if not @is_aiming() { @choose_next() }
+  @plan.slot = @first_to_throw(@plan.slot) else return
+  @is_stopped = true
 }
 
 pub fn Session.stop_aiming(edit self) {
-  claim is_same_run(self, old self) and not @is_aiming()
+  claim is_same_run(self, old self) and not @is_stopped
 
   @is_stopped = false
+  if @chosen is some(slot) { @plan.slot = slot }
 }
 
 pub fn Session.set_aim(edit self, wanted: Aim) {
@@ -193,12 +223,14 @@ pub fn Session.throw(edit self) -> Event? {
   is_on_cue = @next_cue() == Cue { tick: @game().ticks, throw: @plan }
   if is_on_cue and edit @cues is some(cues) { _ = cues.remove(0) } else { @cues = none }
   @is_stopped = false
+  @chosen = none
   @timeline.throw(@plan)
   :thrown(@tool())
 }
 
 // Brings back the run that was set aside, or else goes back to the moment of the last throw. That
-// throw is aimed and ready to adjust, unless the guide had its own for that moment.
+// throw is aimed and ready to adjust, unless the guide had its own for that moment, and the throws
+// that it dropped are ahead again.
 pub fn Session.undo(edit self) {
   claim if old @set_aside is some(run) {
     is_brought_back(self, run.value)
@@ -221,6 +253,7 @@ pub fn Session.undo(edit self) {
   @is_stopped = false
   @timeline = checkpoint.timeline
   @plan = checkpoint.plan
+  @chosen = none
   @cues = checkpoint.cues
   @start_aiming()
   @follow_cue()
@@ -245,7 +278,8 @@ spec fn plan_after_undo(last: Checkpoint) -> Throw {
 }
 
 pub fn Session.advance(edit self, seconds: F64) -> List<Event> {
-  claim if old @is_aiming() { identical(self, old self) }
+  claim if old @is_stopped { identical(self, old self) }
+  claim have_same_throws(@timeline, old @timeline)
   claim identical(@history, old @history) and @is_guided == old @is_guided
   claim identical(@game().setup, old @game().setup) and identical(@set_aside, old @set_aside)
   claim accounts_for(@game().astronaut.items, old @game().astronaut.items)
@@ -258,13 +292,43 @@ pub fn Session.advance(edit self, seconds: F64) -> List<Event> {
   }
 
   var events = List<Event>()
-  if @is_aiming() { return events }
+  if @is_stopped { return events }
   @spare_ticks += seconds * F64(ticks_per_second)
-  while @spare_ticks >= 1.0 and not @is_aiming() {
-    @spare_ticks -= 1.0
+  while @spare_ticks >= 1.0 and not @is_stopped {
+    if not @timeline.is_at_throw() { @spare_ticks -= 1.0 }
     events.append(@timeline.step())
     @follow_cue()
   }
 
   events
+}
+
+// Stops time at that moment, or as near to it as the run's end and the guide allow.
+pub fn Session.move_to(edit self, tick: Size) {
+  @is_stopped = false
+  @timeline.go_to(if @next_cue() is some(cue) { min(tick, cue.tick) } else { tick })
+  @stop_with(@chosen else @plan.slot)
+}
+
+// Stops time just before one of the run's throws, with its tool and aim set.
+pub fn Session.move_to_throw(edit self, index: Int) {
+  @is_stopped = false
+  @plan = @timeline.go_to_throw(index)
+  @stop_with(@plan.slot)
+}
+
+// Stops where the timeline has just been moved to, with this tool chosen.
+fn Session.stop_with(edit self, slot: Int) {
+  @spare_ticks = 0.0
+  @chosen = slot
+  @plan.slot = @first_to_throw(slot) else slot
+  @is_stopped = @game().ending is none
+  if not @is_guided { return }
+
+  made = @timeline.made.size
+  @timeline.drop_ahead()
+  @history.truncate(made)
+  is_on_cue = made <= @solution.size and @solution[..made] == @timeline.made
+  @cues = if is_on_cue { some(@solution[made..].list()) } else { none }
+  @follow_cue()
 }

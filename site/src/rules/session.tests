@@ -99,7 +99,15 @@ test "the guide lets go if the player changes a throw, and picks up again once t
   expect session.is_aiming() and session.plan == missions[4].solution[1].throw
 }
 
-type RunMove = next_tool | harder | throw | drift(tenths: u8) | undo | restart | show_me
+type RunMove =
+  | next_tool
+  | harder
+  | throw
+  | drift(tenths: u8)
+  | move_to(tenths: u8)
+  | undo
+  | restart
+  | show_me
 
 // The model is a second session that's never restarted: it's swapped for a new one, and back.
 test "whatever the player does, a run that's brought back goes on as if it had never been left" (
@@ -147,7 +155,129 @@ fn play(edit session: Session, move: RunMove) {
       session.stop_aiming()
       _ = session.advance(F64(tenths) / 10.0 + 0.003)
     }
+    :move_to(tenths) => session.move_to(Int(tenths) * 12)
     :undo => session.undo()
     :restart | :show_me => panic("the test makes these moves itself")
   }
+}
+
+// Mission 5's wrench is thrown at once, and is in flight at 0.5 s and back by 4 s.
+fn with_wrench_thrown() -> Session {
+  var session = Session(missions[4].setup)
+  session.choose(2)
+  session.set_aim(missions[4].solution[0].throw.aim)
+  _ = session.throw()
+  session
+}
+
+test "a tool stands in for the chosen one until that's back, whatever is done to the aim or to time" {
+  var session = with_wrench_thrown()
+  session.move_to(60)
+  expect session.is_aiming() and session.tool() == :hammer
+  session.set_aim(session.plan.aim.nudged(strength: 1))
+  session.stop_aiming()
+  session.start_aiming()
+  expect session.tool() == :hammer
+  if each(true, false) {
+    session.move_to(480)
+  } else {
+    session.stop_aiming()
+    _ = session.advance(3.5)
+    session.start_aiming()
+  }
+
+  expect session.plan == Throw { slot: 2, aim: Aim { direction: 180, strength: 66 } }
+}
+
+test "choosing the tool that stands in keeps it" {
+  var session = with_wrench_thrown()
+  session.move_to(60)
+  session.choose(0)
+  session.move_to(480)
+  expect session.tool() == :hammer
+}
+
+test "without a move in time, the next tool stays chosen once it has been aimed" {
+  var session = with_wrench_thrown()
+  session.start_aiming()
+  session.stop_aiming()
+  _ = session.advance(4.0)
+  session.start_aiming()
+  expect session.can_throw(2) and session.tool() == :hammer
+}
+
+test "time stays stopped with an empty bag, even if the run is set aside and brought back" {
+  var session = Session(missions[5].setup)
+  _ = session.throw()
+  session.move_to(12)
+  expect session.restart(Session(missions[5].setup))
+  session.undo()
+  session.choose_next()
+  expect session.advance(1.0).is_empty() and session.game().ticks == 12
+  expect session.is_stopped and not session.is_aiming() and session.throw() is none
+}
+
+type MissionIndex = Int where 0 <= it < 8
+
+type TimeMove =
+  | throw(Aim)
+  | next_tool
+  | drift(ticks: u8)
+  | move_to(tenths: u8)
+  | previous_throw
+  | next_throw
+  | undo
+
+// The model is a list of throws, and a list of what that was before each new one.
+test "whatever the player does, only a new throw and Undo change a run's throws" (
+  index: MissionIndex,
+  moves: List<TimeMove>,
+) {
+  set_time_limit(120s)
+  var session = Session(missions[index].setup)
+  var throws = List<Cue>()
+  var before_each = List<List<Cue>>()
+  for move in moves {
+    (now, made, aimed) = (session.game().ticks, session.timeline.made.size, session.plan.aim)
+    match move {
+      :throw(aim) => {
+        session.set_aim(aim)
+        cue = Cue { tick: now, throw: session.plan }
+        if session.throw() is none { continue }
+        before_each.push(throws)
+        throws.truncate(made)
+        throws.push(cue)
+      }
+      :next_tool => session.choose_next()
+      :drift(ticks) => {
+        session.stop_aiming()
+        _ = session.advance((F64(ticks) + 0.0001) / 120.0)
+        expect session.game().ticks == now + ticks or session.game().ending is not none
+      }
+      :move_to(tenths) => {
+        session.move_to(Int(tenths) * 12)
+        expect session.timeline.made == throws.filter(cue => cue.tick < Int(tenths) * 12)
+        expect session.plan.aim == aimed and session.is_aiming() == session.can_aim()
+      }
+      :previous_throw | :next_throw => {
+        timeline = session.timeline
+        found = if move is :next_throw { timeline.next_throw() } else { timeline.previous_throw() }
+        number = found else continue
+        session.move_to_throw(number)
+        expect is_aimed_at(session, throws[number])
+      }
+      :undo => {
+        newest = copy throws.last() else continue
+        session.undo()
+        expect is_aimed_at(session, newest)
+        throws = before_each.pop() else panic("each throw has a list from before it")
+      }
+    }
+
+    expect session.timeline.throws() == throws and session.can_undo() == not throws.is_empty()
+  }
+}
+
+fn is_aimed_at(session: Session, cue: Cue) -> Bool {
+  session.is_aiming() and session.game().ticks == cue.tick and session.plan == cue.throw
 }

@@ -72,6 +72,16 @@ pub fn Timeline.drop_ahead(edit self) { @ahead.clear() }
 // Whether the next throw ahead belongs to this very moment.
 pub fn Timeline.is_at_throw(self) -> Bool { @ahead.first()?.tick == @game.ticks }
 
+// These two give a throw's index among them all. One that time stands at is neither.
+pub fn Timeline.previous_throw(self) -> Int? {
+  if @made.is_empty() { none } else { @made.size - 1 }
+}
+
+pub fn Timeline.next_throw(self) -> Int? {
+  skipped = if @is_at_throw() { 1 } else { 0 }
+  if skipped < @ahead.size { @made.size + skipped } else { none }
+}
+
 // Makes the throw that's due, or else moves on by one tick.
 pub fn Timeline.step(edit self) -> List<Event> {
   claim have_same_throws(self, old self)

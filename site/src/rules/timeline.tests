@@ -38,6 +38,8 @@ test "throws that share a moment are all ahead there, and each can be gone to" {
   for index in [2, 1, 0, 1] {
     expect timeline.go_to_throw(index) == throws[index].throw
     expect timeline.made.size == index and timeline.game.ticks == 7
+    expect timeline.previous_throw() == [none, some(0), some(1)][index]
+    expect timeline.next_throw() == [some(1), some(2), none][index]
   }
 }
 
