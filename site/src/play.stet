@@ -37,14 +37,11 @@ pub live mission = missions[@mission_index]
 // The scenery and the gauges show the mission's limits, and the game is judged by the session's.
 tested claim @session.game().setup == @mission.setup
 
-pub live forecast: Forecast? = if @session.is_aiming() {
-  Forecast(@session.game(), @session.plan)
-} else {
-  none
-}
+pub live forecast: Forecast? = @session.forecast()
 
 live outlook = match @forecast {
-  some(foreseen) => words.prediction(foreseen, @session.plan.slot)
+  some(foreseen) if @session.is_aiming() => words.prediction(foreseen, @session.plan.slot)
+  some(foreseen) => words.prospect(foreseen)
   none => @news
 }
 

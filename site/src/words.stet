@@ -72,15 +72,20 @@ pub fn prediction(forecast: Forecast, slot: Int) -> Text {
     :lost => "is lost"
   }
 
-  of_her: Text = match forecast.outcome {
+  "With this throw, the {track.tool.name} {of_tool} and she {fate(forecast.outcome)}."
+}
+
+// With an empty bag there's no throw to speak of.
+pub fn prospect(forecast: Forecast) -> Text { "If time runs on, she {fate(forecast.outcome)}." }
+
+fn fate(outcome: Event?) -> Text {
+  match outcome {
     some(:ended(:home)) => "gets home"
     some(:ended(:drifted_away)) => "drifts away"
     some(:ended(:out_of_air)) => "runs out of air"
     some(:refused(why, reading)) => "arrives {fault(why, reading)}"
     else => "is still adrift after {horizon_seconds} seconds"
   }
-
-  "With this throw, the {track.tool.name} {of_tool} and she {of_her}."
 }
 
 // A few words to go where her course ends.

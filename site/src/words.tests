@@ -6,6 +6,8 @@ const reading = Reading { speed: 120, degrees_off: 40 }
 fn describe(outcome: Event?) -> (Text, Text) {
   forecast = Forecast { tracks: [Track { tool: :drill, place: :lost }], outcome }
   sentence = prediction(forecast, 0)
+  expect prospect(forecast)
+    == sentence.replace("With this throw, the drill is lost and", "If time runs on,")
   (sentence.replace("With this throw, the drill is lost and she ", ""), verdict(outcome))
 }
 

@@ -60,14 +60,21 @@ fn layout_of(session: Session) -> Layout {
   center = session.game().astronaut.body.center()
   aim = session.plan.aim
   lock = session.game().setup.airlock
-  Layout {
-    her: [Disc { center, radius: 0.8 }, Disc { center: center + held_tool(aim), radius: 0.4 }],
-    arrow: arrow_discs(center, aim),
+  var layout = Layout {
+    her: [Disc { center, radius: 0.8 }],
+    arrow: [],
     landmarks: [
       Disc { center: sign_center(lock), radius: 1.0 },
       Disc { center: lock.handle.point(), radius: 0.4 },
     ],
   }
+
+  if session.is_aiming() {
+    layout.her.push(Disc { center: center + held_tool(aim), radius: 0.4 })
+    layout.arrow = arrow_discs(center, aim)
+  }
+
+  layout
 }
 
 fn draw_adrift(pen: Pen, session: Session) {

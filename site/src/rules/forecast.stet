@@ -1,9 +1,11 @@
-// What a throw would lead to. It's found by playing a copy of the game, so the two can't disagree.
+// What letting time run would lead to. It's found by playing a copy of the run, so the two can't
+// disagree.
 import ./aim { Tool }
 import ./astronaut { Place }
 import ./body { Body }
 import ./event { Event }
-import ./game { Game, Throw }
+import ./game { Game }
+import ./timeline { Timeline }
 import ./units { Point, ticks_per_second }
 
 pub const horizon_seconds = 20
@@ -14,24 +16,28 @@ pub data Track { tool: Tool, path: List<Point> = [], place: Place }
 pub data Forecast {
   // The astronaut at every tick, up to the outcome.
   course: List<Body> = [],
-  // There's one for each slot.
+  // There's one for each slot, and then one for each flight of a tool that's later thrown again.
   tracks: List<Track>,
   // The game's ending or the airlock's refusal, if one of those comes soon enough.
   outcome: Event? = none,
 }
 
-pub fn Forecast.new(now: Game, throw: Throw) -> Forecast {
-  var game = copy now
-  _ = game.throw(throw)
+pub fn Forecast.new(take run: Timeline) -> Forecast {
   var forecast = Forecast {
-    tracks: game.astronaut.items.map(item => Track { tool: item.tool, place: item.place }),
+    tracks: run.game.astronaut.items.map(item => Track { tool: item.tool, place: item.place }),
   }
 
-  forecast.record(game)
+  forecast.record(run.game)
 
   var refused_at: Int? = none
   for tick in 1..=horizon_seconds * ticks_per_second {
-    events = game.step()
+    while run.is_at_throw() {
+      forecast.start_track(run.ahead[0].throw.slot)
+      _ = run.step()
+    }
+
+    events = run.step()
+    game = run.game
     forecast.record(game)
     for event in events {
       if event is :refused(..) | :ended(_) { forecast.outcome = event }
@@ -47,6 +53,13 @@ pub fn Forecast.new(now: Game, throw: Throw) -> Forecast {
 
   if refused_at is some(tick) { forecast.course.truncate(tick + 1) }
   forecast
+}
+
+// A tool that's thrown again gets a new track, so that no line joins its catch to its next throw.
+fn Forecast.start_track(edit self, slot: Int) {
+  if @tracks[slot].path.is_empty() { return }
+  @tracks.push(@tracks[slot])
+  @tracks[slot].path.clear()
 }
 
 fn Forecast.record(edit self, game: Game) {

@@ -6,6 +6,7 @@ import ./astronaut { Start }
 import ./forecast { Forecast }
 import ./game { Game, Setup, Throw }
 import ./missions { missions }
+import ./timeline { Timeline }
 import ./units { Point }
 
 type MissionIndex = Int where 0 <= it < 8
@@ -15,19 +16,23 @@ type Turns = List<Turn> where it.size <= 8
 
 expect missions.size == 8
 
-// Calls `check` after every tick, and returns the game as it's left.
-fn play(index: MissionIndex, turns: [Turn], check: fn(Game, [Event])) -> Game {
-  var game = Game(missions[index].setup)
+// Calls `check` after every tick, and returns the run as it's left.
+fn play(index: MissionIndex, turns: [Turn], check: fn(Game, [Event])) -> Timeline {
+  var run = Timeline(missions[index].setup)
   for turn in turns {
-    _ = game.throw(Throw { slot: turn.slot, aim: turn.aim })
+    if run.game.ending is not none { return run }
+    if run.game.astronaut.has_in_bag(turn.slot) {
+      run.throw(Throw { slot: turn.slot, aim: turn.aim })
+    }
+
     for _ in 0..3 * Int(turn.pause) {
-      if game.ending is not none { return game }
-      events = game.step()
-      check(game, events)
+      if run.game.ending is not none { return run }
+      events = run.step()
+      check(run.game, events)
     }
   }
 
-  game
+  run
 }
 
 // How far a point is outside the station. It's negative inside.
@@ -220,7 +225,7 @@ test "at any point in a game, a throw slides and turns her as much as physics sa
   slot: Slot,
   aim: Aim,
 ) {
-  var game = play(index, turns, (_, _) => {})
+  var game = play(index, turns, (_, _) => {}).game
   before = copy game.astronaut.body
   if not game.throw(Throw { slot, aim }) { return }
   (her, item) = (game.astronaut.body, game.astronaut.items[slot])
@@ -250,9 +255,11 @@ test "at any point in a game, the forecast shows what then becomes of her and of
   slot: Slot,
   aim: Aim,
 ) {
-  var game = play(index, turns, (_, _) => {})
-  forecast = Forecast(game, Throw { slot, aim })
+  var run = play(index, turns, (_, _) => {})
+  var game = copy run.game
   if not game.throw(Throw { slot, aim }) { return }
+  run.throw(Throw { slot, aim })
+  forecast = Forecast(run)
 
   var events = List<Event>()
   for tick, foreseen in forecast.course {

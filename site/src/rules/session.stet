@@ -3,6 +3,7 @@
 import ./aim { Aim, Tool }
 import ./astronaut { accounts_for }
 import ./event { Event }
+import ./forecast { Forecast }
 import ./game { Game, Setup, Throw }
 import ./laws
 import ./missions { Cue, Mission }
@@ -138,6 +139,15 @@ pub fn Session.can_throw(self, slot: Int) -> Bool {
 
 pub fn Session.can_aim(self) -> Bool {
   @game().setup.tools.size.any_below(slot => @can_throw(slot))
+}
+
+// While time is stopped, this is what the throw that's aimed would do, or with an empty bag what
+// letting time run would.
+pub fn Session.forecast(self) -> Forecast? {
+  if not @is_stopped { return none }
+  var run = copy @timeline
+  if @is_aiming() { run.throw(@plan) }
+  Forecast(run)
 }
 
 // Stops time to aim this tool, if it can be thrown.
