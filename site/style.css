@@ -23,7 +23,8 @@
 /* The picture is 3 by 2, and as wide as it can be while the page still fits the window. */
 .game {
   display: grid;
-  grid-template-columns: minmax(0, max(28rem, (100dvh - 204px) * 1.5)) 21rem;
+  grid-template-columns: minmax(0, max(28rem, (100dvh - 274px) * 1.5)) 21rem;
+  grid-template-rows: auto auto 1fr;
   place-content: start center;
   gap: 12px 14px;
   padding: 12px 16px;
@@ -45,9 +46,10 @@ h1 span { color: var(--amber) }
 .toolbar { display: flex; gap: 2px }
 .toolbar [aria-pressed=true] { color: var(--amber) }
 
-.window, .console { border: 1px solid var(--border); border-radius: 14px; background: var(--card) }
+.window, .timeline, .console { border: 1px solid var(--border); border-radius: 14px; background: var(--card) }
 .window { align-self: start; overflow: hidden }
-.console { display: flex; flex-direction: column; gap: 16px; padding: 16px }
+.timeline { grid-area: 3 / 1; align-self: start; padding: 0 12px }
+.console { grid-area: 2 / 2 / span 2; display: flex; flex-direction: column; gap: 16px; padding: 16px }
 .console h2 { font-size: 1.3rem }
 .console hgroup p { margin-top: 6px; color: var(--muted-foreground) }
 .console hgroup .guided { color: var(--blue) }
@@ -59,11 +61,15 @@ h1 span { color: var(--amber) }
   h1, .console h2 { font-size: 1.05rem }
   .console hgroup p { margin-top: 0; font-size: 0.8rem }
   #status { min-height: 48px; font-size: 0.8rem }
+
+  /* A control that gets the focus is scrolled clear of Throw and Drift. */
+  :root { scroll-padding-bottom: 64px }
 }
 
 /* A narrow window, such as a phone held upright. */
 @media (width < 560px), (width <= 760px) and (height > 600px) {
-  .game { grid-template-columns: minmax(0, 1fr); gap: 8px; padding: 8px }
+  .game { display: flex; flex-direction: column; gap: 8px; padding: 8px }
+  .window, .timeline { align-self: stretch }
 
   /* The briefing goes above the picture, so that the picture and the controls fit on one screen. */
   .console { display: contents }
@@ -87,10 +93,8 @@ h1 span { color: var(--amber) }
   h1 { flex: 1 0 8.5rem; font-size: 0.95rem; line-height: 1.15; white-space: normal }
   h1 span { white-space: nowrap }
 
-  .window { position: sticky; top: 6px }
+  .window { grid-area: 2 / 1 / span 2; position: sticky; top: 6px }
+  .timeline { grid-area: 2 / 2; padding: 0 8px }
   #status { padding: 0 8px; line-height: 1.2 }
-  .console { gap: 8px; padding: 8px }
-
-  /* A control that gets the focus is scrolled clear of Throw and Drift. */
-  :root { scroll-padding-bottom: 64px }
+  .console { grid-area: 3 / 2; gap: 8px; padding: 8px }
 }

@@ -42,7 +42,7 @@ await check_in_page(async ({ frames, open_mission }) => {
     Math.hypot(Math.max(from.x - x, 0, x - to.x), Math.max(from.y - y, 0, y - to.y))
   const overlap = (a, b) => ["x", "y"].every(axis => a.from[axis] < b.to[axis] && b.from[axis] < a.to[axis])
   const is_inside = ({ x, y }) => 0 <= x && x <= 18 && 0 <= y && y <= 12
-  const sliders = () => [...document.querySelectorAll("input[type=range]")]
+  const sliders = () => [...document.querySelectorAll(".sliders input")]
 
   function arrow_points() {
     const [degrees, strength, offset] = sliders().map(slider => slider.valueAsNumber)

@@ -8,6 +8,7 @@ import ./views/gauges { Gauges }
 import ./views/keys
 import ./views/results { MissionList, Report }
 import ./views/stage { Stage }
+import ./views/time { TimeControls }
 import ./words
 
 view Page() {
@@ -22,6 +23,7 @@ view Page() {
       <p id="status" role="status">{play.status}</p>
       <Gauges/>
     </section>
+    <TimeControls/>
     <section class="console" aria-label="Controls">
       <hgroup>
         <h2>{play.mission.name}</h2>

@@ -8,6 +8,15 @@ pub fn open_game() -> BrowserTab {
   tab
 }
 
+pub fn open_numbered(number: Int) -> BrowserTab {
+  tab = open_game()
+  tab.click(css("nav button:nth-child({number})"))
+  tab
+}
+
+pub fn stars_saved(tab: BrowserTab) -> Int { tab.count(css("nav .earned")) }
+pub fn report_title(tab: BrowserTab) -> Text { tab.texts(css(".report h3")).join("") }
+pub fn time_reading(tab: BrowserTab) -> Text { tab.texts(css("#time")).join("") }
 pub fn status(tab: BrowserTab) -> Text { tab.texts(css("#status")).join("") }
 pub fn notice(tab: BrowserTab) -> Text { tab.texts(css("hgroup p")).join("") }
 pub fn gauges(tab: BrowserTab) -> List<Text> { tab.texts(css(".gauge b")) }
@@ -15,6 +24,7 @@ pub fn tool_places(tab: BrowserTab) -> List<Text> { tab.texts(css(".tool small")
 pub fn aim_readings(tab: BrowserTab) -> List<Text> { tab.texts(css(".sliders .reading")) }
 
 pub const field = css("#action")
+pub const time_slider = css(".timeline input")
 
 // Where a point that's given in meters is on the canvas, in pixels.
 pub fn pixel(tab: BrowserTab, x: F64, y: F64) -> (F64, F64) {
@@ -25,4 +35,10 @@ pub fn pixel(tab: BrowserTab, x: F64, y: F64) -> (F64, F64) {
 pub fn paint_at(tab: BrowserTab, x: F64, y: F64) -> TestColor {
   (left, top) = pixel(tab, x, y)
   tab.color_at(field, left, top)
+}
+
+// Moves the pointer to where the Time slider's thumb is at this share of its range.
+pub fn point_at_time(tab: BrowserTab, share: F64) {
+  box = tab.bounding_box(time_slider)
+  tab.point_at(time_slider, 8.0 + share * (box.width - 16.0), box.height / 2.0)
 }

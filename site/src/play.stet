@@ -7,7 +7,7 @@ import ./rules/forecast { Forecast }
 import ./rules/missions { missions }
 import ./rules/progress { Progress }
 import ./rules/session { Session }
-import ./rules/units { Point }
+import ./rules/units { Point, ticks_per_tenth }
 import ./sound
 import ./words
 
@@ -29,6 +29,9 @@ var news = ""
 var effects_set_aside = Effects()
 var news_set_aside = ""
 
+// The run's end was reached by moving Time, so its report leaves the focus and the scrolling alone.
+pub var is_moved_to_end = false
+
 // The pointer that's dragging the arrow. Whatever ends the aiming ends the drag too.
 var dragging_pointer: Int? = none
 
@@ -37,6 +40,7 @@ pub live mission = missions[@mission_index]
 // The scenery and the gauges show the mission's limits, and the game is judged by the session's.
 tested claim @session.game().setup == @mission.setup
 
+pub live has_throws_ahead = not @session.timeline.ahead.is_empty()
 pub live forecast: Forecast? = @session.forecast()
 
 live outlook = match @forecast {
@@ -82,6 +86,7 @@ pub fn undo() {
   }
 
   @dragging_pointer = none
+  @is_moved_to_end = false
   @session.undo()
 }
 
@@ -89,8 +94,16 @@ pub fn open_mission(index: Int) {
   if index == @mission_index { return restart() }
   @effects = Effects()
   @dragging_pointer = none
+  @is_moved_to_end = false
   @mission_index = index
   @session = Session(missions[index].setup)
+}
+
+// What the report's button does.
+pub fn go_on() {
+  if @session.game().ending != :home or @session.is_guided { return restart() }
+  next = @mission_index + 1
+  open_mission(if next < missions.size { next } else { @progress.mission_to_resume() })
 }
 
 pub fn restart() { restart_with(Session(@mission.setup)) }
@@ -104,24 +117,52 @@ fn restart_with(take fresh: Session) {
 
   @effects = Effects()
   @dragging_pointer = none
+  @is_moved_to_end = false
 }
 
 pub fn drift() {
   @dragging_pointer = none
-  if @session.is_aiming() { @news = "Drifting." }
+  if @session.is_stopped {
+    @news = if @has_throws_ahead { "Replaying." } else { "Drifting." }
+  }
+
   @session.stop_aiming()
 }
 
 pub fn throw_or_aim() {
+  if @session.is_stopped and not @session.can_aim() { return drift() }
   @dragging_pointer = none
   if @session.throw() is some(event) { announce(event) } else { @session.start_aiming() }
+}
+
+pub fn move_to(tick: Int) {
+  was_over = @session.game().ending is not none
+  @session.move_to(tick)
+  if not was_over or @session.game().ending is none { arrive() }
+}
+
+// These two go to a whole tenth of a second.
+pub fn step_back() {
+  move_to(max(@session.game().ticks - 1, 0) / ticks_per_tenth * ticks_per_tenth)
+}
+
+pub fn step_forward() {
+  move_to((@session.game().ticks / ticks_per_tenth + 1) * ticks_per_tenth)
+}
+
+// Of all that happened on the way to another moment, only an ending is shown, and nothing is heard.
+fn arrive() {
+  @dragging_pointer = none
+  @effects = Effects()
+  @is_moved_to_end = @session.game().ending is not none
+  if @session.game().ending is some(ending) { take_note(:ended(ending)) }
 }
 
 pub fn advance(seconds: F64) {
   @effects.advance(seconds, her_center())
 
   // Touching the session would have the forecast worked out again on every frame.
-  if @session.is_aiming() or @is_reading_help { return }
+  if @session.is_stopped or @is_reading_help { return }
   rate = if @is_fast_forward { fast_forward_rate } else { 1.0 }
   for event in @session.advance(seconds * rate) { announce(event) }
 }
@@ -130,6 +171,10 @@ fn her_center() -> Point { @session.game().astronaut.body.center() }
 
 fn announce(event: Event) {
   sound.play(event)
+  take_note(event)
+}
+
+fn take_note(event: Event) {
   @effects.add(event, her_center())
   if words.news(event) is some(sentence) { @news = sentence }
   if event == :ended(:home) and not @session.is_guided { save_result() }

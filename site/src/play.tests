@@ -1,23 +1,17 @@
 // Straying from a guided run and taking back a restart, as the player sees them.
 import test_tabs { BrowserTab, css, wait }
-import ./helpers { aim_readings, gauges, notice, open_game, paint_at, status, tool_places }
+import ./helpers {
+  aim_readings, gauges, notice, open_game, open_numbered, paint_at, report_title, stars_saved,
+  status, tool_places,
+}
 
 with test_tabs
-
-fn open_numbered(number: Int) -> BrowserTab {
-  tab = open_game()
-  tab.click(css("nav button:nth-child({number})"))
-  tab
-}
 
 fn is_promising(tab: BrowserTab) -> Bool { notice(tab).contains("Time stops at each throw") }
 
 fn has_let_go(tab: BrowserTab) -> Bool {
   notice(tab) == "The guide has let go, and Show me starts it again. This run earns no stars."
 }
-
-fn stars_saved(tab: BrowserTab) -> Int { tab.count(css("nav .earned")) }
-fn report_title(tab: BrowserTab) -> Text { tab.texts(css(".report h3")).join("") }
 
 test "the guide says that it has let go after a different throw, and Undo hands the run back to it" {
   set_time_limit(120s)

@@ -5,6 +5,7 @@ import ./rules/astronaut { Place }
 import ./rules/event { Event }
 import ./rules/forecast { Forecast, horizon_seconds }
 import ./rules/session { Session }
+import ./rules/units { ticks_per_tenth }
 
 pub fn speed(centimeters_a_second: Int) -> Text {
   "{(F64(centimeters_a_second) / 100.0).to_fixed(2)} m/s"
@@ -18,6 +19,14 @@ test "every speed that an airlock's limit can be is written exactly" {
     expect speed(limit) == "{limit / 100}.{(limit % 100).zero_pad(2)} m/s"
   }
 }
+
+// This is rounded down to a tenth.
+pub fn seconds(ticks: Int) -> Text {
+  tenths = ticks / ticks_per_tenth
+  "{tenths / 10}.{tenths % 10} s"
+}
+
+expect [0, 479, 480, 9000].map(seconds) == ["0.0 s", "3.9 s", "4.0 s", "75.0 s"]
 
 // The arrow shows which way the throw turns her.
 pub fn offset(centimeters: Offset) -> Text {

@@ -9,6 +9,7 @@ pub const centimeter = 10_000
 pub const degree = 1_000_000
 pub const full_turn = 360 * degree
 pub const ticks_per_second = 120
+pub const ticks_per_tenth = ticks_per_second / 10
 
 // A point or a direction in meters. As on a canvas, y points down.
 pub type Point = Vec2<F64>

@@ -40,9 +40,12 @@ input { flex: 1; width: 0; accent-color: var(--amber) }
   .sliders { gap: 0 }
 }
 
+/* In either of these, Throw and Drift wait at the window's bottom until their own place scrolls
+   into sight. */
 @media (width < 560px), (width <= 760px) and (height > 600px) {
   .slider { grid-template-columns: 4.5rem 1fr 4rem }
   .track { grid-area: 1 / 2 }
+  .main { position: sticky; bottom: 0; margin: -6px -8px; padding: 6px 8px; background: var(--background) }
 }
 
 @media (width >= 560px) and (height <= 600px) {
@@ -51,7 +54,5 @@ input { flex: 1; width: 0; accent-color: var(--amber) }
   .buttons .ghost { gap: 4px; padding-inline: 2px }
   .main button { flex-basis: 4.5rem }
   .main .primary { min-width: 0; font-size: 0.9rem; line-height: 1.15; white-space: normal }
-
-  /* Throw and Drift wait at the window's bottom until their own place scrolls into sight. */
   .main { position: sticky; bottom: 0; margin: -6px -8px; padding: 6px 8px; background: var(--card) }
 }

@@ -83,8 +83,9 @@ view ThrowButtons() {
         "The bag is empty"
       }
     </button>
-    <button disabled={not @is_aiming} on.click={play.drift()}>
-      <Icon name={icons.play}/>"Drift"
+    <button disabled={not play.session.is_stopped} on.click={play.drift()}>
+      <Icon name={icons.play}/>
+      if play.has_throws_ahead { "Replay" } else { "Drift" }
     </button>
   </div>
 }

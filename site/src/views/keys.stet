@@ -11,13 +11,15 @@ type Action =
   | turn(Int)
   | strengthen(Int)
   | shift(Int)
+  | step_back
+  | step_forward
   | fast_forward
   | undo
   | restart
 
 const commands: List<Command<Action>> = [
   Command { id: :throw_or_aim, label: "Throw, or stop time and aim", keys: "space" },
-  Command { id: :drift, label: "Drift without throwing", keys: "d" },
+  Command { id: :drift, label: "Drift, or replay", keys: "d" },
   Command { id: :next_tool, label: "Next tool", keys: "t" },
   Command { id: :turn(-1), label: "Aim counterclockwise", keys: "left" },
   Command { id: :turn(1), label: "Aim clockwise", keys: "right" },
@@ -27,6 +29,8 @@ const commands: List<Command<Action>> = [
   Command { id: :strengthen(-1), label: "Softer", keys: "down" },
   Command { id: :shift(-1), label: "Off center, to turn her ↺", keys: "q" },
   Command { id: :shift(1), label: "Off center, to turn her ↻", keys: "e" },
+  Command { id: :step_back, label: "Back a tenth of a second", keys: "," },
+  Command { id: :step_forward, label: "On a tenth of a second", keys: "." },
   Command { id: :fast_forward, label: "Fast forward", keys: "f" },
   Command { id: :undo, label: "Undo", keys: "z" },
   Command { id: :restart, label: "Restart", keys: "r" },
@@ -35,27 +39,34 @@ const commands: List<Command<Action>> = [
 var listener = shortcuts.Listener()
 
 pub fn press(key: KeyEvent) {
-  is_over = play.session.game().ending is not none
-
   // A Space that's still held from the last throw would press the report's button.
   if key.repeat and key.key == " " { key.prevent_default() }
 
-  // Once the game is over, Space is left to press the report's button.
-  available = commands.filter(command => not is_over or command.id is :undo | :restart)
+  available = commands.filter(command => is_available(command.id))
   action = @listener.press(key, available) else return
-  if key.repeat and action is not (:turn(_) | :strengthen(_) | :shift(_)) { return }
-  run(action)
+  repeats = action is :turn(_) | :strengthen(_) | :shift(_) | :step_back | :step_forward
+  if repeats or not key.repeat { run(action) }
+}
+
+// Once the game is over, Space is left to press the report's button, if that took the focus.
+table is_available(action: Action) -> Bool {
+  :undo or :restart or :step_back or :step_forward => true
+  :throw_or_aim => play.session.game().ending is none or play.is_moved_to_end
+  else          => play.session.game().ending is none
 }
 
 fn run(action: Action) {
   aim = play.session.plan.aim
   match action {
+    :throw_or_aim if play.is_moved_to_end => play.go_on()
     :throw_or_aim => play.throw_or_aim()
     :drift => play.drift()
     :next_tool => play.choose_next()
     :turn(step) => play.set_aim(aim.nudged(direction: step))
     :strengthen(step) => play.set_aim(aim.nudged(strength: step))
     :shift(step) => play.set_aim(aim.nudged(offset: step))
+    :step_back => play.step_back()
+    :step_forward => play.step_forward()
     :fast_forward => play.toggle_fast_forward()
     :undo => play.undo()
     :restart => play.restart()

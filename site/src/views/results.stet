@@ -57,30 +57,28 @@ view Welcome() {
     if earned == 2 { " All of it earns a third star." }
   </p>
   if play.mission_index + 1 < missions.size {
-    <button class="primary" autofocus on.click={play.open_mission(play.mission_index + 1)}>
-      "Next mission"
-    </button>
+    <GoOn label="Next mission"/>
   } else {
     all_earned = missions.sum(mission => play.progress.stars_for(mission))
     <p>"That was the last mission. You have {all_earned} of {3 * missions.size} stars."</p>
-    <button
-      class="primary"
-      autofocus
-      on.click={play.open_mission(play.progress.mission_to_resume())}
-    >
-      "Go out again"
-    </button>
+    <GoOn label="Go out again"/>
   }
 }
 
 view Lesson() {
   <h3>"That's one way home"</h3>
   <p>"A guided run earns no stars."</p>
-  <button class="primary" autofocus on.click={play.restart()}>"Try it yourself"</button>
+  <GoOn label="Try it yourself"/>
 }
 
 view Setback(title: Str) {
   <h3>{title}</h3>
   <p>"The crew had to go out and fetch her."</p>
-  <button class="primary" autofocus on.click={play.restart()}>"Try again"</button>
+  <GoOn label="Try again"/>
+}
+
+view GoOn(label: Str) {
+  <button class="primary" autofocus={not play.is_moved_to_end} on.click={play.go_on()}>
+    {label}
+  </button>
 }

@@ -1,0 +1,64 @@
+// The Time slider, with a mark for each throw.
+import icons { Icon }
+import ../play
+import ../rules/units { ticks_per_second, ticks_per_tenth }
+import ../words
+
+pub view TimeControls() {
+  // This changes far less often than the session, which moves on with every frame.
+  live tenths = play.session.game().ticks / ticks_per_tenth
+  live reading = words.seconds(@tenths * ticks_per_tenth)
+
+  <section class="timeline" aria-label="Timeline">
+    <div class="heading">
+      <span>"Time"</span>
+      <span id="time" class="reading">{@reading}</span>
+    </div>
+    <div class="track">
+      <button class="ghost icon small" aria-label="Time down" on.click={play.step_back()}>
+        <Icon name={icons.minus}/>
+      </button>
+      <div class="scale">
+        <Marks/>
+        <input
+          type="range"
+          aria-label="Time"
+          aria-valuetext={@reading}
+          min="0"
+          max={play.mission.setup.air_seconds}
+          step="0.1"
+          value={F64(@tenths) / 10.0}
+          on.keydown={if event.key.starts_with("Arrow") { event.stop_propagation() }}
+          on.input={play.move_to(tick_at(value))}
+        />
+      </div>
+      <button class="ghost icon small" aria-label="Time up" on.click={play.step_forward()}>
+        <Icon name={icons.plus}/>
+      </button>
+    </div>
+  </section>
+}
+
+fn tick_at(seconds: F64) -> Int {
+  tenths = (seconds * 10.0).round().to_int() else panic("{seconds} is beyond the slider")
+  tenths * ticks_per_tenth
+}
+
+view Marks() {
+  live throws = play.session.timeline.throws()
+  live made = play.session.timeline.made.size
+
+  air_ticks = play.mission.setup.air_seconds * ticks_per_second
+
+  <div class="marks">
+    for index, cue in @throws key index {
+      <span
+        class="mark"
+        class.ahead={index >= @made}
+        role="img"
+        aria-label="Throw at {words.seconds(cue.tick)}"
+        style.left="{100.0 * F64(cue.tick) / F64(air_ticks)}%"
+      ></span>
+    }
+  </div>
+}
