@@ -150,6 +150,11 @@ pub fn step_forward() {
   move_to((@session.game().ticks / ticks_per_tenth + 1) * ticks_per_tenth)
 }
 
+pub fn move_to_throw(index: Int) {
+  @session.move_to_throw(index)
+  arrive()
+}
+
 // Of all that happened on the way to another moment, only an ending is shown, and nothing is heard.
 fn arrive() {
   @dragging_pointer = none

@@ -1,5 +1,6 @@
-.heading { display: flex; align-items: center; gap: 8px; min-height: 28px }
-.reading { flex: 1; color: var(--amber); font-variant-numeric: tabular-nums; white-space: nowrap }
+.timeline { container-type: inline-size }
+.heading { display: flex; align-items: center; gap: 4px; white-space: nowrap }
+.reading { flex: 1; color: var(--amber); font-variant-numeric: tabular-nums }
 
 .track { display: flex; align-items: center; gap: 4px }
 .scale { position: relative; display: flex; flex: 1 }
@@ -11,3 +12,12 @@ input { position: relative; flex: 1; width: 0; height: 28px; margin: 0; accent-c
 .marks { position: absolute; inset: 1px 8px }
 .mark { position: absolute; width: 3px; height: 100%; border-radius: 2px; background: var(--amber); translate: -50% }
 .mark.ahead { background: var(--blue) }
+
+@container (max-width: 360px) {
+  .heading { font-size: 0.8rem }
+  .heading button { gap: 2px; padding-inline: 3px; font-size: 0.72rem }
+}
+
+@container (max-width: 290px) {
+  .heading button :global(svg) { display: none }
+}

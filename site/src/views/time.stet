@@ -1,4 +1,4 @@
-// The Time slider, with a mark for each throw.
+// The Time slider, with a mark for each throw, and the buttons that go to one.
 import icons { Icon }
 import ../play
 import ../rules/units { ticks_per_second, ticks_per_tenth }
@@ -13,6 +13,12 @@ pub view TimeControls() {
     <div class="heading">
       <span>"Time"</span>
       <span id="time" class="reading">{@reading}</span>
+      <ToThrow index={play.session.timeline.previous_throw()}>
+        <Icon name={icons.skip_back}/>"Previous throw"
+      </ToThrow>
+      <ToThrow index={play.session.timeline.next_throw()}>
+        "Next throw"<Icon name={icons.skip_forward}/>
+      </ToThrow>
     </div>
     <div class="track">
       <button class="ghost icon small" aria-label="Time down" on.click={play.step_back()}>
@@ -42,6 +48,16 @@ pub view TimeControls() {
 fn tick_at(seconds: F64) -> Int {
   tenths = (seconds * 10.0).round().to_int() else panic("{seconds} is beyond the slider")
   tenths * ticks_per_tenth
+}
+
+view ToThrow(index: Int?, children: view()) {
+  <button
+    class="ghost small"
+    disabled={index is none}
+    on.click={play.move_to_throw(index else return)}
+  >
+    children()
+  </button>
 }
 
 view Marks() {

@@ -1,7 +1,7 @@
 import test_tabs { BrowserTab, css, wait }
 import ../helpers {
-  aim_readings, gauges, open_numbered, paint_at, point_at_time, report_title, stars_saved, status,
-  time_reading, time_slider, tool_places,
+  aim_readings, gauges, notice, open_numbered, paint_at, point_at_time, report_title, stars_saved,
+  status, time_reading, time_slider, tool_places,
 }
 
 with test_tabs
@@ -15,8 +15,14 @@ fn aim(tab: BrowserTab, tool: Str, direction: Int, strength: Int, offset: Int = 
   tab.type("Off center", "{offset}")
 }
 
+fn span(tab: BrowserTab) -> F64 {
+  (tab.attribute(time_slider, "max") else "").to_float() else panic("Time has no end")
+}
+
+// Takes hold of the thumb where it is, and drags it to the right end.
 fn drag_right(tab: BrowserTab) {
-  point_at_time(tab, 0.0)
+  now = tab.value(time_slider).to_float() else panic("Time has no value")
+  point_at_time(tab, now / span(tab))
   tab.pointer_down()
   point_at_time(tab, 1.0)
   tab.pointer_up()
@@ -149,4 +155,115 @@ test "a report that Time reaches leaves it the focus, and Space still goes on" {
   tab.press("space")
   expect tab.texts(css("h2")) == ["About Face"] and time_reading(tab) == "0.0 s"
   expect tab.is_visible("Throw the wrench")
+}
+
+fn home_in_mission_5() -> BrowserTab {
+  tab = after_throw_a()
+  move_time(tab, "4.0")
+  aim(tab, "wrench", 270, 45, offset: 25)
+  tab.click("Throw the wrench")
+  move_time(tab, "50")
+  tab
+}
+
+// Where the marks are drawn along the slider, in seconds.
+fn marks(tab: BrowserTab) -> List<Text> {
+  slider = tab.bounding_box(time_slider)
+  tab.bounding_boxes(css(".mark")).map(mark => {
+    share = (mark.x + mark.width / 2.0 - slider.x - 8.0) / (slider.width - 16.0)
+    (share * span(tab)).abs().to_fixed(1)
+  })
+}
+
+fn is_aiming_wrench(tab: BrowserTab, reading: Str, aimed: [Text]) -> Bool {
+  time_reading(tab) == reading and tab.is_visible("Throw the wrench") and aim_readings(tab) == aimed
+}
+
+test "Previous throw and Next throw aim each throw again, and Replay makes them all" {
+  set_time_limit(120s)
+  tab = home_in_mission_5()
+  move_time(tab, "6.0")
+  expect tab.count(css(".report")) == 0 and gauges(tab) == ["0.90 m/s", "24° off", "18 kg", "44 s"]
+  tab.click(css("#drill"))
+  tab.click("Previous throw")
+  expect is_aiming_wrench(tab, "4.0 s", aim_b) and tab.is_disabled("Next throw")
+  expect gauges(tab) == ["0.74 m/s", "42° off", "18 kg", "46 s"]
+  tab.click("Previous throw")
+  expect is_aiming_wrench(tab, "0.0 s", aim_a) and tab.is_disabled("Previous throw")
+  tab.click("Next throw")
+  expect is_aiming_wrench(tab, "4.0 s", aim_b) and tab.count(css(".mark.ahead")) == 1
+
+  tab.click("Previous throw")
+  is_fast = each(false, true)
+  if is_fast { tab.click("Fast forward") }
+  tab.click("Replay")
+  wait(if is_fast { 5.25s } else { 15.25s })
+  expect is_home_after_two_throws(tab) and tab.is_focused("Next mission")
+}
+
+test "a new throw drops the throws ahead, and Undo puts them back" {
+  set_time_limit(120s)
+  tab = home_in_mission_5()
+  move_time(tab, "2.0")
+  tab.click("Throw the wrench")
+  expect marks(tab) == ["0.0", "2.0"]
+  move_time(tab, "6.0")
+  expect gauges(tab)[1] == "2° off"
+
+  tab.click("Undo")
+  expect is_aiming_wrench(tab, "2.0 s", aim_b) and marks(tab) == ["0.0", "4.0"]
+  tab.click("Replay")
+  wait(13s)
+  expect is_home_after_two_throws(tab)
+  tab.click("Undo")
+  expect is_aiming_wrench(tab, "4.0 s", aim_b) and marks(tab) == ["0.0"]
+  expect tab.is_enabled("Drift")
+}
+
+test "Undo goes forward to a throw that's ahead" {
+  tab = home_in_mission_5()
+  move_time(tab, "0")
+  tab.click("Undo")
+  expect is_aiming_wrench(tab, "4.0 s", aim_b) and marks(tab) == ["0.0"]
+}
+
+test "a run whose throws are all ahead is set aside, and moving Time doesn't forget it" {
+  set_time_limit(120s)
+  tab = home_in_mission_5()
+  move_time(tab, "0")
+  tab.press("r")
+  move_time(tab, "3.0")
+  expect tab.count(css(".mark")) == 0 and time_reading(tab) == "3.0 s"
+  tab.click("Undo")
+  expect time_reading(tab) == "0.0 s" and marks(tab) == ["0.0", "4.0"]
+  tab.click("Replay")
+  wait(15.25s)
+  expect is_home_after_two_throws(tab)
+}
+
+test "Time stops at the guide's next throw, and going back hands the run to it again" {
+  set_time_limit(120s)
+  tab = open_numbered(8)
+  tab.click("Show me")
+  drag_right(tab)
+  expect time_reading(tab) == "0.0 s" and tab.value(time_slider) == "0"
+  tab.click("Throw the drill")
+  drag_right(tab)
+  expect is_aiming_wrench(tab, "2.0 s", ["180°", "40%", "centered"])
+  for button in ["Strength up", "Throw the wrench"] { tab.click(button) }
+  expect notice(tab).starts_with("The guide has let go")
+
+  move_time(tab, "1.0")
+  expect notice(tab).contains("Time stops at each throw") and marks(tab) == ["0.0"]
+  expect tab.is_disabled("Next throw") and tab.is_enabled("Drift")
+  drag_right(tab)
+  expect is_aiming_wrench(tab, "2.0 s", ["180°", "40%", "centered"])
+}
+
+test "a guided run that's dragged to its end earns no stars" {
+  tab = open_numbered(1)
+  for button in ["Show me", "Throw the hammer"] { tab.click(button) }
+  drag_right(tab)
+  expect report_title(tab) == "That's one way home" and time_reading(tab) == "7.2 s"
+  expect stars_saved(tab) == 0
 }
