@@ -148,8 +148,8 @@ const tumble = Mission {
 
 const round_the_corner = Mission {
   name: "Round the Corner",
-  briefing: "The lab is in her way. Push off along its side, stop time once she's clear of it, "
-    + "and throw again to turn the corner.",
+  briefing: "The lab is in her way. Push off along its side, move the Time slider to where she's "
+    + "clear of it, and throw again.",
   setup: Setup {
     parts: [
       Part(:truss, (1.2, 0.8), (9.0, 0.8), 0.28),

@@ -30,7 +30,7 @@ const commands: List<Command<Action>> = [
   Command { id: :shift(-1), label: "Off center, to turn her ↺", keys: "q" },
   Command { id: :shift(1), label: "Off center, to turn her ↻", keys: "e" },
   Command { id: :step_back, label: "Back a tenth of a second", keys: "," },
-  Command { id: :step_forward, label: "On a tenth of a second", keys: "." },
+  Command { id: :step_forward, label: "Forward a tenth of a second", keys: "." },
   Command { id: :fast_forward, label: "Fast forward", keys: "f" },
   Command { id: :undo, label: "Undo", keys: "z" },
   Command { id: :restart, label: "Restart", keys: "r" },
@@ -88,6 +88,14 @@ pub view Help(on.close) {
         <li>
           <b>"Look ahead. "</b>
           "The solid line is her next {horizon_seconds} seconds, and its arrowheads show which way she'll face. The dotted line is the tool's."
+        </li>
+        <li>
+          <b>"Choose the moment. "</b>
+          "On the timeline, the Time slider goes to any moment, played yet or not, and comma and period move it by a tenth of a second. Previous throw and Next throw go to its marks."
+        </li>
+        <li>
+          <b>"Go back. "</b>
+          "Your later throws are kept, and Replay makes them again. A new throw drops them, and Undo puts them back."
         </li>
         <li><b>"Turn. "</b>"A throw or a catch that's off center sets her spinning."</li>
         <li>

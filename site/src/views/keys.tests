@@ -1,5 +1,5 @@
 import test_tabs { BrowserTab, becomes_true, css, wait }
-import ../helpers { aim_readings, field, open_game, tool_places }
+import ../helpers { aim_readings, field, notice, open_game, open_numbered, tool_places }
 
 with test_tabs
 
@@ -93,4 +93,13 @@ test "fast forward runs three times as fast, and the help holds the game still" 
   tab.click("Fast forward")
   wait(1s)
   expect air(tab) == "55 s"
+}
+
+test "the help explains the timeline and lists its keys, and mission 5's briefing points to it" {
+  tab = open_numbered(5)
+  expect notice(tab).contains("Time slider")
+  tab.click("How to play")
+  expect tab.has_text(css(".help ul"), "Time slider")
+  expect tab.has_text(css(".help dl"), "Back a tenth of a second")
+  expect tab.texts(css(".help kbd kbd")).filter(key => key is "," | ".") == [",", "."]
 }
