@@ -23,11 +23,17 @@
 /* The picture is 3 by 2, and as wide as it can be while the page still fits the window. */
 .game {
   display: grid;
-  grid-template-columns: minmax(0, max(28rem, (100dvh - 274px) * 1.5)) 21rem;
+  --timeline-height: 70px;
+  grid-template-columns: minmax(0, max(28rem, (100dvh - 204px - var(--timeline-height)) * 1.5)) 21rem;
   grid-template-rows: auto auto 1fr;
   place-content: start center;
   gap: 12px 14px;
   padding: 12px 16px;
+}
+
+/* Buttons are larger on a touch screen. */
+@media (pointer: coarse) {
+  .game { --timeline-height: 88px }
 }
 
 .game > header {
@@ -62,8 +68,9 @@ h1 span { color: var(--amber) }
   .console hgroup p { margin-top: 0; font-size: 0.8rem }
   #status { min-height: 48px; font-size: 0.8rem }
 
-  /* A control that gets the focus is scrolled clear of Throw and Drift. */
-  :root { scroll-padding-bottom: 64px }
+  /* A control that gets the focus is scrolled clear of Throw and Drift. The picture needn't be. */
+  :root { scroll-padding-block: 4px 64px }
+  #action { scroll-margin-bottom: -64px }
 }
 
 /* A narrow window, such as a phone held upright. */

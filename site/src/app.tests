@@ -1,5 +1,5 @@
-import test_tabs { BrowserTab, css }
-import ./helpers { field, open_game, pixel }
+import test_tabs { BrowserTab, css, open_blank_tab, wait }
+import ./helpers { field, open_game, pixel, time_reading, time_slider }
 
 with test_tabs
 
@@ -88,6 +88,69 @@ test "on a phone held sideways, a finger scrolls to the rest and the game stays 
   }
 
   expect unreached.is_empty()
+}
+
+fn open_in(window: (Int, Int), has_touch: Bool) -> BrowserTab {
+  tab = open_blank_tab()
+  if has_touch { tab.add_touch_screen() }
+  tab.visit("/")
+  tab.set_frame_rate(4)
+  tab.resize(window.0, window.1)
+  tab
+}
+
+const time_controls: List<Text> = [
+  time_slider,
+  "Time down",
+  "Time up",
+  "Previous throw",
+  "Next throw",
+]
+
+test "at 1280 by 800, the timeline is on the screen with everything else" {
+  set_time_limit(120s)
+  tab = open_in((1280, 800), each(false, true))
+  for number in 1..=8 {
+    tab.click(css("nav button:nth-child({number})"))
+    for target in time_controls + [css("h1"), css(".window"), css(".console")] {
+      expect is_on_screen(tab, target, (1280, 800))
+    }
+  }
+}
+
+test "on a phone either way up, a mission opens with the game and its buttons in sight" {
+  set_time_limit(120s)
+  tab = open_in((390, 800), each(false, true))
+  for number in [1, 5, 8] {
+    tab.click(css("nav button:nth-child({number})"))
+    for window in [(390, 800), (320, 640), (844, 390), (667, 375), (568, 320)] {
+      tab.resize(window.0, window.1)
+      for target in needed_together { expect is_on_screen(tab, target, window) }
+      expect not tab.overflows_horizontally(css("html, .timeline, .main"))
+    }
+  }
+}
+
+test "on a phone either way up, the whole picture is in sight while a finger drags Time" {
+  set_time_limit(240s)
+  window = each((390, 800), (375, 667), (844, 390), (667, 375))
+  tab = open_in(window, true)
+
+  // The report takes the focus, which scrolls the page down.
+  tab.click("Throw the hammer")
+  wait(8s)
+  if not is_on_screen(tab, time_slider, window) { tab.scroll_by(css(".report"), 0.0, -1000.0) }
+  width = tab.bounding_box(time_slider).width
+  tab.finger_down(time_slider, 8.0 + (width - 16.0) * 7.2 / 60.0, 14.0)
+  for (x, reading) in [(0.0, "0.0 s"), (width, "7.2 s"), (0.0, "0.0 s")] {
+    tab.finger_move(time_slider, x, 14.0)
+    expect time_reading(tab) == reading
+    expect is_on_screen(tab, field, window) and is_on_screen(tab, time_slider, window)
+  }
+
+  tab.finger_up()
+  expect is_on_screen(tab, "Replay", window)
+  expect not tab.overflows_horizontally(css("html, .timeline, .main"))
 }
 
 test "each mission paints its own station" {

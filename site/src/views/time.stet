@@ -14,10 +14,10 @@ pub view TimeControls() {
       <span>"Time"</span>
       <span id="time" class="reading">{@reading}</span>
       <ToThrow index={play.session.timeline.previous_throw()}>
-        <Icon name={icons.skip_back}/>"Previous throw"
+        <Icon name={icons.skip_back}/><span>"Previous throw"</span>
       </ToThrow>
       <ToThrow index={play.session.timeline.next_throw()}>
-        "Next throw"<Icon name={icons.skip_forward}/>
+        <span>"Next throw"</span><Icon name={icons.skip_forward}/>
       </ToThrow>
     </div>
     <div class="track">
@@ -35,7 +35,7 @@ pub view TimeControls() {
           step="0.1"
           value={F64(@tenths) / 10.0}
           on.keydown={if event.key.starts_with("Arrow") { event.stop_propagation() }}
-          on.input={play.move_to(tick_at(value))}
+          on.input={slide_to(value)}
         />
       </div>
       <button class="ghost icon small" aria-label="Time up" on.click={play.step_forward()}>
@@ -45,9 +45,12 @@ pub view TimeControls() {
   </section>
 }
 
-fn tick_at(seconds: F64) -> Int {
+fn slide_to(seconds: F64) {
   tenths = (seconds * 10.0).round().to_int() else panic("{seconds} is beyond the slider")
-  tenths * ticks_per_tenth
+  play.move_to(tenths * ticks_per_tenth)
+
+  // On a phone, the page may have been scrolled down to the report.
+  Window.scroll_into_view("action")
 }
 
 view ToThrow(index: Int?, children: view()) {

@@ -190,6 +190,10 @@ test "Previous throw and Next throw aim each throw again, and Replay makes them 
   expect gauges(tab) == ["0.74 m/s", "42° off", "18 kg", "46 s"]
   tab.click("Previous throw")
   expect is_aiming_wrench(tab, "0.0 s", aim_a) and tab.is_disabled("Previous throw")
+
+  // The keys still work, though the button that has the focus is disabled.
+  tab.press(".")
+  expect time_reading(tab) == "0.1 s"
   tab.click("Next throw")
   expect is_aiming_wrench(tab, "4.0 s", aim_b) and tab.count(css(".mark.ahead")) == 1
 
