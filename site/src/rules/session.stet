@@ -41,7 +41,19 @@ pub type Session {
     @timeline.game.ending is none
       and (@timeline.game.astronaut.has_in_bag(@plan.slot) or is_bag_empty(@timeline.game))
   }
-  claim if @is_guided { @timeline.ahead.is_empty() } else { @cues is none }
+  claim is_sound(@timeline, @cues, @history.size, @is_guided)
+  claim every index in 0..@history.size {
+    is_sound(@history[index].timeline, @history[index].cues, index, @is_guided)
+  }
+
+// Undo has something to take back exactly when there's a throw, and a guided run has none ahead.
+spec fn is_sound(timeline: Timeline, cues: List<Cue>?, checkpoints: Int, is_guided: Bool) -> Bool {
+  if is_guided {
+    return timeline.ahead.is_empty() and timeline.made.size == checkpoints
+  }
+
+  cues is none and (timeline.made.size + timeline.ahead.size == 0) == (checkpoints == 0)
+}
 
 spec fn is_bag_empty(game: Game) -> Bool {
   every slot in 0..game.setup.tools.size { not game.astronaut.has_in_bag(slot) }
@@ -215,6 +227,8 @@ pub fn Session.throw(edit self) -> Event? {
     identical(self, old self)
   } else {
     laws.has_thrown(@game().astronaut, old @game().astronaut, old @plan.slot)
+      and @timeline.made == old @timeline.made + [Cue { tick: old @game().ticks, throw: old @plan }]
+      and @timeline.ahead.is_empty()
       and @set_aside is none
       and identical(
         @history,
@@ -228,9 +242,9 @@ pub fn Session.throw(edit self) -> Event? {
   }
 
   if not @is_aiming() { return none }
+  is_on_cue = @next_cue() == Cue { tick: @game().ticks, throw: @plan }
   @set_aside = none
   @history.push(Checkpoint { timeline: @timeline, plan: @plan, cues: @cues })
-  is_on_cue = @next_cue() == Cue { tick: @game().ticks, throw: @plan }
   if is_on_cue and edit @cues is some(cues) { _ = cues.remove(0) } else { @cues = none }
   @is_stopped = false
   @chosen = none
@@ -274,6 +288,7 @@ pub fn Session.undo(edit self) {
 spec fn is_brought_back(now: Session, run: Session) -> Bool {
   identical(now, Session { ..run, plan: now.plan, is_stopped: now.is_stopped })
     and now.is_aiming() == run.can_aim()
+    and now.is_stopped == (run.is_stopped or run.can_aim())
     and now.plan.aim == run.plan.aim
     and (now.plan.slot == run.plan.slot or not run.can_throw(run.plan.slot))
 }
@@ -293,7 +308,16 @@ pub fn Session.advance(edit self, seconds: F64) -> List<Event> {
   claim identical(@history, old @history) and @is_guided == old @is_guided
   claim identical(@game().setup, old @game().setup) and identical(@set_aside, old @set_aside)
   claim accounts_for(@game().astronaut.items, old @game().astronaut.items)
-  claim laws.keeps_motion(@game().astronaut, old @game().astronaut, result)
+
+  // Replaying a throw may set her spinning too, and it conserves momentum as any throw does.
+  claim if @timeline.made.size == old @timeline.made.size {
+    laws.keeps_motion(@game().astronaut, old @game().astronaut, result)
+  }
+
+  claim if laws.is_isolated(result) {
+    laws.have_same_momentum(@game().astronaut, old @game().astronaut)
+  }
+
   claim result.has(:ended(:home)) == (old @game().ending is none and @game().ending == :home)
 
   // Time never runs past a throw that the guide still promises. It stops there, with that aimed.
@@ -315,30 +339,63 @@ pub fn Session.advance(edit self, seconds: F64) -> List<Event> {
 
 // Stops time at that moment, or as near to it as the run's end and the guide allow.
 pub fn Session.move_to(edit self, tick: Size) {
-  @is_stopped = false
-  @timeline.go_to(if @next_cue() is some(cue) { min(tick, cue.tick) } else { tick })
-  @stop_with(@chosen else @plan.slot)
+  spec goal = if old @next_cue() is some(cue) { min(tick, cue.tick) } else { tick }
+  claim @game().ticks == goal or (@game().ticks < goal and @game().ending is not none)
+  claim has_only_moved(self, old self)
+  claim @timeline.made.all(cue => cue.tick < goal)
+
+  // The aim stays, and so does the chosen tool if it's in the bag, unless the guide sets its own.
+  claim if @next_cue() is some(cue) and cue.tick == @game().ticks {
+    @is_aiming() and @plan == cue.throw
+  } else {
+    slot = old @chosen else old @plan.slot
+    @plan.aim == old @plan.aim and @chosen == slot and (@plan.slot == slot or not @can_throw(slot))
+  }
+
+  var moved = @timeline
+  moved.go_to(if @next_cue() is some(cue) { min(tick, cue.tick) } else { tick })
+  @stop_at(moved, Throw { ..@plan, slot: @chosen else @plan.slot })
 }
 
 // Stops time just before one of the run's throws, with its tool and aim set.
 pub fn Session.move_to_throw(edit self, index: Int) {
-  @is_stopped = false
-  @plan = @timeline.go_to_throw(index)
-  @stop_with(@plan.slot)
+  claim has_only_moved(self, old self)
+
+  var moved = @timeline
+  throw = moved.go_to_throw(index)
+  @stop_at(moved, throw)
 }
 
-// Stops where the timeline has just been moved to, with this tool chosen.
-fn Session.stop_with(edit self, slot: Int) {
-  @spare_ticks = 0.0
-  @chosen = slot
-  @plan.slot = @first_to_throw(slot) else slot
-  @is_stopped = @game().ending is none
-  if not @is_guided { return }
+// Time is stopped, and no throw has been added, dropped or altered, nor anything that Undo would
+// bring back. A guided run is still one, and has only lost the throws that it went back before.
+spec fn has_only_moved(now: Session, before: Session) -> Bool {
+  now.is_stopped == (now.game().ending is none)
+    and now.is_guided == before.is_guided
+    and identical(now.set_aside, before.set_aside)
+    and if now.is_guided {
+      now.timeline.ahead.is_empty() and now.timeline.made.is_prefix_of(before.timeline.made)
+    } else {
+      have_same_throws(now.timeline, before.timeline) and identical(now.history, before.history)
+    }
+}
 
-  made = @timeline.made.size
-  @timeline.drop_ahead()
-  @history.truncate(made)
-  is_on_cue = made <= @solution.size and @solution[..made] == @timeline.made
-  @cues = if is_on_cue { some(@solution[made..].list()) } else { none }
+// Stops time where `moved` has got to, and aims `wanted` or a tool that stands in for it.
+fn Session.stop_at(edit self, take moved: Timeline, wanted: Throw) {
+  proved require have_same_throws(moved, @timeline)
+
+  @is_stopped = false
+  @spare_ticks = 0.0
+  if @is_guided {
+    made = moved.made.size
+    moved.drop_ahead()
+    @history.truncate(made)
+    is_on_cue = made <= @solution.size and @solution[..made] == moved.made
+    @cues = if is_on_cue { some(@solution[made..].list()) } else { none }
+  }
+
+  @timeline = moved
+  @chosen = wanted.slot
+  @plan = Throw { ..wanted, slot: @first_to_throw(wanted.slot) else wanted.slot }
+  @is_stopped = @game().ending is none
   @follow_cue()
 }
