@@ -20,7 +20,7 @@ b { color: var(--tone); font-size: 1.2rem; font-variant-numeric: tabular-nums; w
 .level { height: 100%; border-radius: 3px; background: var(--tone) }
 .limit { position: absolute; top: -3px; width: 2px; height: 11px; background: white }
 
-@container (max-width: 800px) {
+@container (max-width: 780px) {
   .gauge { padding: 5px 8px 9px }
   b { width: 100%; font-size: 0.95rem }
   dt, small { font-size: 0.7rem }
