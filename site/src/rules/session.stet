@@ -373,7 +373,9 @@ spec fn has_only_moved(now: Session, before: Session) -> Bool {
     and now.is_guided == before.is_guided
     and identical(now.set_aside, before.set_aside)
     and if now.is_guided {
-      now.timeline.ahead.is_empty() and now.timeline.made.is_prefix_of(before.timeline.made)
+      now.timeline.ahead.is_empty()
+        and now.timeline.made.is_prefix_of(before.timeline.made)
+        and before.timeline.made[now.timeline.made.size..].all(cue => cue.tick >= now.game().ticks)
     } else {
       have_same_throws(now.timeline, before.timeline) and identical(now.history, before.history)
     }
