@@ -9,13 +9,13 @@ An astronaut has come loose with nothing but a bag of tools. Throw them, and the
 
 ## Playing
 
-Choose a tool, drag on the picture to aim, and press **Throw** or Space. The **Off center** slider sets her turning. Time stands still while you aim, and a forecast shows the next 20 seconds. Reach the green ring within the speed limit, with the handle in her lamp's beam, before her air runs out.
+Choose a tool, drag on the picture to aim, and press **Throw** or Space. The **Off center** slider sets her turning. Time stands still while you aim, and a forecast shows the next 20 seconds. The **Time** slider, or comma and period, chooses the moment, and **Replay** makes again the throws that you went back before. Reach the green ring within the speed limit, with the handle in her lamp's beam, before her air runs out.
 
 Getting home earns a star, half of the equipment by mass earns two, and all of it three. The browser keeps your best for each mission. **Undo** takes back a throw or a restart, and **Show me** guides you through a run, which earns no stars. The **?** button lists the keys. Since Space throws, use Enter to press a button from the keyboard.
 
 ## The rules, and what's proved
 
-The proofs cover calls that return, and freedom from panics isn't proved. The rules count in whole millionths, and the claims about them reach up to `Game.throw` and `Game.step`, which are the page's only ways to move a game on. rules/laws.stet says what a throw or a tick may do.
+The proofs cover calls that return, and freedom from panics isn't proved. The rules count in whole millionths, and the claims about them reach up to `Game.throw` and `Game.step`, which are the page's only ways to move a game on, even when Time is moved. rules/laws.stet says what a throw or a tick may do.
 
 **Every throw and catch conserves momentum and spin.** It's proved that she and her tools have exactly the same mass, momentum and angular momentum after a throw or a catch as before it, even in a tick with a bounce or several catches. Their common center stays where it was, to the millionth, and she goes on facing the same way. The size and direction of the recoil are only tested.
 
@@ -29,13 +29,17 @@ The proofs cover calls that return, and freedom from panics isn't proved. The ru
 
 **The marked limits are the airlock's.** It's proved that the sign is given the airlock's two limits to write, the green ring the handle's position and reach, and her beam the limit on her facing. These proofs rest on Stet's experimental model of a page, and stop at the helpers that paint. Tests measure the ring, the beam, the handle and the hull in pixels, and check that a speed is put into words exactly, and that the picture and the game have the same mission. They also see that the sign's two lines show, and a script reads what's written on it in every mission.
 
-**A run that Undo brings back is the run that was set aside.** It's proved that a restart sets the whole run aside if it has a throw, and otherwise keeps what was set aside, that a throw forgets it, and that drifting and aiming leave it alone. Undo is proved to bring it back the same in every way, except that time is stopped if she has a tool to aim, and another tool is chosen if the chosen one isn't in the bag. Which buttons restart, that another mission or a reload forgets the run, and what the page shows of it are only tested.
+**However a moment is reached, the game there is the same.** It's proved that the game is always exactly what the throws made so far give when they're played straight from the start, each at its own moment, and that time never passes a throw without making it. That a throw ahead finds its tool in the bag again is only tested.
 
-**The notice promises to stop time only while the guide will.** It's proved that the guide keeps hold after its own next throw and after no other, and that while it has hold, time stops at its next throw with that throw aimed. That it doesn't let go sooner, that Undo hands a run back to it, and what the notice says are only tested.
+**Outside a guided run, moving in time never adds, drops or alters a throw.** That's proved of moving Time, going to a throw and drifting, and so is that they leave alone what Undo would bring back. A guided run is proved to keep no throws ahead, and to lose only those that it goes back before. Moving Time is proved to stop at the moment asked for, unless the run ends or the guide's next throw comes sooner, with the aim as it was unless the guide sets it. Turning the slider, the buttons and the keys into that moment, which tool stands in, and where Previous throw and Next throw go are only tested.
 
-It's also proved that choosing a tool from the bag or changing its aim stops time and changes nothing in the game, that a throw is made with the aim that was set, that with no run set aside Undo brings back the game from just before the last throw, that a guided run stays one until it's restarted or another is brought back, how many stars a mass of tools earns, and that recording a result never lowers a best one.
+**A run that Undo brings back is the run that was set aside.** It's proved that a restart sets the whole run aside if it has a throw, made or ahead, and otherwise keeps what was set aside, that a throw forgets it, and that drifting, aiming and moving Time leave it alone. Undo is proved to bring it back the same in every way, except that time is stopped if she has a tool to aim, and another tool is chosen if the chosen one isn't in the bag. Which buttons restart, that another mission or a reload forgets the run, and what the page shows of it are only tested.
 
-These are only tested: that the forecast is what then happens, that the frame rate doesn't change a throw's result, that every mission can be won with every tool, that a guided run earns no stars, saving, the controls, the gauges, what fits in a small window, where the forecast's labels go, that the picture comes back if the browser wipes it, and where the astronaut, the tools, the arrow and her course are drawn. The rest of the artwork was checked by eye. The sounds run in the tests, but nobody has listened to them.
+**The notice promises to stop time only while the guide will.** It's proved that the guide keeps hold after its own next throw and after no other, and that while it has hold, drifting and moving Time both stop at its next throw, with that throw aimed. That it doesn't let go sooner, that Undo or going back hands a run back to it, and what the notice says are only tested.
+
+It's also proved that choosing a tool from the bag or changing its aim stops time and changes nothing in the game, that a throw is made with the aim that was set, that with no run set aside Undo brings back the game and the throws from just before the newest throw, that a new throw leaves none ahead, that a guided run stays one until it's restarted or another is brought back, how many stars a mass of tools earns, and that recording a result never lowers a best one.
+
+These are only tested: that the forecast is what then happens, that the frame rate doesn't change a throw's result, that every mission can be won with every tool, that a guided run earns no stars, that moving Time is silent and earns what drifting would, saving, the controls, the gauges, what fits in a small window, where the forecast's labels go, that the picture comes back if the browser wipes it, and where the astronaut, the tools, the arrow and her course are drawn. The rest of the artwork was checked by eye. The sounds run in the tests, but nobody has listened to them.
 
 ## Where the brief was silent
 
@@ -53,7 +57,7 @@ Each label goes beside what it names, inside the picture, and clear of her, the 
 
 ## Small screens
 
-In a window that's at least 560 pixels wide and at most 600 high, such as a phone held sideways, the controls go beside the picture. The picture, the status line, Throw and Drift stay in sight while the rest scrolls by. A finger on the picture aims, so it scrolls from anywhere else.
+In a window that's at least 560 pixels wide and at most 600 high, such as a phone held sideways, the controls go beside the picture. The picture, the status line, Throw and Drift stay in sight while the rest scrolls by. Time is at the top of those controls. In a narrow window, such as a phone held upright, it's under the gauges, and Throw and Drift wait at the bottom of the window. Sliding Time scrolls the whole picture into sight. A finger on the picture aims and one on Time moves it, so the page scrolls from anywhere else.
 
 ## The timeline
 
@@ -75,6 +79,6 @@ In a window that's at least 560 pixels wide and at most 600 high, such as a phon
 
 ## The code
 
-In site/src, rules/ has the physics, the game and the missions, with no vars or views, and its proofs/ has the lemmas. drawing/ paints the canvases, play.stet holds the state, and views/ has the markup and most of the page's tests. The scripts in test/ drive the built site in Chromium, for what a page test can't do to a canvas. Results are saved by a mission's name, so renaming one forgets its stars.
+In site/src, rules/ has the physics, the game, its timeline and the missions, with no vars or views, and its proofs/ has the lemmas. drawing/ paints the canvases, play.stet holds the state, and views/ has the markup and most of the page's tests. The scripts in test/ drive the built site in Chromium, for what a page test can't hear or do to a canvas. Results are saved by a mission's name, so renaming one forgets its stars.
 
-The page uses Stet's look, icons, dialog, tooltips and shortcuts. It leaves out toasts, since news comes every second or two and would cover the controls, so it has one status line. It leaves out extra/gestures, since the picture is never panned or zoomed.
+The page uses Stet's look, icons, dialog, tooltips and shortcuts. It leaves out toasts, since news comes every second or two and would cover the controls, so it has one status line. It leaves out extra/gestures, since the picture is never panned or zoomed, and widgets/range_slider, since Time has one thumb.
