@@ -9,7 +9,7 @@ An astronaut has come loose with nothing but a bag of tools. Throw them, and the
 
 ## Playing
 
-Choose a tool, drag on the picture to aim, and press **Throw** or Space. The **Off center** slider sets her turning. Time stands still while you aim, and a forecast shows the next 20 seconds. The **Time** slider, or comma and period, chooses the moment, and **Replay** makes again the throws that you went back before. Reach the green ring within the speed limit, with the handle in her lamp's beam, before her air runs out.
+Choose a tool, drag on the picture to aim, and press **Throw** or Space. The **Off center** slider sets her turning. Time stands still while you aim, and a forecast shows the next 20 seconds. The **Time** slider, or comma and period, chooses the moment, and **Replay** makes again the throws that you went back before. **Replace throw**, or C, changes one of them and keeps the rest. Reach the green ring within the speed limit, with the handle in her lamp's beam, before her air runs out.
 
 Getting home earns a star, half of the equipment by mass earns two, and all of it three. The browser keeps your best for each mission. **Undo** takes back a throw or a restart, and **Show me** guides you through a run, which earns no stars. The **?** button lists the keys. Since Space throws, use Enter to press a button from the keyboard.
 
@@ -70,6 +70,17 @@ In a window that's at least 560 pixels wide and at most 600 high, such as a phon
 **Previous throw and Next throw go to a throw's moment, with its tool and aim set.** If several throws share a moment, Time stops before them all. These buttons and Undo go to one at a time, with the ones before it made.
 
 **A guided run keeps no throws ahead.** Going back drops them for good, so Undo doesn't bring them back, and the guide has hold again if it had then. While it has hold, Time can't be moved past its next throw. There it sets its tool and aim, even in place of a throw that Previous throw went back to.
+
+## Replacing a throw
+
+**Replace throw makes the throw that's aimed in place of the one that's due,** and time runs on. It's enabled while time is stopped at the very moment of a throw that's ahead. If several share the moment, it replaces the next to be made. Nothing before it changes, and the later throws stay ahead, each with its own moment, tool and aim. Undo takes it back as the newest throw, and the one that it replaced is ahead again. The run earns stars as any other does.
+
+The ticket left these open, and they can only come about after a replacement:
+
+- **A later throw whose tool isn't in the bag at its moment is skipped.** No other tool stands in, and it isn't made late. It's still one of the run's throws, so it can be gone to and replaced, and it's made again if another replacement brings its tool back in time. Once time has passed it, its mark is red and hollow. In a replay, the status line says that it was skipped.
+- **If her bag is empty at that moment, Replace throw is disabled,** as Throw is, since she has nothing to throw in its place.
+- **If the run now ends before a later throw, or at its very moment, that throw stays ahead.** Next throw goes no farther than the run's end, and is disabled there.
+- **The report counts only the throws that she made.**
 
 ## Guided runs and restarts
 
