@@ -7,9 +7,13 @@ import ./missions { Cue }
 
 pub type Timeline {
   pub readonly game: Game,
+  // The throws that time has passed, including any that were skipped.
   pub readonly made: List<Cue> = [],
   // The throws that time has gone back before, which are made again as it passes them.
   pub readonly ahead: List<Cue> = [],
+  // The indexes in `made` of those whose tool wasn't in the bag, as it may not be once an earlier
+  // throw has been replaced.
+  pub readonly skipped: List<Int> = [],
 }
   // However a moment was reached, the game is what its throws give when played from the start.
   claim identical(some(@game), played(@game.setup, @made, @game.ticks))
@@ -67,10 +71,22 @@ pub fn Timeline.throw(edit self, throw: Throw) {
   _ = @game.throw(throw)
 }
 
+// Makes a new throw in place of the one that's due, and keeps the rest.
+pub fn Timeline.replace_throw(edit self, throw: Throw) {
+  require @is_at_throw() and @game.astronaut.has_in_bag(throw.slot)
+  claim @made == old @made + [Cue { tick: @game.ticks, throw }] and @ahead == (old @ahead)[1..]
+
+  _ = @ahead.remove(0)
+  @made.push(Cue { tick: @game.ticks, throw })
+  _ = @game.throw(throw)
+}
+
 pub fn Timeline.drop_ahead(edit self) { @ahead.clear() }
 
-// Whether the next throw ahead belongs to this very moment.
-pub fn Timeline.is_at_throw(self) -> Bool { @ahead.first()?.tick == @game.ticks }
+// Whether the next throw ahead belongs to this very moment. None is due once the run has ended.
+pub fn Timeline.is_at_throw(self) -> Bool {
+  @game.ending is none and @ahead.first()?.tick == @game.ticks
+}
 
 // These two give a throw's index among them all. One that time stands at is neither.
 pub fn Timeline.previous_throw(self) -> Int? {
@@ -78,19 +94,21 @@ pub fn Timeline.previous_throw(self) -> Int? {
 }
 
 pub fn Timeline.next_throw(self) -> Int? {
-  skipped = if @is_at_throw() { 1 } else { 0 }
-  if skipped < @ahead.size { @made.size + skipped } else { none }
+  if @game.ending is not none { return none }
+  due = if @is_at_throw() { 1 } else { 0 }
+  if due < @ahead.size { @made.size + due } else { none }
 }
 
-// Makes the throw that's due, or else moves on by one tick.
+// Makes or skips the throw that's due, or else moves on by one tick.
 pub fn Timeline.step(edit self) -> List<Event> {
   claim have_same_throws(self, old self)
 
   if not @is_at_throw() { return @game.step() }
   cue = @ahead.remove(0)
   @made.push(cue)
-  _ = @game.throw(cue.throw)
-  [:thrown(@game.setup.tools[cue.throw.slot])]
+  if @game.throw(cue.throw) { return [:thrown(@game.setup.tools[cue.throw.slot])] }
+  @skipped.push(@made.size - 1)
+  []
 }
 
 fn Timeline.rewind(edit self) {
@@ -98,6 +116,7 @@ fn Timeline.rewind(edit self) {
 
   @made.extend(@ahead)
   @ahead = replace(edit @made, [])
+  @skipped.clear()
   @game = Game(copy @game.setup)
 }
 
@@ -111,7 +130,8 @@ pub fn Timeline.go_to(edit self, tick: Size) {
   while @game.ticks < tick and @game.ending is none { _ = @step() }
 }
 
-// Goes to just before the throw that has `index` others before it, even if they share its moment.
+// Goes to just before the throw that has `index` others before it, even if they share its moment,
+// or to the run's end if that's sooner.
 pub fn Timeline.go_to_throw(edit self, index: Int) -> Throw {
   claim have_same_throws(self, old self)
 

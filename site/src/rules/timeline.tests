@@ -43,6 +43,37 @@ test "throws that share a moment are all ahead there, and each can be gone to" {
   }
 }
 
+// The wrench goes off to the right, and never comes back for its second throw.
+const wrench_away = Throw { slot: 2, aim: Aim { direction: 0, strength: 20 } }
+
+test "a later throw is skipped while its tool isn't in the bag, and is made again once it is" {
+  var timeline = thrown(solution)
+  timeline.go_to(0)
+  timeline.replace_throw(wrench_away)
+  timeline.go_to(480)
+  before = copy timeline.game
+  expect timeline.step().is_empty() and timeline.game == before
+  expect timeline.skipped == [1] and timeline.throws()[1] == solution[1]
+
+  timeline.go_to(0)
+  timeline.replace_throw(solution[0].throw)
+  timeline.go_to(480)
+  expect timeline.step() == [:thrown(:wrench)] and timeline.skipped.is_empty()
+}
+
+test "a throw stays ahead if the run now ends before it, or at its very moment" {
+  var won = thrown(solution)
+  won.go_to(6000)
+  last = Cue { tick: won.game.ticks + each(0, 1, 100), throw: Throw { ..wrench_away, slot: 0 } }
+  softer = Throw { slot: 2, aim: Aim { ..solution[0].throw.aim, strength: 60 } }
+  var timeline = thrown([Cue { tick: 0, throw: softer }, solution[1], last])
+  timeline.go_to(0)
+  timeline.replace_throw(solution[0].throw)
+  expect timeline.go_to_throw(2) == last.throw and timeline.step().is_empty()
+  expect timeline.game == won.game and timeline.ahead == [last] and timeline.skipped.is_empty()
+  expect not timeline.is_at_throw() and timeline.next_throw() is none
+}
+
 type Slot = Int where 0 <= it < 3
 type Move = throw(Slot, Aim) | go_to(tenths: u8) | go_to_throw(u8) | step
 
@@ -92,5 +123,67 @@ test "however a moment is reached, it's what its throws give when played straigh
 
     expect timeline.throws() == throws
     expect timeline.game == played_straight(timeline.made, timeline.game.ticks)
+  }
+}
+
+type Turn { slot: Slot, aim: Aim, pause: u8 }
+type Turns = List<Turn> where it.size <= 6
+type Replacements = List<(u8, Slot, Aim)> where it.size <= 4
+
+fn run_of(turns: [Turn]) -> Timeline {
+  var timeline = Timeline(setup)
+  for turn in turns {
+    if timeline.game.ending is none and timeline.game.astronaut.has_in_bag(turn.slot) {
+      timeline.throw(Throw { slot: turn.slot, aim: turn.aim })
+    }
+
+    for _ in 0..3 * Int(turn.pause) { _ = timeline.step() }
+  }
+
+  timeline
+}
+
+// The model again, for throws that may not all be made. It gives the last game, and those skipped.
+fn played_to_end(throws: [Cue]) -> (Game, List<Int>) {
+  var game = Game(setup)
+  var skipped = List<Int>()
+  while game.ending is none {
+    for index, cue in throws {
+      if cue.tick == game.ticks and not game.throw(cue.throw) { skipped.push(index) }
+    }
+
+    _ = game.step()
+  }
+
+  (game, skipped)
+}
+
+test "replacing a throw changes nothing before it, and the rest are played as they stand" (
+  turns: Turns,
+  replacements: Replacements,
+  earlier: u8,
+) {
+  set_time_limit(120s)
+  var timeline = run_of(turns)
+  var throws = timeline.throws()
+  for (number, slot, aim) in replacements {
+    if throws.is_empty() { return }
+    index = Int(number) % throws.size
+    _ = timeline.go_to_throw(index)
+    if timeline.game.ending is not none or not timeline.game.astronaut.has_in_bag(slot) { continue }
+    var before = copy timeline
+    timeline.replace_throw(Throw { slot, aim })
+    throws[index].throw = Throw { slot, aim }
+
+    _ = timeline.go_to_throw(index)
+    expect timeline.game == before.game and timeline.made == before.made
+    tick = max(throws[index].tick - Int(earlier), 0)
+    timeline.go_to(tick)
+    before.go_to(tick)
+    expect timeline.game == before.game
+
+    timeline.go_to(6000)
+    expect timeline.throws() == throws
+      and (timeline.game, timeline.skipped) == played_to_end(throws)
   }
 }
