@@ -252,9 +252,21 @@ pub fn Session.throw(edit self) -> Event? {
   :thrown(@tool())
 }
 
+pub fn Session.can_replace_throw(self) -> Bool { @is_aiming() and @timeline.is_at_throw() }
+
+// Makes the throw that's aimed in place of the one that's due, and keeps the later ones ahead.
+pub fn Session.replace_throw(edit self) -> Event? {
+  if not @can_replace_throw() { return none }
+  @history.push(Checkpoint { timeline: @timeline, plan: @plan, cues: @cues })
+  @is_stopped = false
+  @chosen = none
+  @timeline.replace_throw(@plan)
+  :thrown(@tool())
+}
+
 // Brings back the run that was set aside, or else goes back to the moment of the last throw. That
 // throw is aimed and ready to adjust, unless the guide had its own for that moment, and the throws
-// that it dropped are ahead again.
+// that it dropped or replaced are ahead again.
 pub fn Session.undo(edit self) {
   claim if old @set_aside is some(run) {
     is_brought_back(self, run.value)

@@ -281,3 +281,103 @@ test "whatever the player does, only a new throw and Undo change a run's throws"
 fn is_aimed_at(session: Session, cue: Cue) -> Bool {
   session.is_aiming() and session.game().ticks == cue.tick and session.plan == cue.throw
 }
+
+fn with_throws(setup: Setup, throws: [Cue]) -> Session {
+  var session = Session(setup)
+  for cue in throws {
+    if cue.tick > session.game().ticks { session.move_to(cue.tick) }
+    session.choose(cue.throw.slot)
+    session.set_aim(cue.throw.aim)
+    expect session.throw() is not none
+  }
+
+  session
+}
+
+test "of the throws that share a moment, the next to be made is the one that's replaced" {
+  aim = Aim { direction: 180, strength: 20 }
+  var throws = [0, 1, 2].map(slot => Cue { tick: 7, throw: Throw { slot, aim } })
+  var session = with_throws(missions[4].setup, throws)
+  index = each(0, 1, 2)
+  if index == 0 { session.move_to(7) } else { session.move_to_throw(index) }
+  session.choose(index)
+  session.set_aim(aim.nudged(strength: 1))
+  expect session.replace_throw() == :thrown(missions[4].setup.tools[index])
+  throws[index].throw.aim.strength = 21
+  expect session.timeline.ahead == throws[index + 1..] and not session.can_replace_throw()
+  _ = session.advance(0.1)
+  expect session.timeline.made == throws and session.timeline.skipped.is_empty()
+}
+
+test "a replay that's stopped at a throw's very moment can replace it" {
+  var session = with_throws(missions[4].setup, missions[4].solution)
+  session.move_to(479)
+  session.stop_aiming()
+  _ = session.advance(1.001 / 120.0)
+  expect session.game().ticks == 480 and session.replace_throw() is none
+  session.start_aiming()
+  expect session.replace_throw() == :thrown(:wrench)
+}
+
+type Revision =
+  | replace(number: u8, aim: Aim, other_tool: Bool)
+  | replace_here
+  | throw
+  | drift(ticks: u8)
+  | move_to(seconds: u8)
+  | undo
+
+// The model is a list of throws, and for each new one, that throw and what the list was before it.
+test "whatever the player does, a replacement changes one throw, and Undo changes it back" (
+  index: MissionIndex,
+  moves: List<Revision>,
+) {
+  set_time_limit(120s)
+  var throws = copy missions[index].solution
+  var session = with_throws(missions[index].setup, throws)
+  var undone = List.filled_by(throws.size, count => (throws[count], throws[..count].list()))
+  for move in moves {
+    if move is :replace(number, aim, other_tool) and not throws.is_empty() {
+      session.move_to_throw(Int(number) % throws.size)
+      if other_tool { session.choose_next() }
+      session.set_aim(aim)
+    }
+
+    before = copy session
+    made = before.timeline.made.size
+    cue = Cue { tick: before.game().ticks, throw: before.plan }
+    match move {
+      :replace(..) | :replace_here => {
+        is_due = before.is_stopped and throws.get(made)?.tick == cue.tick and before.can_aim()
+        expect session.can_replace_throw() == is_due
+        expect (session.replace_throw() is not none) == is_due
+        if not is_due {
+          expect session == before
+          continue
+        }
+
+        expect not session.is_stopped
+        undone.push((cue, throws))
+        throws[made] = cue
+      }
+      :throw => {
+        if session.throw() is none { continue }
+        undone.push((cue, throws))
+        throws = throws[..made] + [cue]
+      }
+      :drift(ticks) => {
+        session.stop_aiming()
+        _ = session.advance(F64(ticks) / 120.0)
+      }
+      :move_to(seconds) => session.move_to(Int(seconds) % 32 * 120)
+      :undo => {
+        (newest, earlier) = undone.pop() else continue
+        session.undo()
+        expect is_aimed_at(session, newest)
+        throws = earlier
+      }
+    }
+
+    expect session.timeline.throws() == throws
+  }
+}
