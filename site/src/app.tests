@@ -105,6 +105,7 @@ const time_controls: List<Text> = [
   "Time up",
   "Previous throw",
   "Next throw",
+  "Replace throw",
 ]
 
 test "at 1280 by 800, the timeline is on the screen with everything else" {
@@ -127,6 +128,28 @@ test "on a phone either way up, a mission opens with the game and its buttons in
       tab.resize(window.0, window.1)
       for target in needed_together { expect is_on_screen(tab, target, window) }
       expect not tab.overflows_horizontally(css("html, .timeline, .main"))
+    }
+  }
+}
+
+test "in any window, Replace throw can be reached, and no label of the timeline is cut off" {
+  set_time_limit(120s)
+  tab = open_in((390, 800), each(false, true))
+  tab.click(css("nav button:nth-child(8)"))
+
+  // This is the widest that Time reads.
+  tab.type(time_slider, "70")
+  for window in [
+    (390, 800), (844, 390), (667, 375), (320, 640), (568, 320), (430, 900), (800, 601),
+  ] {
+    tab.resize(window.0, window.1)
+    tab.scroll_by(css("#status"), 0.0, -1000.0)
+    if not is_on_screen(tab, "Replace throw", window) { tab.scroll_by(css("#status"), 0.0, 100.0) }
+    expect is_on_screen(tab, "Replace throw", window)
+    expect not tab.overflows_horizontally(css("html, .timeline, .heading, .heading button"))
+    labels = tab.bounding_boxes(css(".heading button span"))
+    for index, button in tab.bounding_boxes(css(".heading button")) {
+      expect labels[index].width <= button.width and labels[index].height <= button.height
     }
   }
 }

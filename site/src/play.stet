@@ -135,6 +135,12 @@ pub fn throw_or_aim() {
   if @session.throw() is some(event) { announce(event) } else { @session.start_aiming() }
 }
 
+pub fn replace_throw() {
+  event = @session.replace_throw() else return
+  @dragging_pointer = none
+  announce(event)
+}
+
 pub fn move_to(tick: Int) {
   was_over = @session.game().ending is not none
   @session.move_to(tick)

@@ -6,6 +6,7 @@ import ../rules/forecast { horizon_seconds }
 
 type Action =
   | throw_or_aim
+  | replace_throw
   | drift
   | next_tool
   | turn(Int)
@@ -19,6 +20,7 @@ type Action =
 
 const commands: List<Command<Action>> = [
   Command { id: :throw_or_aim, label: "Throw, or stop time and aim", keys: "space" },
+  Command { id: :replace_throw, label: "Replace throw", keys: "c" },
   Command { id: :drift, label: "Drift, or replay", keys: "d" },
   Command { id: :next_tool, label: "Next tool", keys: "t" },
   Command { id: :turn(-1), label: "Aim counterclockwise", keys: "left" },
@@ -60,6 +62,7 @@ fn run(action: Action) {
   match action {
     :throw_or_aim if play.is_moved_to_end => play.go_on()
     :throw_or_aim => play.throw_or_aim()
+    :replace_throw => play.replace_throw()
     :drift => play.drift()
     :next_tool => play.choose_next()
     :turn(step) => play.set_aim(aim.nudged(direction: step))

@@ -13,11 +13,16 @@ input { position: relative; flex: 1; width: 0; height: 28px; margin: 0; accent-c
 .mark { position: absolute; width: 3px; height: 100%; border-radius: 2px; background: var(--amber); translate: -50% }
 .mark.ahead { background: var(--blue) }
 
-@container (max-width: 360px) {
+@container (max-width: 520px) {
   .heading { font-size: 0.8rem }
   .heading button { gap: 2px; padding-inline: 3px; font-size: 0.72rem }
 }
 
-@container (max-width: 290px) {
+@container (max-width: 400px) {
   .heading button :global(svg) { display: none }
+}
+
+/* The labels take two lines, since a second row would push the other controls down. */
+@container (max-width: 330px) {
+  .heading button { width: min-content; padding-inline: 5px; line-height: 1; white-space: normal }
 }

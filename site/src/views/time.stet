@@ -1,4 +1,4 @@
-// The Time slider, with a mark for each throw, and the buttons that go to one.
+// The Time slider, with a mark for each throw, and the buttons that go to one or replace it.
 import icons { Icon }
 import ../play
 import ../rules/units { ticks_per_second, ticks_per_tenth }
@@ -19,6 +19,13 @@ pub view TimeControls() {
       <ToThrow index={play.session.timeline.next_throw()}>
         <span>"Next throw"</span><Icon name={icons.skip_forward}/>
       </ToThrow>
+      <button
+        class="ghost small"
+        disabled={not play.session.can_replace_throw()}
+        on.click={play.replace_throw()}
+      >
+        <Icon name={icons.replace}/><span>"Replace throw"</span>
+      </button>
     </div>
     <div class="track">
       <button class="ghost icon small" aria-label="Time down" on.click={play.step_back()}>

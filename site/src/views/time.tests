@@ -271,3 +271,139 @@ test "a guided run that's dragged to its end earns no stars" {
   expect report_title(tab) == "That's one way home" and time_reading(tab) == "7.2 s"
   expect stars_saved(tab) == 0
 }
+
+fn throw_at(
+  tab: BrowserTab,
+  seconds: Str,
+  tool: Str,
+  direction: Int,
+  strength: Int,
+  offset: Int = 0,
+) {
+  move_time(tab, seconds)
+  aim(tab, tool, direction, strength, offset: offset)
+  tab.click("Throw the {tool}")
+}
+
+fn go_back(tab: BrowserTab, throws: Int) {
+  for _ in 0..throws { tab.click("Previous throw") }
+}
+
+fn has_ended(tab: BrowserTab, title: Str, reading: Str) -> Bool {
+  report_title(tab) == title and time_reading(tab) == reading
+}
+
+fn is_home(tab: BrowserTab, reading: Str, throws: Str) -> Bool {
+  report_title(tab).starts_with("Home")
+    and time_reading(tab) == reading
+    and tab.has_text(css(".report"), "after {throws}.")
+}
+
+fn home_by_replacing() -> BrowserTab {
+  tab = open_numbered(5)
+  throw_at(tab, "0", "wrench", 180, 60)
+  throw_at(tab, "4.0", "wrench", 270, 45, offset: 25)
+  move_time(tab, "50")
+  expect has_ended(tab, "Adrift", "19.5 s") and stars_saved(tab) == 0
+  go_back(tab, 2)
+  tab.type("Strength", "65")
+  tab.click("Replace throw")
+  expect marks(tab) == ["0.0", "4.0"] and status(tab) == "She threw the wrench."
+  wait(15.25s)
+  tab
+}
+
+test "Replace throw keeps the later throw and earns the stars, and Undo brings the old one back" {
+  set_time_limit(120s)
+  tab = home_by_replacing()
+  expect is_home_after_two_throws(tab) and stars_saved(tab) == 3
+
+  tab.click("Undo")
+  expect is_aiming_wrench(tab, "0.0 s", aim_a) and marks(tab) == ["0.0", "4.0"]
+  tab.click("Replay")
+  wait(20s)
+  expect has_ended(tab, "Adrift", "19.5 s")
+  tab.click("Undo")
+  expect is_aiming_wrench(tab, "4.0 s", aim_b) and marks(tab) == ["0.0"]
+}
+
+test "C replaces one throw after another, and Undo takes them back in turn" {
+  set_time_limit(240s)
+  tab = open_numbered(8)
+  throw_at(tab, "0", "drill", 90, 50)
+  throw_at(tab, "2.0", "wrench", 180, 40)
+  throw_at(tab, "15.0", "battery", 90, 30)
+  throw_at(tab, "27.0", "wrench", 90, 35, offset: -29)
+  drag_right(tab)
+  expect is_home(tab, "31.9 s", "4 throws")
+  for (back, strength, reading) in [(3, "41", "31.5 s"), (4, "49", "31.1 s")] {
+    go_back(tab, back)
+    tab.type("Strength", strength)
+    tab.press("c")
+    drag_right(tab)
+    expect is_home(tab, reading, "4 throws")
+  }
+
+  tab.click("Fast forward")
+  for reading in ["31.5 s", "31.9 s"] {
+    for button in ["Undo", "Replay"] { tab.click(button) }
+    wait(11s)
+    expect is_home(tab, reading, "4 throws")
+  }
+}
+
+test "a throw can be replaced with another tool's" {
+  set_time_limit(120s)
+  tab = open_numbered(7)
+  throw_at(tab, "0", "drill", 0, 100)
+  throw_at(tab, "4.0", "battery", 180, 55, offset: -30)
+  move_time(tab, "12")
+  expect report_title(tab) == "Out of air"
+  go_back(tab, 2)
+  for target in [css("#battery"), "Replace throw"] { tab.click(target) }
+  wait(6.5s)
+  expect time_reading(tab) == "6.0 s"
+  expect tab.texts(css(".report p")) == ["She brought back 24 of 24 kg, after 2 throws."]
+}
+
+// This reads just the sections, since any key brings up the tooltip of a button that has the focus.
+fn cannot_replace(tab: BrowserTab) -> Bool {
+  before = tab.texts(css("section"))
+  tab.press("c")
+  tab.is_disabled("Replace throw") and tab.texts(css("section")) == before
+}
+
+test "a throw can be replaced only while time is stopped at its moment, and never in a guided run" {
+  set_time_limit(120s)
+  tab = home_by_replacing()
+  expect cannot_replace(tab)
+  move_time(tab, "3.9")
+  expect cannot_replace(tab)
+  tab.press(".")
+  expect tab.is_enabled("Replace throw")
+  tab.press(".")
+  expect cannot_replace(tab)
+
+  go_back(tab, 2)
+  tab.press("ctrl+c")
+  expect tab.is_enabled("Replace throw")
+  tab.click("Replay")
+  expect cannot_replace(tab)
+  wait(1s)
+  expect cannot_replace(tab)
+
+  tab.click(css("nav button:nth-child(8)"))
+  expect cannot_replace(tab)
+  for button in ["Show me", "Throw the drill"] { tab.click(button) }
+  move_time(tab, "1.0")
+  move_time(tab, "0")
+  expect time_reading(tab) == "0.0 s" and cannot_replace(tab)
+}
+
+test "Space still drops the throws ahead where Replace throw would keep them" {
+  set_time_limit(120s)
+  tab = home_by_replacing()
+  go_back(tab, 2)
+  tab.press_in(each("Replace throw", "Strength"), "space")
+  expect marks(tab) == ["0.0"]
+}
