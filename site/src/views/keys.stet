@@ -100,6 +100,10 @@ pub view Help(on.close) {
           <b>"Go back. "</b>
           "Your later throws are kept, and Replay makes them again. A new throw drops them, and Undo puts them back."
         </li>
+        <li>
+          <b>"Change one throw. "</b>
+          "Go to its moment, change the tool or the aim, and press Replace throw. The later throws are kept, though the forecast leaves them out. One whose tool is no longer in the bag is skipped."
+        </li>
         <li><b>"Turn. "</b>"A throw or a catch that's off center sets her spinning."</li>
         <li>
           <b>"Catch. "</b>

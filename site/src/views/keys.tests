@@ -103,3 +103,10 @@ test "the help explains the timeline and lists its keys, and mission 5's briefin
   expect tab.has_text(css(".help dl"), "Back a tenth of a second")
   expect tab.texts(css(".help kbd kbd")).filter(key => key is "," | ".") == [",", "."]
 }
+
+test "the help explains Replace throw, and lists its key" {
+  tab = open_game()
+  tab.click("How to play")
+  expect tab.has_text(css(".help ul"), "press Replace throw. The later throws are kept")
+  expect tab.has_text(css(".help dl"), "Replace throw") and tab.texts(css(".help kbd kbd")).has("C")
+}
