@@ -24,7 +24,7 @@ fn sound_of(event: Event) -> Sound {
     :caught(_) => Sound { hertz: [523.3, 784.0], seconds: 0.25 }
     :lost(_) => Sound { hertz: [329.6, 246.9], seconds: 0.5 }
     :bumped(_) => Sound { hertz: [90.0], seconds: 0.3 }
-    :refused(..) => Sound { hertz: [155.6, 146.8], seconds: 0.2 }
+    :refused(..) | :skipped(_) => Sound { hertz: [155.6, 146.8], seconds: 0.2 }
     :ended(:home) => Sound { hertz: [392.0, 523.3, 659.3, 784.0, 1046.5], seconds: 1.0 }
     :ended(_) => Sound { hertz: [293.7, 246.9, 196.0, 146.8], seconds: 0.9 }
   }

@@ -53,6 +53,7 @@ fn fault(why: Refusal, reading: Reading) -> Text {
 pub fn news(event: Event) -> Text? {
   match event {
     :thrown(tool) => "She threw the {tool.name}."
+    :skipped(tool) => "The {tool.name} wasn't in the bag, so its throw was skipped."
     :caught(tool) => "She caught the {tool.name}, for a second push."
     :lost(tool) => "The {tool.name} is lost."
     :refused(why, reading) => "The airlock stays shut: she came in {fault(why, reading)}."

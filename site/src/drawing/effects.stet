@@ -59,7 +59,7 @@ pub fn Effects.draw_flashes(self, pen: Pen) {
         caption(pen, flash.center, words.verdict(flash.event), red, age)
       }
       :ended(:home) => for size in [3.0, 5.0, 7.0] { ripple(pen, flash.center, size, green, age) }
-      :lost(_) | :ended(_) => continue
+      :skipped(_) | :lost(_) | :ended(_) => continue
     }
   }
 }

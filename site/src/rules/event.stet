@@ -7,6 +7,7 @@ pub type Ending = home | drifted_away | out_of_air
 // Something that the player should see or hear about.
 pub type Event =
   | thrown(Tool)
+  | skipped(Tool)
   | tool_bounced(tool: Tool, at: Point)
   | caught(Tool)
   | lost(Tool)

@@ -32,8 +32,8 @@ pub fn Forecast.new(take run: Timeline) -> Forecast {
   var refused_at: Int? = none
   for tick in 1..=horizon_seconds * ticks_per_second {
     while run.is_at_throw() {
-      forecast.start_track(run.ahead[0].throw.slot)
-      _ = run.step()
+      slot = run.ahead[0].throw.slot
+      if run.step() is [:thrown(_)] { forecast.start_track(slot) }
     }
 
     events = run.step()

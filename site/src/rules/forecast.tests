@@ -91,3 +91,19 @@ test "with an empty bag, the forecast makes the throws ahead, and each flight ha
 
   expect session.game().ticks > 600
 }
+
+test "with an empty bag, a throw that will be skipped starts no track" {
+  var session = Session(missions[5].setup)
+  session.set_aim(missions[5].solution[0].throw.aim)
+  _ = session.throw()
+  session.move_to(600)
+  expect session.throw() is not none
+  session.move_to(0)
+  session.set_aim(Aim { direction: 180, strength: 10 })
+  expect session.replace_throw() is not none
+  session.move_to(12)
+  var alone = Timeline(missions[5].setup)
+  alone.throw(leftward(10))
+  alone.go_to(12)
+  expect session.forecast() == Forecast(alone)
+}

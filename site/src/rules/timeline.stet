@@ -61,6 +61,9 @@ pub fn Timeline.new(setup: Setup) -> Timeline { Timeline { game: Game(setup) } }
 
 pub fn Timeline.throws(self) -> List<Cue> { @made + @ahead }
 
+// How many times she has really let go of a tool so far.
+pub fn Timeline.thrown_count(self) -> Int { @made.size - @skipped.size }
+
 // Makes a new throw, which drops all that were ahead.
 pub fn Timeline.throw(edit self, throw: Throw) {
   require @game.ending is none and @game.astronaut.has_in_bag(throw.slot)
@@ -106,9 +109,10 @@ pub fn Timeline.step(edit self) -> List<Event> {
   if not @is_at_throw() { return @game.step() }
   cue = @ahead.remove(0)
   @made.push(cue)
-  if @game.throw(cue.throw) { return [:thrown(@game.setup.tools[cue.throw.slot])] }
+  tool = @game.setup.tools[cue.throw.slot]
+  if @game.throw(cue.throw) { return [:thrown(tool)] }
   @skipped.push(@made.size - 1)
-  []
+  [:skipped(tool)]
 }
 
 fn Timeline.rewind(edit self) {

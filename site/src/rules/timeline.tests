@@ -52,7 +52,7 @@ test "a later throw is skipped while its tool isn't in the bag, and is made agai
   timeline.replace_throw(wrench_away)
   timeline.go_to(480)
   before = copy timeline.game
-  expect timeline.step().is_empty() and timeline.game == before
+  expect timeline.step() == [:skipped(:wrench)] and timeline.game == before
   expect timeline.skipped == [1] and timeline.throws()[1] == solution[1]
 
   timeline.go_to(0)

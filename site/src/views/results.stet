@@ -46,13 +46,14 @@ view Welcome() {
   kept = play.session.game().astronaut.carried_mass()
   total = play.mission.setup.tool_mass()
   earned = stars(kept, total)
+  throws = play.session.timeline.thrown_count()
 
   <Stars earned={earned}/>
   <h3>
     if kept == total { "Home with everything" } else { "Home" }
   </h3>
   <p>
-    "She brought back {kept} of {total} kg, after {play.session.throw_count().with_noun("throw")}."
+    "She brought back {kept} of {total} kg, after {throws.with_noun("throw")}."
     if earned == 1 { " Half of it earns a second star." }
     if earned == 2 { " All of it earns a third star." }
   </p>

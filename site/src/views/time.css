@@ -12,6 +12,7 @@ input { position: relative; flex: 1; width: 0; height: 28px; margin: 0; accent-c
 .marks { position: absolute; inset: 1px 8px }
 .mark { position: absolute; width: 3px; height: 100%; border-radius: 2px; background: var(--amber); translate: -50% }
 .mark.ahead { background: var(--blue) }
+.mark.skipped { width: 7px; border: 2px solid var(--red); background: none }
 
 @container (max-width: 520px) {
   .heading { font-size: 0.8rem }

@@ -73,16 +73,19 @@ view ToThrow(index: Int?, children: view()) {
 view Marks() {
   live throws = play.session.timeline.throws()
   live made = play.session.timeline.made.size
+  live skipped = play.session.timeline.skipped
 
   air_ticks = play.mission.setup.air_seconds * ticks_per_second
 
   <div class="marks">
     for index, cue in @throws key index {
+      is_skipped = @skipped.has(index)
       <span
         class="mark"
         class.ahead={index >= @made}
+        class.skipped={is_skipped}
         role="img"
-        aria-label="Throw at {words.seconds(cue.tick)}"
+        aria-label="Throw at {words.seconds(cue.tick)}{if is_skipped { ", skipped" } else { "" }}"
         style.left="{100.0 * F64(cue.tick) / F64(air_ticks)}%"
       ></span>
     }

@@ -407,3 +407,55 @@ test "Space still drops the throws ahead where Replace throw would keep them" {
   tab.press_in(each("Replace throw", "Strength"), "space")
   expect marks(tab) == ["0.0"]
 }
+
+test "a later throw whose tool is gone is shown as skipped, and can be replaced in its turn" {
+  set_time_limit(120s)
+  tab = home_in_mission_5()
+  go_back(tab, 2)
+  aim(tab, "wrench", 0, 20)
+  tab.click("Replace throw")
+  wait(3.5s)
+  before = (gauges(tab)[0], tool_places(tab))
+  expect tab.count(css(".mark.skipped")) == 0
+  wait(1s)
+  expect status(tab) == "The wrench wasn't in the bag, so its throw was skipped."
+  expect (gauges(tab)[0], tool_places(tab)) == before and marks(tab) == ["0.0", "4.0"]
+  expect tab.attribute(css(".mark.skipped"), "aria-label") == "Throw at 4.0 s, skipped"
+
+  // The keys still work, though the button that has the focus is disabled.
+  tab.press(",")
+  go_back(tab, 1)
+  expect time_reading(tab) == "4.0 s" and tab.is_visible("Throw the hammer")
+  tab.press("c")
+  expect status(tab) == "She threw the hammer." and tab.count(css(".mark.skipped")) == 0
+}
+
+test "with an empty bag, there's nothing to replace a throw with" {
+  set_time_limit(120s)
+  tab = open_numbered(6)
+  throw_at(tab, "0", "battery", 133, 35, offset: 1)
+  throw_at(tab, "5.0", "battery", 180, 50)
+  go_back(tab, 2)
+  aim(tab, "battery", 180, 10)
+  tab.click("Replace throw")
+  tab.click("Next throw")
+  expect time_reading(tab) == "5.0 s"
+    and tab.is_disabled("The bag is empty")
+    and cannot_replace(tab)
+}
+
+test "the report leaves out a throw that was skipped, and one that the run ended before" {
+  set_time_limit(120s)
+  tab = open_numbered(1)
+  throw_at(tab, "0", "wrench", 180, 10)
+  throw_at(tab, "0.1", "hammer", 180, 10)
+  throw_at(tab, "9.0", "flashlight", 180, 10)
+  go_back(tab, 3)
+  aim(tab, "hammer", 180, 50)
+  tab.click("Replace throw")
+  move_time(tab, "1.0")
+  tab.click("Next throw")
+  expect is_home(tab, "7.2 s", "1 throw") and stars_saved(tab) == 3
+  expect marks(tab) == ["0.0", "0.1", "9.0"] and tab.is_disabled("Next throw")
+  expect tab.count(css(".mark.skipped")) == 1 and tab.count(css(".mark.ahead")) == 1
+}
