@@ -252,10 +252,34 @@ pub fn Session.throw(edit self) -> Event? {
   :thrown(@tool())
 }
 
-pub fn Session.can_replace_throw(self) -> Bool { @is_aiming() and @timeline.is_at_throw() }
+pub fn Session.can_replace_throw(self) -> Bool {
+  claim result
+    == (@is_stopped and @can_aim() and @timeline.ahead.any(cue => cue.tick == @game().ticks))
+  claim not (result and @is_guided)
+
+  @is_aiming() and @timeline.is_at_throw()
+}
 
 // Makes the throw that's aimed in place of the one that's due, and keeps the later ones ahead.
 pub fn Session.replace_throw(edit self) -> Event? {
+  claim (result is not none) == old @can_replace_throw() and @is_guided == old @is_guided
+  claim before Game.throw(_, thrown) { thrown == old @plan }
+  claim if result is none {
+    identical(self, old self)
+  } else {
+    laws.has_thrown(@game().astronaut, old @game().astronaut, old @plan.slot)
+      and identical(@game().setup, old @game().setup)
+      and @game().ticks == old @game().ticks
+      and @timeline.made == old @timeline.made + [Cue { tick: old @game().ticks, throw: old @plan }]
+      and @timeline.ahead == (old @timeline.ahead)[1..]
+      and not @is_stopped
+      and @set_aside is none
+      and identical(
+        @history,
+        old @history + [Checkpoint { timeline: old @timeline, plan: old @plan, cues: old @cues }],
+      )
+  }
+
   if not @can_replace_throw() { return none }
   @history.push(Checkpoint { timeline: @timeline, plan: @plan, cues: @cues })
   @is_stopped = false
@@ -293,6 +317,25 @@ pub fn Session.undo(edit self) {
   @cues = checkpoint.cues
   @start_aiming()
   @follow_cue()
+}
+
+// Trying a replacement never costs the player a throw, wherever Time is moved to before Undo.
+pub proof fn undo_takes_back_a_replacement(before: Session, tick: Size?) {
+  require before.can_replace_throw()
+
+  claim if replaced_and_undone(before, tick) returns now {
+    identical(now.timeline, before.timeline)
+      and identical(now.history, before.history)
+      and now.is_aiming()
+      and now.plan == before.plan
+  }
+}
+
+fn replaced_and_undone(take session: Session, tick: Size?) -> Session {
+  _ = session.replace_throw()
+  if tick is some(moment) { session.move_to(moment) }
+  session.undo()
+  session
 }
 
 // It's the same in every way, except that time is stopped if she has a tool to aim. That's the tool

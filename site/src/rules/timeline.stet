@@ -106,6 +106,18 @@ pub fn Timeline.next_throw(self) -> Int? {
 pub fn Timeline.step(edit self) -> List<Event> {
   claim have_same_throws(self, old self)
 
+  // A throw is skipped only for want of its own tool, and then nothing is thrown in its place.
+  claim if old @is_at_throw() {
+    slot = (old @ahead)[0].throw.slot
+    if (old @game.astronaut).has_in_bag(slot) {
+      laws.has_thrown(@game.astronaut, old @game.astronaut, slot) and @skipped == old @skipped
+    } else {
+      identical(@game, old @game) and @skipped == old @skipped + [old @made.size]
+    }
+  }
+
+  claim if old @game.ending is not none { identical(self, old self) }
+
   if not @is_at_throw() { return @game.step() }
   cue = @ahead.remove(0)
   @made.push(cue)
