@@ -29,7 +29,9 @@ The proofs cover calls that return, and freedom from panics isn't proved. The ru
 
 **The marked limits are the airlock's.** It's proved that the sign is given the airlock's two limits to write, the green ring the handle's position and reach, and her beam the limit on her facing. These proofs rest on Stet's experimental model of a page, and stop at the helpers that paint. Tests measure the ring, the beam, the handle and the hull in pixels, and check that a speed is put into words exactly, and that the picture and the game have the same mission. They also see that the sign's two lines show, and a script reads what's written on it in every mission.
 
-**However a moment is reached, the game there is the same.** It's proved that the game is always exactly what the throws made so far give when they're played straight from the start, each at its own moment, and that time never passes a throw without making it. That a throw ahead finds its tool in the bag again is only tested.
+**However a moment is reached, the game there is the same.** It's proved that the game is always exactly what the throws made so far give when they're played straight from the start, each at its own moment, and that time never passes a throw without making it, unless its tool isn't in the bag. Skipping one is proved to change nothing in the game. That none is skipped until an earlier one has been replaced is only tested.
+
+**Replacing a throw changes nothing before it, and Undo gives back exactly the throws that there were.** It's proved that a throw can be replaced if and only if time is stopped at the moment of one that's ahead and she has a tool to throw, and never in a guided run. The aimed throw is proved to take the place of the next to be made, with the start and every earlier and later throw as they were. Undo is proved to bring back the same game and the same throws, with the new aim set, even if Time has been moved since. The button and its key, the marks, the stars and the report's count of throws are only tested.
 
 **Outside a guided run, moving in time never adds, drops or alters a throw.** That's proved of moving Time, going to a throw and drifting, and so is that they leave alone what Undo would bring back. A guided run is proved to keep no throws ahead, and to lose only those that it goes back before. Moving Time is proved to stop at the moment asked for, unless the run ends or the guide's next throw comes sooner, with the aim as it was unless the guide sets it. Turning the slider, the buttons and the keys into that moment, which tool stands in, and where Previous throw and Next throw go are only tested.
 
@@ -37,7 +39,7 @@ The proofs cover calls that return, and freedom from panics isn't proved. The ru
 
 **The notice promises to stop time only while the guide will.** It's proved that the guide keeps hold after its own next throw and after no other, and that while it has hold, drifting and moving Time both stop at its next throw, with that throw aimed. That it doesn't let go sooner, that Undo or going back hands a run back to it, and what the notice says are only tested.
 
-It's also proved that choosing a tool from the bag or changing its aim stops time and changes nothing in the game, that a throw is made with the aim that was set, that with no run set aside Undo brings back the game and the throws from just before the newest throw, that a new throw leaves none ahead, that a guided run stays one until it's restarted or another is brought back, how many stars a mass of tools earns, and that recording a result never lowers a best one.
+It's also proved that choosing a tool from the bag or changing its aim stops time and changes nothing in the game, that a throw is made with the aim that was set, that with no run set aside Undo brings back the game and the throws from just before the newest throw, that Throw leaves none ahead, that a guided run stays one until it's restarted or another is brought back, how many stars a mass of tools earns, and that recording a result never lowers a best one.
 
 These are only tested: that the forecast is what then happens, that the frame rate doesn't change a throw's result, that every mission can be won with every tool, that a guided run earns no stars, that moving Time is silent and earns what drifting would, saving, the controls, the gauges, what fits in a small window, where the forecast's labels go, that the picture comes back if the browser wipes it, and where the astronaut, the tools, the arrow and her course are drawn. The rest of the artwork was checked by eye. The sounds run in the tests, but nobody has listened to them.
 
@@ -57,7 +59,7 @@ Each label goes beside what it names, inside the picture, and clear of her, the 
 
 ## Small screens
 
-In a window that's at least 560 pixels wide and at most 600 high, such as a phone held sideways, the controls go beside the picture. The picture, the status line, Throw and Drift stay in sight while the rest scrolls by. Time is at the top of those controls. In a narrow window, such as a phone held upright, it's under the gauges, and Throw and Drift wait at the bottom of the window. Sliding Time scrolls the whole picture into sight. A finger on the picture aims and one on Time moves it, so the page scrolls from anywhere else.
+In a window that's at least 560 pixels wide and at most 600 high, such as a phone held sideways, the controls go beside the picture. The picture, the status line, Throw and Drift stay in sight while the rest scrolls by. Time is at the top of those controls, with Replace throw. In a narrow window, such as a phone held upright, it's under the gauges, and Throw and Drift wait at the bottom of the window. Sliding Time scrolls the whole picture into sight. A finger on the picture aims and one on Time moves it, so the page scrolls from anywhere else.
 
 ## The timeline
 
@@ -65,7 +67,7 @@ In a window that's at least 560 pixels wide and at most 600 high, such as a phon
 
 **The aim stays.** Where the chosen tool isn't in the bag, the next one stands in until it's back. Choosing a tool or throwing the stand-in ends that. Stopped with an empty bag, the forecast and the status line show what letting time run would do, with any throws ahead, and Drift or Space starts it.
 
-**Going back keeps the later throws ahead,** and at a throw's own moment it's still ahead. They're made again as time passes them, and while there are any, Drift reads "Replay". A new throw drops them all, so its forecast leaves them out. Undo takes back the newest throw wherever Time stands, and puts back those that it dropped.
+**Going back keeps the later throws ahead,** and at a throw's own moment it's still ahead. They're made again as time passes them, and while there are any, Drift reads "Replay". Throw and Space drop them all, so the forecast leaves them out, even where Replace throw would keep them. Undo takes back the newest throw wherever Time stands, and puts back those that it dropped.
 
 **Previous throw and Next throw go to a throw's moment, with its tool and aim set.** If several throws share a moment, Time stops before them all. These buttons and Undo go to one at a time, with the ones before it made.
 
@@ -75,10 +77,10 @@ In a window that's at least 560 pixels wide and at most 600 high, such as a phon
 
 **Replace throw makes the throw that's aimed in place of the one that's due,** and time runs on. It's enabled while time is stopped at the very moment of a throw that's ahead. If several share the moment, it replaces the next to be made. Nothing before it changes, and the later throws stay ahead, each with its own moment, tool and aim. Undo takes it back as the newest throw, and the one that it replaced is ahead again. The run earns stars as any other does.
 
-The ticket left these open, and they can only come about after a replacement:
+A replacement can upset the throws that come after it:
 
 - **A later throw whose tool isn't in the bag at its moment is skipped.** No other tool stands in, and it isn't made late. It's still one of the run's throws, so it can be gone to and replaced, and it's made again if another replacement brings its tool back in time. Once time has passed it, its mark is red and hollow. In a replay, the status line says that it was skipped.
-- **If her bag is empty at that moment, Replace throw is disabled,** as Throw is, since she has nothing to throw in its place.
+- **If her bag is empty at a throw's moment, Replace throw is disabled,** as Throw is, since she has nothing to throw in its place.
 - **If the run now ends before a later throw, or at its very moment, that throw stays ahead.** Next throw goes no farther than the run's end, and is disabled there.
 - **The report counts only the throws that she made.**
 
