@@ -15,33 +15,54 @@ Getting home earns a star, half of the equipment by mass earns two, and all of i
 
 ## The rules, and what's proved
 
-The proofs cover calls that return, and freedom from panics isn't proved. The rules count in whole millionths, and the claims about them reach up to `Game.throw` and `Game.step`, which are the page's only ways to move a game on, even when Time is moved. rules/laws.stet says what a throw or a tick may do.
+The game moves on in ticks of 1/120 of a second, and counts in whole millionths of a meter or a degree. rules/laws.stet says what a throw or a tick may do. Two limits apply to every proof below:
 
-**Every throw and catch conserves momentum and spin.** It's proved that she and her tools have exactly the same mass, momentum and angular momentum after a throw or a catch as before it, even in a tick with a bounce or several catches. Their common center stays where it was, to the millionth, and she goes on facing the same way. The size and direction of the recoil are only tested.
+- It isn't proved that the game never panics or hangs.
+- Apart from the marked limits, the proofs are about the rules and not the page. That each button, key and slider does what it says, and that the page shows and saves what the rules give it, is only tested.
 
-**Nothing but a throw, a catch or a bounce changes her motion.** It's proved that she and each tool in flight slide and turn as their momentum and spin say, to the millionth in each tick. A bounce keeps all of the spin, and all of the momentum's size but a few millionths of a kg m/s for each part of the station. When a bounce happens, where it leaves things and which way it sends them are worked out in floats. So it's only tested that nothing gets into the station or through it, with her moving at up to 100 m/s. That's over twice what a search for ways to speed her up has reached.
+### Her motion, her tools and the airlock
 
-**She catches a tool that comes toward her within a meter.** It's proved that in each tick she tries for every tool, in the bag's order, and catches it if and only if it's such a tool. Each is judged from where the catches before it have left her.
+**Every throw and catch conserves momentum and spin.** It's proved that she and her tools have exactly the same total mass, momentum and angular momentum afterward, even in a tick with a bounce or several catches. Their common center stays where it was, to the millionth, and she goes on facing the same way. That the tool and her recoil follow the aim's direction, strength and offset is only tested.
 
-**Each tool is in the bag, in flight or lost.** It's proved that each tool she set out with always has exactly one of those places, and that her mass and the equipment that she's said to carry count just those in the bag. Until the game ends, a tool can be thrown if and only if it's in the bag. As time passes, none falls out of the bag and none that's lost comes back. One in flight is lost exactly when it drifts more than 0.8 m beyond the picture.
+**Nothing but a throw, a catch or a bounce changes her motion.** It's proved that she and each tool in flight otherwise slide and turn steadily, and that a bounce keeps their spin and, apart from rounding, their speed. When and where things bounce, and which way they go, are only tested. So it isn't proved that things bounce only off the station, or that nothing passes through it. The tests go up to 100 m/s, over twice the speed that a search could give her.
 
-**The airlock accepts her only within its limits.** It's proved that she's home only if her center is within 1.25 m of the handle, with both her speed and her facing within the limits, and that she's let in at any tick that ends that way. Otherwise the game goes on until she's 0.8 m beyond the picture or her air runs out. The rounded numbers for the gauges are proved to be within a limit exactly when she is. The handle's direction from her is worked out in floats, and is only tested.
+**She catches a tool that comes toward her within a meter.** It's proved that she catches every such tool, and no other. In each tick she tries for them in the bag's order, each from where the last catch left her.
 
-**The marked limits are the airlock's.** It's proved that the sign is given the airlock's two limits to write, the green ring the handle's position and reach, and her beam the limit on her facing. These proofs rest on Stet's experimental model of a page, and stop at the helpers that paint. Tests measure the ring, the beam, the handle and the hull in pixels, and check that a speed is put into words exactly, and that the picture and the game have the same mission. They also see that the sign's two lines show, and a script reads what's written on it in every mission.
+**Each tool is in the bag, in flight or lost.** It's proved that each always has exactly one of those places, and that only those in the bag count toward her mass and her equipment. Until the game ends, she can throw any tool that's in the bag, and no other. None falls out of the bag, and none that's lost comes back. One in flight is lost exactly when it drifts more than 0.8 m beyond the picture.
 
-**However a moment is reached, the game there is the same.** It's proved that the game is always exactly what the throws made so far give when they're played straight from the start, each at its own moment, and that time never passes a throw without making it, unless its tool isn't in the bag. Skipping one is proved to change nothing in the game. That none is skipped until an earlier one has been replaced is only tested.
+**The airlock accepts her only within its limits.** It's proved that she's home exactly when a tick ends with her center within 1.25 m of the handle, and both her speed and her facing within the limits. Otherwise the game goes on until she's 0.8 m beyond the picture or out of air. The gauges' rounded numbers are proved to be within a limit exactly when she is. Her facing is measured against the direction of the handle, and finding that direction is only tested.
 
-**Replacing a throw changes nothing before it, and Undo gives back exactly the throws that there were.** It's proved that a throw can be replaced if and only if time is stopped at the moment of one that's ahead and she has a tool to throw, and never in a guided run. The aimed throw is proved to take the place of the next to be made, with the start and every earlier and later throw as they were. Undo is proved to bring back the same game and the same throws, with the new aim set, even if Time has been moved since. The button and its key, the marks, the stars and the report's count of throws are only tested.
+**The marked limits are the airlock's.** It's proved that the code that paints the sign, the green ring and her beam is given the airlock's own figures. These proofs rest on Stet's experimental model of a page. That it paints them correctly, and for the mission that's being played, is only tested.
 
-**Outside a guided run, moving in time never adds, drops or alters a throw.** That's proved of moving Time, going to a throw and drifting, and so is that they leave alone what Undo would bring back. A guided run is proved to keep no throws ahead, and to lose only those that it goes back before. Moving Time is proved to stop at the moment asked for, unless the run ends or the guide's next throw comes sooner, with the aim as it was unless the guide sets it. Turning the slider, the buttons and the keys into that moment, which tool stands in, and where Previous throw and Next throw go are only tested.
+**Stars go by the mass that she brings home, and a best result is never lowered.** The number of stars for a mass of tools is proved, and so is that recording a result keeps the better one. That a guided run earns none is only tested.
 
-**A run that Undo brings back is the run that was set aside.** It's proved that a restart sets the whole run aside if it has a throw, made or ahead, and otherwise keeps what was set aside, that a throw forgets it, and that drifting, aiming and moving Time leave it alone. Undo is proved to bring it back the same in every way, except that time is stopped if she has a tool to aim, and another tool is chosen if the chosen one isn't in the bag. Which buttons restart, that another mission or a reload forgets the run, and what the page shows of it are only tested.
+### Time, Undo and the guide
 
-**The notice promises to stop time only while the guide will.** It's proved that the guide keeps hold after its own next throw and after no other, and that while it has hold, drifting and moving Time both stop at its next throw, with that throw aimed. That it doesn't let go sooner, that Undo or going back hands a run back to it, and what the notice says are only tested.
+**However a moment is reached, the game there is the same.** It's proved that the game is always what the throws so far give when they're played straight from the start. Time makes every throw that it passes, unless its tool isn't in the bag, and skipping one changes nothing in the game. That none is skipped until an earlier one has been replaced is only tested.
 
-It's also proved that choosing a tool from the bag or changing its aim stops time and changes nothing in the game, that a throw is made with the aim that was set, that with no run set aside Undo brings back the game and the throws from just before the newest throw, that Throw leaves none ahead, that a guided run stays one until it's restarted or another is brought back, how many stars a mass of tools earns, and that recording a result never lowers a best one.
+**Aiming stops time, and changes nothing in the game.** That's proved, and so is that Throw records the tool and aim that were set, and drops the throws ahead.
 
-These are only tested: that the forecast is what then happens, that the frame rate doesn't change a throw's result, that every mission can be won with every tool, that a guided run earns no stars, that moving Time is silent and earns what drifting would, saving, the controls, the gauges, what fits in a small window, where the forecast's labels go, that the picture comes back if the browser wipes it, and where the astronaut, the tools, the arrow and her course are drawn. The rest of the artwork was checked by eye. The sounds run in the tests, but nobody has listened to them.
+**Moving in time never adds, drops or alters a throw, outside a guided run.** That's proved of moving Time, going to a throw and drifting, and none of them changes what Undo would bring back. Moving Time is proved to keep the aim and to stop at the moment asked for, unless the run's end or the guide comes first. Which tool stands in, and where Previous throw and Next throw go, are only tested.
+
+**Replacing a throw changes no other.** It's proved that the aimed throw takes the place of the one that's due, and that the start and every other throw stay as they were. A throw can be replaced exactly when time is stopped at its moment, it's still ahead, and she has a tool to throw. That never happens in a guided run.
+
+**Undo takes back the newest throw or replacement.** It's proved that it brings back the game and the throws from just before, even if Time has been moved since. After a replacement, the new aim is left set. In a guided run whose Time has been moved, what Undo brings back isn't proved.
+
+**Undo takes back a restart.** It's proved that a restart sets aside any run that has a throw, made or ahead. The run is kept through aiming, drifting and moving Time, until the next throw or the restart of another such run. Undo brings it back just as it was, except that time is stopped if she has a tool to aim, and another tool is chosen if the chosen one isn't in the bag.
+
+**The guide stops time at each of its throws, until the player strays.** It's proved that the guide keeps hold after its own next throw and after no other, and that Time can't be moved past that throw while it has hold. That drifting stops there, that the guide sets the aim there rather than letting go, and that it takes hold again after Undo or going back are only tested.
+
+**A guided run keeps no throws ahead.** That's proved, and so is that going back loses only the throws from that moment on, and that it stays a guided run until it's restarted or another is brought back.
+
+### Also only tested
+
+- The forecast is what then happens, and the frame rate doesn't change a throw's result.
+- Every mission can be won with every tool.
+- Moving Time is silent, and earns what drifting would.
+- The page fits small windows, the forecast's labels keep clear of her, and the picture comes back if the browser wipes it.
+- She, her tools, the arrow and her course are drawn in the right places. The rest of the artwork was checked by eye.
+
+The sounds run in the tests, but nobody has listened to them.
 
 ## Where the brief was silent
 
