@@ -1,5 +1,5 @@
-import test_tabs { BrowserTab, css, open_blank_tab, wait }
-import ./helpers { field, open_game, pixel, time_reading, time_slider }
+import test_tabs { BrowserTab, css, wait }
+import ./helpers { field, open_game, open_in, pixel, time_reading, time_slider }
 
 with test_tabs
 
@@ -88,15 +88,6 @@ test "on a phone held sideways, a finger scrolls to the rest and the game stays 
   }
 
   expect unreached.is_empty()
-}
-
-fn open_in(window: (Int, Int), has_touch: Bool) -> BrowserTab {
-  tab = open_blank_tab()
-  if has_touch { tab.add_touch_screen() }
-  tab.visit("/")
-  tab.set_frame_rate(4)
-  tab.resize(window.0, window.1)
-  tab
 }
 
 const time_controls: List<Text> = [

@@ -1,10 +1,19 @@
 // What the page's tests share.
-import test_tabs { BrowserTab, TestColor, css, open_tab }
+import test_tabs { BrowserTab, TestColor, css, open_blank_tab, open_tab, wait }
 
 // Opens the game at a low frame rate, so that a whole mission plays quickly.
 pub fn open_game() -> BrowserTab {
   tab = open_tab("/")
   tab.set_frame_rate(4)
+  tab
+}
+
+pub fn open_in(window: (Int, Int), has_touch: Bool) -> BrowserTab {
+  tab = open_blank_tab()
+  if has_touch { tab.add_touch_screen() }
+  tab.visit("/")
+  tab.set_frame_rate(4)
+  tab.resize(window.0, window.1)
   tab
 }
 
@@ -41,4 +50,37 @@ pub fn paint_at(tab: BrowserTab, x: F64, y: F64) -> TestColor {
 pub fn point_at_time(tab: BrowserTab, share: F64) {
   box = tab.bounding_box(time_slider)
   tab.point_at(time_slider, 8.0 + share * (box.width - 16.0), box.height / 2.0)
+}
+
+pub fn move_time(tab: BrowserTab, seconds: Str) { tab.type(time_slider, seconds) }
+
+pub fn aim(tab: BrowserTab, tool: Str, direction: Int, strength: Int, offset: Int = 0) {
+  tab.click(css("#{tool}"))
+  tab.type("Direction", "{direction}")
+  tab.type("Strength", "{strength}")
+  tab.type("Off center", "{offset}")
+}
+
+pub fn throw_at(
+  tab: BrowserTab,
+  seconds: Str,
+  tool: Str,
+  direction: Int,
+  strength: Int,
+  offset: Int = 0,
+) {
+  move_time(tab, seconds)
+  aim(tab, tool, direction, strength, offset: offset)
+  tab.click("Throw the {tool}")
+}
+
+// Mission 5's run that's adrift at 19.5 s. She drifts the last of it, so its report has the focus.
+pub fn lose_mission_5(tab: BrowserTab) {
+  tab.click(css("nav button:nth-child(5)"))
+  throw_at(tab, "0", "wrench", 180, 60)
+  throw_at(tab, "4.0", "wrench", 270, 45, offset: 25)
+  move_time(tab, "19.4")
+  tab.click("Drift")
+  wait(1s)
+  expect report_title(tab) == "Adrift" and time_reading(tab) == "19.5 s"
 }

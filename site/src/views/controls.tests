@@ -1,5 +1,8 @@
-import test_tabs { css, wait }
-import ../helpers { aim_readings, open_game, status, tool_places }
+import test_tabs { BrowserTab, css, wait }
+import ../helpers {
+  aim_readings, lose_mission_5, notice, open_game, open_in, report_title, status, time_reading,
+  tool_places,
+}
 
 with test_tabs
 
@@ -63,4 +66,38 @@ test "the buttons beside a slider move it by one step" {
   }
 
   expect aim_readings(tab) == ["179°", "52%", "1 cm ↻"]
+}
+
+fn click_twice_on_one_spot(tab: BrowserTab, button: Str, pause: Duration) {
+  tab.hover(button)
+  for gap in [pause, 1s] {
+    tab.pointer_down()
+    tab.pointer_up()
+    wait(gap)
+  }
+}
+
+fn is_stopped_at_start(tab: BrowserTab) -> Bool {
+  time_reading(tab) == "0.0 s" and tab.is_enabled("Drift") and tab.count(css(".mark")) == 0
+}
+
+test "two clicks on Undo at a lost run's report take back two throws" {
+  set_time_limit(240s)
+  window = each((1280, 800), (1366, 657), (1920, 950), (844, 390), (390, 800))
+  tab = open_in(window, window.0 < 1000)
+  lose_mission_5(tab)
+  click_twice_on_one_spot(tab, "Undo", each(800ms, 150ms))
+  expect is_stopped_at_start(tab) and aim_readings(tab) == ["180°", "60%", "centered"]
+}
+
+test "two clicks on Restart or Show me at a lost run's report leave that run for Undo" {
+  set_time_limit(120s)
+  tab = open_in((1280, 800), false)
+  lose_mission_5(tab)
+  button = each("Restart", "Show me")
+  click_twice_on_one_spot(tab, button, 800ms)
+  expect is_stopped_at_start(tab)
+  expect notice(tab).contains("Time stops at each throw") == (button == "Show me")
+  tab.click("Undo")
+  expect report_title(tab) == "Adrift" and tab.count(css(".mark")) == 2
 }

@@ -1,19 +1,10 @@
 import test_tabs { BrowserTab, css, wait }
 import ../helpers {
-  aim_readings, gauges, notice, open_numbered, paint_at, point_at_time, report_title, stars_saved,
-  status, time_reading, time_slider, tool_places,
+  aim, aim_readings, gauges, move_time, notice, open_numbered, paint_at, point_at_time,
+  report_title, stars_saved, status, throw_at, time_reading, time_slider, tool_places,
 }
 
 with test_tabs
-
-fn move_time(tab: BrowserTab, seconds: Str) { tab.type(time_slider, seconds) }
-
-fn aim(tab: BrowserTab, tool: Str, direction: Int, strength: Int, offset: Int = 0) {
-  tab.click(css("#{tool}"))
-  tab.type("Direction", "{direction}")
-  tab.type("Strength", "{strength}")
-  tab.type("Off center", "{offset}")
-}
 
 fn span(tab: BrowserTab) -> F64 {
   (tab.attribute(time_slider, "max") else "").to_float() else panic("Time has no end")
@@ -270,19 +261,6 @@ test "a guided run that's dragged to its end earns no stars" {
   drag_right(tab)
   expect report_title(tab) == "That's one way home" and time_reading(tab) == "7.2 s"
   expect stars_saved(tab) == 0
-}
-
-fn throw_at(
-  tab: BrowserTab,
-  seconds: Str,
-  tool: Str,
-  direction: Int,
-  strength: Int,
-  offset: Int = 0,
-) {
-  move_time(tab, seconds)
-  aim(tab, tool, direction, strength, offset: offset)
-  tab.click("Throw the {tool}")
 }
 
 fn go_back(tab: BrowserTab, throws: Int) {
