@@ -79,7 +79,7 @@ async function run(send, url, check, [width, height]) {
   const call = { expression: `(${check})((${steps})())`, awaitPromise: true, returnByValue: true }
   const { result, exceptionDetails } = await send("Runtime.evaluate", call, sessionId)
   await send("Target.closeTarget", { targetId })
-  return exceptionDetails ? result.description : result.value
+  return exceptionDetails ? exceptionDetails.exception?.description ?? exceptionDetails.text : result.value
 }
 
 // Runs `check` in the page, in a window of each size, and ends the script. It fails if `check`
