@@ -15,7 +15,28 @@ function steps() {
     await frames(5)
   }
 
-  return { frames, open_mission }
+  const control = name => [...document.querySelectorAll("button, input")]
+    .find(it => it.textContent === name || it.ariaLabel === name || it.id === name)
+
+  // These wait for the page's elements to be up to date, which is far sooner than its next frame.
+  const drawn = () => scheduler.postTask(() => {}, { priority: "user-blocking" })
+  const click = name => { control(name).click(); return drawn() }
+  const slide = (name, value) => {
+    control(name).value = value
+    control(name).dispatchEvent(new Event("input", { bubbles: true }))
+    return drawn()
+  }
+
+  const throw_at = async (seconds, tool, direction, strength, offset = 0) => {
+    await slide("Time", seconds)
+    await click(tool)
+    await slide("Direction", direction)
+    await slide("Strength", strength)
+    await slide("Off center", offset)
+    await click("throw")
+  }
+
+  return { frames, open_mission, control, click, slide, throw_at }
 }
 
 // Returns the site's address.
@@ -70,11 +91,12 @@ function start_chromium() {
   return { send, close }
 }
 
-async function run(send, url, check, [width, height]) {
+async function run(send, url, check, [width, height, { touch = false } = {}]) {
   const { targetId } = await send("Target.createTarget", { url: "about:blank" })
   const { sessionId } = await send("Target.attachToTarget", { targetId, flatten: true })
-  const metrics = { width, height, deviceScaleFactor: 1, mobile: false }
+  const metrics = { width, height, deviceScaleFactor: 1, mobile: touch }
   await send("Emulation.setDeviceMetricsOverride", metrics, sessionId)
+  await send("Emulation.setTouchEmulationEnabled", { enabled: touch }, sessionId)
   await send("Page.navigate", { url }, sessionId)
   const call = { expression: `(${check})((${steps})())`, awaitPromise: true, returnByValue: true }
   const { result, exceptionDetails } = await send("Runtime.evaluate", call, sessionId)
@@ -83,7 +105,7 @@ async function run(send, url, check, [width, height]) {
 }
 
 // Runs `check` in the page, in a window of each size, and ends the script. It fails if `check`
-// returns a problem, in words.
+// returns a problem, in words. A window is [width, height], or [width, height, { touch: true }].
 export async function check_in_page(check, windows = [[1280, 800]]) {
   const url = await serve_site()
   const { send, close } = start_chromium()
