@@ -59,6 +59,7 @@ The game moves on in ticks of 1/120 of a second, and counts in whole millionths 
 - The forecast is what then happens, and the frame rate doesn't change a throw's result.
 - Every mission can be won with every tool.
 - Moving Time is silent, and earns what drifting would.
+- Pressing Undo, Restart or Show me twice on one spot presses that button twice, and so never throws or drifts.
 - The page fits small windows, the forecast's labels keep clear of her, and the picture comes back if the browser wipes it.
 - She, her tools, the arrow and her course are drawn in the right places. The rest of the artwork was checked by eye.
 
@@ -81,6 +82,10 @@ Each label goes beside what it names, inside the picture, and clear of her, the 
 ## Small screens
 
 In a window that's at least 560 pixels wide and at most 600 high, such as a phone held sideways, the controls go beside the picture. The picture, the status line, Throw and Drift stay in sight while the rest scrolls by. Time is at the top of those controls, with Replace throw. In a narrow window, such as a phone held upright, it's under the gauges, and Throw and Drift wait at the bottom of the window. Sliding Time scrolls the whole picture into sight. A finger on the picture aims and one on Time moves it, so the page scrolls from anywhere else.
+
+## Undo, Restart and Show me stay put
+
+These three are at the foot of the controls, and pressing one leaves it where it was in the window, so a second press on that spot is the same button. If the press makes what's above them shorter, a gap is left until another mission is opened or the window changes size. If it makes that longer and there's no room, the page scrolls by as much. A report that comes between two presses, because time was running, can still move them.
 
 ## The timeline
 

@@ -20,6 +20,9 @@
   --primary-foreground: #10162b;
 }
 
+/* A scroll bar that came and went would move the buttons sideways. */
+:root { overflow-y: scroll }
+
 /* The picture is 3 by 2, and as wide as it can be while the page still fits the window. */
 .game {
   display: grid;
@@ -28,7 +31,11 @@
   grid-template-rows: auto auto 1fr;
   place-content: start center;
   gap: 12px 14px;
-  padding: 12px 16px;
+  padding: 12px 16px 16px;
+
+  /* For its foot to stay put, the page fills the window, or else has room for the longest report. */
+  --least-height: min(100svh, 50rem);
+  min-height: max(var(--least-height), var(--held-height));
 }
 
 /* Buttons are larger on a touch screen. */
@@ -60,13 +67,15 @@ h1 span { color: var(--amber) }
 .console hgroup p { margin-top: 6px; color: var(--muted-foreground) }
 .console hgroup .guided { color: var(--blue) }
 
-#status { display: grid; place-items: center; min-height: 42px; padding: 4px 12px; text-align: center }
+/* A second line takes no more room than one does. */
+#status { display: grid; place-items: center; min-height: 2.625rem; padding: 0 12px; line-height: 1.3; text-align: center }
 
 /* Any small window. */
 @media (width <= 760px), (height <= 600px) {
+  .game { --least-height: 100svh }
   h1, .console h2 { font-size: 1.05rem }
   .console hgroup p { margin-top: 0; font-size: 0.8rem }
-  #status { min-height: 48px; font-size: 0.8rem }
+  #status { min-height: 48px; padding-block: 4px; font-size: 0.8rem; line-height: inherit }
 
   /* A control that gets the focus is scrolled clear of Throw and Drift. The picture needn't be. */
   :root { scroll-padding-block: 4px 64px }

@@ -6,6 +6,13 @@ import { check_in_page } from "./support/page.mjs"
 const touch = { touch: true }
 
 await check_in_page(async ({ frames, open_mission, control, click, slide, throw_at }) => {
+  await open_mission(1)
+
+  // Painting takes most of the time, and plays no part here.
+  for (const method of ["reset", "fill", "stroke", "fillRect", "fillText", "strokeText", "clip"]) {
+    CanvasRenderingContext2D.prototype[method] = () => {}
+  }
+
   const to_end = () => slide("Time", 100)
 
   // Between them, these have the longest and shortest reports, notices and status lines.
@@ -44,8 +51,7 @@ await check_in_page(async ({ frames, open_mission, control, click, slide, throw_
   const plans = [["Undo", "Undo"], ["Restart", "Undo", "Show me", "Show me", "Undo"], ["R", "Undo"]]
   for (const [index, [run, mission, play]] of runs.entries()) {
     for (const [turn, plan] of plans.entries()) {
-      await open_mission(4)
-      await open_mission(mission)
+      for (const number of [4, mission]) await click(document.querySelector(`nav button:nth-child(${number})`).ariaLabel)
       await play()
       for (const name of plan) {
         if (name === "R") {
@@ -61,6 +67,6 @@ await check_in_page(async ({ frames, open_mission, control, click, slide, throw_
     }
   }
 }, [
-  [1280, 800], [1366, 657], [800, 620], [1024, 1366, touch],
+  [1280, 800], [1366, 657], [800, 620], [1024, 1366, touch], [1200, 1600, touch],
   [844, 390, touch], [568, 600], [390, 800, touch], [320, 640, touch], [430, 1040], [744, 1400, touch],
 ])

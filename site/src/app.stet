@@ -7,12 +7,17 @@ import ./views/controls { AimControls, Bag, SecondChances }
 import ./views/gauges { Gauges }
 import ./views/keys
 import ./views/results { MissionList, Report }
+import ./views/scrolling
 import ./views/stage { Stage }
 import ./views/time { TimeControls }
 import ./words
 
 view Page() {
-  <main class="dark game" on.keydown={keys.press(event)}>
+  <main
+    class="dark game"
+    style.--held-height="{scrolling.held_height}px"
+    on.keydown={keys.press(event)}
+  >
     <header>
       <h1>"Throw Something, " <span>"Drift Home"</span></h1>
       <MissionList/>

@@ -32,6 +32,7 @@ input { flex: 1; width: 0; accent-color: var(--amber) }
 
 .buttons { display: flex; gap: 6px }
 .buttons button { flex: 1 1 auto; padding-inline: 8px }
+.foot { margin-top: auto }
 .main button { height: 46px; flex: 0 0 5.5rem }
 .main .primary { flex: 1; font-size: 1rem; font-weight: 650 }
 

@@ -4,6 +4,7 @@ import ../drawing/tools { shape_of, steel }
 import ../play
 import ../rules/aim { Aim, Tool, least_strength, widest_offset }
 import ../words
+import ./scrolling
 
 // These change far less often than the session, which moves on with every frame.
 live planned = play.session.plan.aim
@@ -127,16 +128,22 @@ view Slider(name: Str, reading: Str, range: (Int, Int), setting: Int, on.slide: 
   </div>
 }
 
+// A second press on the same spot has to find the same button, so these are at the page's foot.
 pub view SecondChances() {
-  <div class="buttons">
-    <button class="ghost" disabled={not play.session.can_undo()} on.click={play.undo()}>
+  <div class="buttons foot">
+    <SecondChance disabled={not play.session.can_undo()} on.press={play.undo()}>
       <Icon name={icons.undo_2}/>"Undo"
-    </button>
-    <button class="ghost" on.click={play.restart()}>
-      <Icon name={icons.rotate_ccw}/>"Restart"
-    </button>
-    <button class="ghost" on.click={play.show_how()}>
-      <Icon name={icons.lightbulb}/>"Show me"
-    </button>
+    </SecondChance>
+    <SecondChance on.press={play.restart()}><Icon name={icons.rotate_ccw}/>"Restart"</SecondChance>
+    <SecondChance on.press={play.show_how()}><Icon name={icons.lightbulb}/>"Show me"</SecondChance>
   </div>
+}
+
+view SecondChance(children: view(), on.press, ...button) {
+  fn press() {
+    scrolling.hold_foot()
+    on.press()
+  }
+
+  <button class="ghost" on.click={press()} ...>children()</button>
 }

@@ -1,0 +1,30 @@
+// What the page does about its own scrolling.
+import browser
+import page
+import ../play
+
+// The page's least height, in pixels. It keeps the page's foot from rising after a press there.
+pub var held_height = 0.0
+
+task release_height {
+  restart on play.mission_index
+
+  loop {
+    @held_height = 0.0
+    await Window.wait_for(["resize"])
+  }
+}
+
+// Call this before a press at the page's foot changes what's above it. The foot then stays where it
+// is in the window, since the page can't shrink, and scrolls by as much as it grows.
+pub action hold_foot() {
+  restart if running
+
+  before = game_box()
+  @held_height = before.height
+  await next_draw()
+  after = game_box()
+  window.scroll_by(0, (after.y + after.height) - (before.y + before.height))
+}
+
+fn game_box() -> page.Rect { page.rect(".game") else panic("the game is always drawn") }
