@@ -437,3 +437,75 @@ test "the report leaves out a throw that was skipped, and one that the run ended
   expect marks(tab) == ["0.0", "0.1", "9.0"] and tab.is_disabled("Next throw")
   expect tab.count(css(".mark.skipped")) == 1 and tab.count(css(".mark.ahead")) == 1
 }
+
+// After throw A, this lets her drift from 3.8 s for one frame, of a quarter of a second.
+fn stopped_between_tenths() -> BrowserTab {
+  tab = after_throw_a()
+  move_time(tab, "3.8")
+  tab.click("Drift")
+  expect test_tabs.becomes_true(1s, () => time_reading(tab) != "3.8 s")
+  expect time_reading(tab) == "4.0 s"
+  tab.click("Stop time and aim")
+  tab
+}
+
+fn with_b_between_tenths() -> BrowserTab {
+  tab = stopped_between_tenths()
+  aim(tab, "wrench", 270, 45, offset: 25)
+  tab.click("Throw the wrench")
+  move_time(tab, "4.2")
+  tab
+}
+
+fn has_marks(tab: BrowserTab, readings: [Text]) -> Bool {
+  tab.count(css(".mark")) == readings.size
+    and readings.all(reading => tab.count(css(".mark[aria-label='Throw at {reading}']")) == 1)
+}
+
+test "time that's stopped between two tenths reads in hundredths, as does a throw that's made there" {
+  tab = stopped_between_tenths()
+  expect time_reading(tab) == "4.05 s" and tab.attribute(time_slider, "aria-valuetext") == "4.05 s"
+  tab.click(css("#throw"))
+  expect time_reading(tab) == "4.0 s" and has_marks(tab, ["0.0 s", "4.05 s"])
+}
+
+test "Time's keys and buttons stop at a throw that's between two tenths" {
+  set_time_limit(120s)
+  tab = with_b_between_tenths()
+  tab.click("Strength up")
+  (back, forward) = each((",", "."), ("Time down", "Time up"), ("left", "right"), ("down", "up"))
+  for (control, readings) in [
+    (back, ["4.1 s", "4.05 s", "4.0 s", "3.9 s"]),
+    (forward, ["4.0 s", "4.05 s", "4.1 s", "4.2 s"]),
+  ] {
+    for index, reading in readings {
+      if control.starts_with("Time") {
+        tab.click(control)
+      } else {
+        tab.press_in(time_slider, control)
+      }
+
+      expect tab.is_enabled("Replace throw") == (index == 1)
+      expect time_reading(tab) == reading and aim_readings(tab) == ["270°", "46%", "25 cm ↻"]
+      expect tab.value(time_slider).to_float() == reading[..3].to_float()
+    }
+  }
+}
+
+test "Time no longer stops at a throw that has been dropped" {
+  set_time_limit(120s)
+  tab = with_b_between_tenths()
+  move_time(tab, "4.0")
+  expect time_reading(tab) == "4.0 s" and tab.is_disabled("Replace throw")
+  tab.click("Throw the wrench")
+  wait(12s)
+  expect has_marks(tab, ["0.0 s", "4.0 s"]) and is_home_after_two_throws(tab)
+  expect stars_saved(tab) == 3
+  tab.press(",")
+  expect time_reading(tab) == "14.7 s" and tab.count(css(".report")) == 0
+  tab.press(",")
+  expect time_reading(tab) == "14.6 s"
+  move_time(tab, "4.1")
+  tab.press(",")
+  expect time_reading(tab) == "4.0 s"
+}
