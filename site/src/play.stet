@@ -7,7 +7,7 @@ import ./rules/forecast { Forecast }
 import ./rules/missions { missions }
 import ./rules/progress { Progress }
 import ./rules/session { Session }
-import ./rules/units { Point, ticks_per_tenth }
+import ./rules/units { Point }
 import ./sound
 import ./words
 
@@ -147,14 +147,8 @@ pub fn move_to(tick: Int) {
   if not was_over or @session.game().ending is none { arrive() }
 }
 
-// These two go to a whole tenth of a second.
-pub fn step_back() {
-  move_to(max(@session.game().ticks - 1, 0) / ticks_per_tenth * ticks_per_tenth)
-}
-
-pub fn step_forward() {
-  move_to((@session.game().ticks / ticks_per_tenth + 1) * ticks_per_tenth)
-}
+pub fn step_back() { move_to(@session.timeline.previous_stop()) }
+pub fn step_forward() { move_to(@session.timeline.next_stop()) }
 
 pub fn move_to_throw(index: Int) {
   @session.move_to_throw(index)

@@ -4,6 +4,7 @@ import ./event { Event }
 import ./game { Game, Setup, Throw }
 import ./laws
 import ./missions { Cue }
+import ./units { ticks_per_tenth }
 
 pub type Timeline {
   pub readonly game: Game,
@@ -100,6 +101,28 @@ pub fn Timeline.next_throw(self) -> Int? {
   if @game.ending is not none { return none }
   due = if @is_at_throw() { 1 } else { 0 }
   if due < @ahead.size { @made.size + due } else { none }
+}
+
+// A step through time stops at each whole tenth of a second, and at each throw's moment.
+spec fn is_stop(timeline: Timeline, tick: Int) -> Bool {
+  tick % ticks_per_tenth == 0
+    or timeline.made.any(cue => cue.tick == tick)
+    or timeline.ahead.any(cue => cue.tick == tick)
+}
+
+// These two give the nearest stop on either side of now. A step back from the start stays there.
+pub fn Timeline.previous_stop(self) -> Size {
+  claim is_stop(self, result) and (result < @game.ticks or result == @game.ticks == 0)
+  claim every tick in result + 1..@game.ticks { not is_stop(self, tick) }
+
+  max(@game.ticks - 1, 0) / ticks_per_tenth * ticks_per_tenth
+}
+
+pub fn Timeline.next_stop(self) -> Size {
+  claim is_stop(self, result) and result > @game.ticks
+  claim every tick in @game.ticks + 1..result { not is_stop(self, tick) }
+
+  (@game.ticks / ticks_per_tenth + 1) * ticks_per_tenth
 }
 
 // Makes or skips the throw that's due, or else moves on by one tick.
