@@ -44,6 +44,8 @@ The game moves on in ticks of 1/120 of a second, and counts in whole millionths 
 
 **Moving in time never adds, drops or alters a throw, outside a guided run.** That's proved of moving Time, going to a throw and drifting, and none of them changes what Undo would bring back. Moving Time is proved to keep the aim and to stop at the moment asked for, unless the run's end or the guide comes first. Which tool stands in, and where Previous throw and Next throw go, are only tested.
 
+**Stepping through time stops at the moment of every throw that it passes.** It's proved that a step asks for the nearest moment on its side that's a whole tenth of a second or a throw's, and Time goes there as above. That the keys and buttons take those steps, and how a moment reads, are only tested.
+
 **Replacing a throw changes no other.** It's proved that the aimed throw takes the place of the one that's due, and that the start and every other throw stay as they were. A throw can be replaced exactly when time is stopped at its moment, it's still ahead, and she has a tool to throw. That never happens in a guided run.
 
 **Undo takes back the newest throw or replacement.** It's proved that it brings back the game and the throws from just before, even if Time has been moved since. After a replacement, the new aim is left set. In a guided run whose Time has been moved, what Undo brings back isn't proved.
@@ -90,6 +92,8 @@ These three are at the foot of the controls, and pressing one leaves it where it
 ## The timeline
 
 **Moving Time stops time, and silently puts the game at that moment,** played yet or not. It can't pass the run's end. Reaching the end shows the report and earns what drifting there would, and going back puts the report away. The report doesn't take the focus from Time, but Space still does what its button does. Her trail starts afresh after a move, as it does after Undo.
+
+**A step goes to the next whole tenth of a second or throw's moment, whichever comes first.** Comma, period, and Time's − and + buttons and arrow keys all step, and dragging goes to whole tenths. Time that's stopped between two tenths reads to the nearest hundredth, as in "4.05 s", and so does the mark of a throw that's made there. A hundredth is longer than a tick, so two neighboring ticks can read alike. Running time and the run's end are rounded down to a tenth.
 
 **The aim stays.** Where the chosen tool isn't in the bag, the next one stands in until it's back. Choosing a tool or throwing the stand-in ends that. Stopped with an empty bag, the forecast and the status line show what letting time run would do, with any throws ahead, and Drift or Space starts it.
 

@@ -130,6 +130,10 @@ test "in any window, Replace throw can be reached, and no label of the timeline 
 
   // This is the widest that Time reads.
   tab.type(time_slider, "70")
+  tab.click("Drift")
+  expect test_tabs.becomes_true(1s, () => time_reading(tab) != "70.0 s")
+  tab.click("Stop time and aim")
+  expect time_reading(tab) == "70.25 s"
   for window in [
     (390, 800), (844, 390), (667, 375), (320, 640), (568, 320), (430, 900), (800, 601),
   ] {

@@ -5,7 +5,7 @@ import ./rules/astronaut { Place }
 import ./rules/event { Event }
 import ./rules/forecast { Forecast, horizon_seconds }
 import ./rules/session { Session }
-import ./rules/units { ticks_per_tenth }
+import ./rules/units { ticks_per_second, ticks_per_tenth }
 
 pub fn speed(centimeters_a_second: Int) -> Text {
   "{(F64(centimeters_a_second) / 100.0).to_fixed(2)} m/s"
@@ -20,13 +20,24 @@ test "every speed that an airlock's limit can be is written exactly" {
   }
 }
 
-// This is rounded down to a tenth.
+// A moment between two tenths is given to the nearest hundredth.
 pub fn seconds(ticks: Int) -> Text {
-  tenths = ticks / ticks_per_tenth
-  "{tenths / 10}.{tenths % 10} s"
+  hundredths = (100 * ticks + ticks_per_second / 2) / ticks_per_second
+  fraction = hundredths % 100
+  digits = if ticks % ticks_per_tenth == 0 { "{fraction / 10}" } else { fraction.zero_pad(2) }
+  "{hundredths / 100}.{digits} s"
 }
 
-expect [0, 479, 480, 9000].map(seconds) == ["0.0 s", "3.9 s", "4.0 s", "75.0 s"]
+expect [0, 480, 492, 9000].map(seconds) == ["0.0 s", "4.0 s", "4.1 s", "75.0 s"]
+expect [479, 481, 483, 486, 494].map(seconds) == ["3.99 s", "4.01 s", "4.03 s", "4.05 s", "4.12 s"]
+
+test "in the longest mission, each moment reads truly, and only a whole tenth reads as one" {
+  for ticks in 0..=9000 {
+    read = seconds(ticks).replace(" s", "").to_float() else panic("it isn't a number")
+    expect (read - F64(ticks) / 120.0).abs() < 0.00501
+    expect ((read * 100.0).round() % 10.0 == 0.0) == (ticks % 12 == 0)
+  }
+}
 
 // The arrow shows which way the throw turns her.
 pub fn offset(centimeters: Offset) -> Text {

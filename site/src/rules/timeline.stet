@@ -115,14 +115,18 @@ pub fn Timeline.previous_stop(self) -> Size {
   claim is_stop(self, result) and (result < @game.ticks or result == @game.ticks == 0)
   claim every tick in result + 1..@game.ticks { not is_stop(self, tick) }
 
-  max(@game.ticks - 1, 0) / ticks_per_tenth * ticks_per_tenth
+  tenth = max(@game.ticks - 1, 0) / ticks_per_tenth * ticks_per_tenth
+  throw = @made.last_where(cue => cue.tick < @game.ticks) else return tenth
+  max(tenth, throw.tick)
 }
 
 pub fn Timeline.next_stop(self) -> Size {
   claim is_stop(self, result) and result > @game.ticks
   claim every tick in @game.ticks + 1..result { not is_stop(self, tick) }
 
-  (@game.ticks / ticks_per_tenth + 1) * ticks_per_tenth
+  tenth = (@game.ticks / ticks_per_tenth + 1) * ticks_per_tenth
+  throw = @ahead.first_where(cue => cue.tick > @game.ticks) else return tenth
+  min(tenth, throw.tick)
 }
 
 // Makes or skips the throw that's due, or else moves on by one tick.

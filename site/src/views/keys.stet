@@ -31,8 +31,8 @@ const commands: List<Command<Action>> = [
   Command { id: :strengthen(-1), label: "Softer", keys: "down" },
   Command { id: :shift(-1), label: "Off center, to turn her ↺", keys: "q" },
   Command { id: :shift(1), label: "Off center, to turn her ↻", keys: "e" },
-  Command { id: :step_back, label: "Back a tenth of a second", keys: "," },
-  Command { id: :step_forward, label: "Forward a tenth of a second", keys: "." },
+  Command { id: :step_back, label: "Back a tenth of a second, or to a throw", keys: "," },
+  Command { id: :step_forward, label: "Forward a tenth of a second, or to a throw", keys: "." },
   Command { id: :fast_forward, label: "Fast forward", keys: "f" },
   Command { id: :undo, label: "Undo", keys: "z" },
   Command { id: :restart, label: "Restart", keys: "r" },
@@ -94,7 +94,7 @@ pub view Help(on.close) {
         </li>
         <li>
           <b>"Choose the moment. "</b>
-          "On the timeline, the Time slider goes to any moment, played yet or not, and comma and period move it by a tenth of a second. Previous throw and Next throw go to its marks."
+          "On the timeline, the Time slider goes to any moment, played yet or not, and comma and period move it by a tenth of a second, stopping at any throw on the way. Previous throw and Next throw go to its marks."
         </li>
         <li>
           <b>"Go back. "</b>

@@ -5,9 +5,15 @@ import ../rules/units { ticks_per_second, ticks_per_tenth }
 import ../words
 
 pub view TimeControls() {
-  // This changes far less often than the session, which moves on with every frame.
+  // These change far less often than the session, which moves on with every frame.
   live tenths = play.session.game().ticks / ticks_per_tenth
-  live reading = words.seconds(@tenths * ticks_per_tenth)
+  live moment = if play.session.is_stopped {
+    play.session.game().ticks
+  } else {
+    @tenths * ticks_per_tenth
+  }
+
+  live reading = words.seconds(@moment)
 
   <section class="timeline" aria-label="Timeline">
     <div class="heading">
@@ -41,7 +47,7 @@ pub view TimeControls() {
           max={play.mission.setup.air_seconds}
           step="0.1"
           value={F64(@tenths) / 10.0}
-          on.keydown={if event.key.starts_with("Arrow") { event.stop_propagation() }}
+          on.keydown={step_by_arrow(event)}
           on.input={slide_to(value)}
         />
       </div>
@@ -55,10 +61,24 @@ pub view TimeControls() {
 fn slide_to(seconds: F64) {
   tenths = (seconds * 10.0).round().to_int() else panic("{seconds} is beyond the slider")
   play.move_to(tenths * ticks_per_tenth)
-
-  // On a phone, the page may have been scrolled down to the report.
-  Window.scroll_into_view("action")
+  show_picture()
 }
+
+// The slider's own steps would go only to whole tenths.
+fn step_by_arrow(key: KeyEvent) {
+  match key.key {
+    "ArrowLeft" | "ArrowDown" => play.step_back()
+    "ArrowRight" | "ArrowUp" => play.step_forward()
+    else => return
+  }
+
+  key.prevent_default()
+  key.stop_propagation()
+  show_picture()
+}
+
+// On a phone, the page may have been scrolled down to the report.
+fn show_picture() { Window.scroll_into_view("action") }
 
 view ToThrow(index: Int?, children: view()) {
   <button
