@@ -101,3 +101,63 @@ test "two clicks on Restart or Show me at a lost run's report leave that run for
   tab.click("Undo")
   expect report_title(tab) == "Adrift" and tab.count(css(".mark")) == 2
 }
+
+// Puts a finger nine tenths of the way along a slider's track, and gives that point.
+fn touch_track(tab: BrowserTab, slider: Str) -> (F64, F64) {
+  box = tab.bounding_box(slider)
+  (x, y) = (0.9 * box.width, box.height / 2.0)
+  tab.finger_down(slider, x, y)
+  (x, y)
+}
+
+// Returns whether the page scrolled.
+fn swipe_from_track(tab: BrowserTab, slider: Str, down: F64) -> Bool {
+  (x, y) = touch_track(tab, slider)
+  before = tab.bounding_box(slider)
+  tab.finger_move(slider, x, y + down)
+  tab.finger_up()
+  tab.bounding_box(slider) != before
+}
+
+fn mission_8_scrolled(window: (Int, Int)) -> BrowserTab {
+  tab = open_in(window, true)
+  tab.click(css("nav button:nth-child(8)"))
+  tab.scroll_by(css("#status"), 0.0, 140.0)
+  tab
+}
+
+test "a swipe up from Direction's track scrolls the page, and leaves the aim" {
+  tab = mission_8_scrolled((844, 390))
+  expect swipe_from_track(tab, "Direction", -80.0)
+  expect aim_readings(tab)[0] == "162°" and tab.value("Direction") == "162"
+}
+
+test "a swipe down leaves a slider as it is, and a tap or a drag along it still sets it" {
+  set_time_limit(120s)
+  tab = mission_8_scrolled((390, 800))
+  for slider in ["Strength", "Off center"] { expect swipe_from_track(tab, slider, 60.0) }
+  expect aim_readings(tab) == ["162°", "50%", "centered"]
+
+  (_, y) = touch_track(tab, "Strength")
+  tab.finger_up()
+  expect aim_readings(tab)[1] == "95%"
+
+  // The aim follows the finger before it lifts.
+  _ = touch_track(tab, "Strength")
+  tab.finger_move("Strength", 0.0, y)
+  expect aim_readings(tab)[1] == "10%"
+  tab.finger_up()
+  expect aim_readings(tab) == ["162°", "10%", "centered"]
+}
+
+test "a slider still follows the keys and the mouse after a finger has scrolled from it" {
+  set_time_limit(120s)
+  tab = mission_8_scrolled((390, 800))
+  expect swipe_from_track(tab, "Strength", 60.0)
+  tab.press_in("Strength", "right")
+  expect aim_readings(tab)[1] == "51%"
+  tab.hover("Strength")
+  tab.pointer_down()
+  tab.point_at("Strength", 0.0, 5.0)
+  expect aim_readings(tab)[1] == "10%"
+}
