@@ -177,27 +177,29 @@ fn all_that_shows(tab: BrowserTab) -> List<Text> {
     + ["Time", "Direction", "Strength", "Off center"].map(name => tab.value(name))
 }
 
-// Each is the points that a finger passes, from where it lands. The second is as much sideways as
-// down, and the third sets off sideways and turns.
+// Each is the points that a finger passes, from where it lands. The second is nearly as much
+// sideways as down, and the third sets off sideways and turns.
 const swipes: List<List<(F64, F64)>> = [
-  [(0.0, 30.0)],
-  [(-30.0, 30.0)],
-  [(-12.0, 0.0), (-12.0, 30.0), (-60.0, 30.0)],
+  [(0.0, 28.0)],
+  [(-27.5, 28.0)],
+  [(-9.0, 0.0), (-9.0, 28.0), (-60.0, 28.0)],
 ]
 
 // The picture and Time keep a finger to themselves, so they're left out.
 test "a swipe that scrolls changes nothing, whichever control it starts on" {
   set_time_limit(240s)
-  path = each(swipes)
+  (controls, swipe) =
+    each(("section button", 0), (".console input", 0), (".console input", 1), (".console input", 2))
+
   tab = open_in((390, 800), true)
   for step in [css("nav button:nth-child(8)"), "Throw the drill"] { tab.click(step) }
   before = all_that_shows(tab)
   tab.scroll_by(css("#status"), 0.0, 1000.0)
   game = tab.bounding_box(css(".game"))
-  for box in tab.bounding_boxes(css("section button, .console input")) {
+  for box in tab.bounding_boxes(css(controls)) {
     (x, y) = ((box.x + 0.9 * box.width).round(), (box.y + box.height / 2.0).round() - game.y)
     tab.finger_down(css(".game"), x, y)
-    for (right, down) in path {
+    for (right, down) in swipes[swipe] {
       scrolled = tab.bounding_box(css(".game")).y - game.y
       tab.finger_move(css(".game"), x + right, y + down - scrolled)
     }

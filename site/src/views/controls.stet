@@ -4,6 +4,7 @@ import ../drawing/tools { shape_of, steel }
 import ../play
 import ../rules/aim { Aim, Tool, least_strength, widest_offset }
 import ../words
+import ./finger { Finger, touches_of }
 import ./scrolling
 
 // These change far less often than the session, which moves on with every frame.
@@ -93,6 +94,8 @@ view ThrowButtons() {
 
 // One step can decide a throw, and that's finer than a finger can slide, so there are buttons too.
 view Slider(name: Str, reading: Str, range: (Int, Int), setting: Int, on.slide: Int, on.step: Int) {
+  var finger = Finger.lifted
+
   <div class="slider">
     <span>{name}</span>
     <span class="reading">{reading}</span>
@@ -114,7 +117,12 @@ view Slider(name: Str, reading: Str, range: (Int, Int), setting: Int, on.slide: 
         value={setting}
         disabled={not @can_aim}
         on.keydown={if event.key.starts_with("Arrow") { event.stop_propagation() }}
-        on.input={on.slide(value)}
+        on.input={on.slide(@finger.offer(value) else return)}
+        on.touchstart={@finger.land(touches_of(event.handle))}
+        on.touchmove={@finger.move(touches_of(event.handle))}
+        on.touchend={on.slide(@finger.lift(touches_of(event.handle)) else return)}
+        on.touchcancel={@finger = :lifted}
+        on.pointercancel={@finger.take_over()}
       />
       <button
         class="ghost icon small"
