@@ -1,5 +1,5 @@
 import test_tabs { BrowserTab, css, wait }
-import ./helpers { field, open_game, open_in, pixel, time_reading, time_slider }
+import ./helpers { field, lose_mission_5, open_game, open_in, pixel, time_reading, time_slider }
 
 with test_tabs
 
@@ -169,6 +169,30 @@ test "on a phone either way up, the whole picture is in sight while a finger dra
   tab.finger_up()
   expect is_on_screen(tab, "Replay", window)
   expect not tab.overflows_horizontally(css("html, .timeline, .main"))
+}
+
+const phone_windows = [(390, 664), (375, 553), (390, 800), (844, 390), (667, 375)]
+
+fn is_opening_in_sight(tab: BrowserTab, window: (Int, Int)) -> Bool {
+  buttons = tab.bounding_box(css(".main"))
+  is_on_screen(tab, css(".main"), window)
+    and [css("h2"), css("hgroup p"), field].all(
+      target => is_on_screen(tab, target, window) and not tab.bounding_box(target).overlaps(buttons)
+    )
+}
+
+test "on a phone, Next mission and Try again open with the name, briefing and picture in sight" {
+  set_time_limit(240s)
+  window = each(phone_windows)
+  tab = open_in(window, true)
+  tab.tap("Throw the hammer")
+  wait(8s)
+  tab.tap("Next mission")
+  expect tab.texts(css("h2")) == ["About Face"] and is_opening_in_sight(tab, window)
+
+  lose_mission_5(tab)
+  tab.tap("Try again")
+  expect tab.texts(css("h2")) == ["Round the Corner"] and is_opening_in_sight(tab, window)
 }
 
 // The text has the aim, the moment and whether time runs. The values are where the thumbs are.
