@@ -1,5 +1,7 @@
 import test_tabs { BrowserTab, css, wait }
-import ./helpers { field, lose_mission_5, open_game, open_in, pixel, time_reading, time_slider }
+import ./helpers {
+  field, lose_mission_5, move_time, open_game, open_in, pixel, throw_at, time_reading, time_slider,
+}
 
 with test_tabs
 
@@ -193,6 +195,44 @@ test "on a phone, Next mission and Try again open with the name, briefing and pi
   lose_mission_5(tab)
   tab.tap("Try again")
   expect tab.texts(css("h2")) == ["Round the Corner"] and is_opening_in_sight(tab, window)
+}
+
+type Outcome = won | won_last | guided | adrift | out_of_air
+
+fn play_to(tab: BrowserTab, outcome: Outcome) {
+  match outcome {
+    :won => tab.click("Throw the hammer")
+    :won_last => {
+      tab.click(css("nav button:nth-child(8)"))
+      throw_at(tab, "0", "drill", 90, 50)
+      throw_at(tab, "2.0", "wrench", 180, 40)
+      throw_at(tab, "15.0", "battery", 90, 30)
+      throw_at(tab, "27.0", "wrench", 90, 35, offset: -29)
+    }
+    :guided => for button in ["Show me", "Throw the hammer"] { tab.click(button) }
+    :adrift => tab.click(css("nav button:nth-child(3)"))
+    :out_of_air => tab.click(css("nav button:nth-child(7)"))
+  }
+
+  move_time(tab, tab.attribute(time_slider, "max") else panic("Time has no end"))
+}
+
+test "whatever any report starts, by its button or by Space, opens as that mission first does" {
+  set_time_limit(240s)
+  (outcome, is_by_key) = (each(Outcome.all), each(false, true))
+  tab = open_in(if is_by_key { (667, 375) } else { (375, 553) }, true)
+  play_to(tab, outcome)
+  tab.scroll_by(css(".report"), 0.0, 1000.0)
+  if is_by_key { tab.press("space") } else { tab.tap(css(".report button")) }
+  wait(1s)
+  expect tab.count(css(".report")) == 0
+  opening = css("hgroup, #action, .main")
+  (name, places) = (tab.texts(css("h2")), tab.bounding_boxes(opening))
+
+  number = tab.texts(css("nav [aria-pressed=true]")).join("")
+  tab.scroll_by(css("#status"), 0.0, -1000.0)
+  for opened in ["4", number] { tab.click(css("nav button:nth-child({opened})")) }
+  expect (tab.texts(css("h2")), tab.bounding_boxes(opening)) == (name, places)
 }
 
 // The text has the aim, the moment and whether time runs. The values are where the thumbs are.
