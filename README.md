@@ -63,7 +63,7 @@ The game moves on in ticks of 1/120 of a second, and counts in whole millionths 
 - Moving Time is silent, and earns what drifting would.
 - Pressing Undo, Restart or Show me twice on one spot presses that button twice, and so never throws or drifts.
 - Scrolling the page never changes the game or the aim.
-- The page fits small windows, the forecast's labels keep clear of her, and the picture comes back if the browser wipes it.
+- The page fits small windows, a report's button opens a mission in sight, the forecast's labels keep clear of her, and the picture comes back if the browser wipes it.
 - She, her tools, the arrow and her course are drawn in the right places. The rest of the artwork was checked by eye.
 
 The sounds run in the tests, but nobody has listened to them.
@@ -85,6 +85,8 @@ Each label goes beside what it names, inside the picture, and clear of her, the 
 ## Small screens
 
 In a window that's at least 560 pixels wide and at most 600 high, such as a phone held sideways, the controls go beside the picture. The picture, the status line, Throw and Drift stay in sight while the rest scrolls by. Time is at the top of those controls, with Replace throw. In a narrow window, such as a phone held upright, it's under the gauges, and Throw and Drift wait at the bottom of the window. Sliding Time scrolls the whole picture into sight. A finger on the picture aims and one on Time moves it, so the page scrolls from anywhere else.
+
+Whatever a report's button starts opens at the top of the page, as a mission first does.
 
 **Scrolling changes neither the game nor the aim.** A finger on Direction, Strength or Off center sets it only once it has moved along the track, or has lifted without scrolling.
 

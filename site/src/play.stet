@@ -1,4 +1,5 @@
 // The state of play, and everything that the player can do to it.
+import browser
 import storage
 import ./drawing/effects { Effects }
 import ./rules/aim { Aim }
@@ -101,6 +102,8 @@ pub fn open_mission(index: Int) {
 
 // What the report's button does.
 pub fn go_on() {
+  // The report may have scrolled the page. Window.scroll would be ignored, since the button goes.
+  window.scroll_to(0, 0)
   if @session.game().ending != :home or @session.is_guided { return restart() }
   next = @mission_index + 1
   open_mission(if next < missions.size { next } else { @progress.mission_to_resume() })
