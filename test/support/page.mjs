@@ -1,5 +1,6 @@
 // Opens the built site in Chromium, for the checks that a page test can't make.
 import { spawn } from "node:child_process"
+import { EventEmitter } from "node:events"
 import { mkdtempSync, readFileSync, rmSync } from "node:fs"
 import { createServer } from "node:http"
 import { tmpdir } from "node:os"
@@ -28,7 +29,7 @@ function steps() {
   }
 
   const throw_at = async (seconds, tool, direction, strength, offset = 0) => {
-    await slide("Time", seconds)
+    if (seconds > 0) await slide("Time", seconds)
     await click(tool)
     await slide("Direction", direction)
     await slide("Strength", strength)
@@ -36,7 +37,22 @@ function steps() {
     await click("throw")
   }
 
-  return { frames, open_mission, control, click, slide, throw_at }
+  // Takes a picture of the window, and returns a way to read a box of it, as each pixel's luminance.
+  const photograph = async () => {
+    await frames(2)
+    const png = await new Promise(resolve => { window.on_picture = resolve; ask_for_picture("") })
+    const bitmap = await createImageBitmap(new Blob([Uint8Array.from(atob(png), it => it.charCodeAt(0))]))
+    const pen = new OffscreenCanvas(bitmap.width, bitmap.height).getContext("2d")
+    pen.drawImage(bitmap, 0, 0)
+    const linear = level => level <= 10 ? level / 255 / 12.92 : ((level / 255 + 0.055) / 1.055) ** 2.4
+    return ({ x, y, width, height }) => {
+      const { data } = pen.getImageData(x, y, Math.max(width, 1), Math.max(height, 1))
+      return Array.from({ length: data.length / 4 }, (_, pixel) =>
+        [0.2126, 0.7152, 0.0722].reduce((sum, share, at) => sum + share * linear(data[4 * pixel + at]), 0))
+    }
+  }
+
+  return { frames, open_mission, control, click, slide, throw_at, photograph }
 }
 
 // Returns the site's address.
@@ -69,11 +85,15 @@ function start_chromium() {
   })
 
   const waiting = []
+  const events = new EventEmitter()
   let unread = ""
   chromium.stdio[4].setEncoding("utf8").on("data", text => {
     const messages = (unread + text).split("\0")
     unread = messages.pop()
-    for (const { id, result } of messages.map(message => JSON.parse(message))) waiting[id]?.(result)
+    for (const { id, result, method, sessionId } of messages.map(message => JSON.parse(message))) {
+      if (method) events.emit(`${method} ${sessionId}`)
+      else waiting[id](result)
+    }
   })
 
   const send = (method, params, sessionId) => new Promise(resolve => {
@@ -88,16 +108,25 @@ function start_chromium() {
     rmSync(profile, { recursive: true, force: true, maxRetries: 5 })
   }
 
-  return { send, close }
+  return { send, events, close }
 }
 
-async function run(send, url, check, [width, height, { touch = false } = {}]) {
-  const { targetId } = await send("Target.createTarget", { url: "about:blank" })
+async function run({ send, events }, url, check, [width, height, { touch = false, media = {} } = {}]) {
+  const { browserContextId } = await send("Target.createBrowserContext")
+  const { targetId } = await send("Target.createTarget", { url: "about:blank", browserContextId })
   const { sessionId } = await send("Target.attachToTarget", { targetId, flatten: true })
   const metrics = { width, height, deviceScaleFactor: 1, mobile: touch }
   await send("Emulation.setDeviceMetricsOverride", metrics, sessionId)
   await send("Emulation.setTouchEmulationEnabled", { enabled: touch }, sessionId)
+  const features = Object.entries(media).map(([name, value]) => ({ name, value }))
+  await send("Emulation.setEmulatedMedia", { features }, sessionId)
   await send("Page.navigate", { url }, sessionId)
+  await send("Runtime.addBinding", { name: "ask_for_picture" }, sessionId)
+  events.on(`Runtime.bindingCalled ${sessionId}`, async () => {
+    const { data } = await send("Page.captureScreenshot", {}, sessionId)
+    send("Runtime.evaluate", { expression: `on_picture("${data}")` }, sessionId)
+  })
+
   const call = { expression: `(${check})((${steps})())`, awaitPromise: true, returnByValue: true }
   const { result, exceptionDetails } = await send("Runtime.evaluate", call, sessionId)
   await send("Target.closeTarget", { targetId })
@@ -105,17 +134,18 @@ async function run(send, url, check, [width, height, { touch = false } = {}]) {
 }
 
 // Runs `check` in the page, in a window of each size, and ends the script. It fails if `check`
-// returns a problem, in words. A window is [width, height], or [width, height, { touch: true }].
+// returns a problem, in words. A window is [width, height], and then perhaps { touch, media },
+// where `media` has values for CSS media features. Each window starts with nothing saved.
 export async function check_in_page(check, windows = [[1280, 800]]) {
   const url = await serve_site()
-  const { send, close } = start_chromium()
+  const chromium = start_chromium()
   let problem
   for (const window of windows) {
     const too_late = sleep(120_000, "The page didn't answer.")
-    problem ??= await Promise.race([run(send, url, check, window), too_late])
+    problem ??= await Promise.race([run(chromium, url, check, window), too_late])
   }
 
-  await close()
+  await chromium.close()
   if (problem) console.error(problem)
   process.exit(problem ? 1 : 0)
 }
