@@ -64,6 +64,7 @@ The game moves on in ticks of 1/120 of a second, and counts in whole millionths 
 - Pressing Undo, Restart or Show me twice on one spot presses that button twice, and so never throws or drifts.
 - Scrolling the page never changes the game or the aim.
 - The page fits small windows, a report's button opens a mission in sight, the forecast's labels keep clear of her, and the picture comes back if the browser wipes it.
+- With a dark or a light contrast theme, the lettering, stars, marks and bars all show, and their states differ.
 - She, her tools, the arrow and her course are drawn in the right places. The rest of the artwork was checked by eye.
 
 The sounds run in the tests, but nobody has listened to them.
@@ -93,6 +94,10 @@ Whatever a report's button starts opens at the top of the page, as a mission fir
 ## Undo, Restart and Show me stay put
 
 These three are at the foot of the controls, and pressing one leaves it where it was in the window, so a second press on that spot is the same button. If the press makes what's above them shorter, a gap is left until another mission is opened or the window changes size. If it makes that longer and there's no room, the page scrolls by as much. A report that comes between two presses, because time was running, can still move them.
+
+## High contrast
+
+With forced colors, an earned star is solid and any other is hollow. The open mission and the chosen tool have the theme's highlight, as does the bar of a gauge that's usually green. A throw's mark is solid once it's made, striped while it's ahead, and hollow if it was skipped. The picture keeps its own colors.
 
 ## The timeline
 
@@ -127,6 +132,6 @@ A replacement can upset the throws that come after it:
 
 ## The code
 
-In site/src, rules/ has the physics, the game, its timeline and the missions, with no vars or views, and its proofs/ has the lemmas. drawing/ paints the canvases, play.stet holds the state, and views/ has the markup and most of the page's tests. The scripts in test/ drive the built site in Chromium, for what a page test can't hear or do to a canvas. Results are saved by a mission's name, so renaming one forgets its stars.
+In site/src, rules/ has the physics, the game, its timeline and the missions, with no vars or views, and its proofs/ has the lemmas. drawing/ paints the canvases, play.stet holds the state, and views/ has the markup and most of the page's tests. The scripts in test/ drive the built site in Chromium, for what a page test can't hear, see or do to a canvas, or hasn't time for. Results are saved by a mission's name, so renaming one forgets its stars.
 
 The page uses Stet's look, icons, dialog, tooltips and shortcuts. It leaves out toasts, since news comes every second or two and would cover the controls, so it has one status line. It leaves out extra/gestures, since the picture is never panned or zoomed, and widgets/range_slider, since Time has one thumb.

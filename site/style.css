@@ -114,3 +114,12 @@ h1 span { color: var(--amber) }
   #status { padding: 0 8px; line-height: 1.2 }
   .console { grid-area: 3 / 2; gap: 8px; padding: 8px }
 }
+
+/* A contrast theme. The look gives a pressed button the theme's Highlight, and stops the browser from
+   replacing its other colors, so each that's set for one has to be set again for this. */
+@media (forced-colors: active) {
+  .toolbar [aria-pressed=true] { color: HighlightText }
+
+  /* Without this, Chromium leaves a label gray once its button is enabled. */
+  button:disabled { color: GrayText }
+}

@@ -45,7 +45,7 @@ await check_in_page(async ({ open_mission, click, slide, throw_at, photograph })
         const inside = document.createRange()
         inside.selectNodeContents(element)
         const name = element.textContent || `an icon in ${element.parentNode.ariaLabel ?? element.parentNode.textContent}`
-        expect(contrast(picture(box_of(inside))) >= (has_text ? 4.5 : 3), `"${name}" can't be read`)
+        expect(contrast(picture(box_of(has_text ? inside : element))) >= (has_text ? 4.5 : 3), `"${name}" can't be read`)
       } else if (element.childElementCount === 0 && box_of(element).width >= 1) {
         expect(await shows(element), `.${element.classList[0]} doesn't show`)
       }
@@ -81,7 +81,10 @@ await check_in_page(async ({ open_mission, click, slide, throw_at, photograph })
     expect(solid_stars(picture, place) === 1, `${place} doesn't show one star`)
   }
 
-  for (const part of all(".mark:last-child, .level")) expect(await shows(part), `.${part.classList[0]} doesn't show`)
+  // The two marks lie on each other, so this looks across their top, where nothing else is.
+  const mark = box_of(all(".mark")[0])
+  expect(contrast(picture({ x: mark.x - 3, y: mark.y + 2, width: 8, height: 2 })) >= 3, ".mark doesn't show")
+  for (const level of all(".level")) expect(await shows(level), ".level doesn't show")
   await check_states(["earned"])
 
   // Replacing the first of three throws loses the wrench, so the second is skipped.

@@ -57,3 +57,9 @@ input { flex: 1; width: 0; accent-color: var(--amber) }
   .main .primary { min-width: 0; font-size: 0.9rem; line-height: 1.15; white-space: normal }
   .main { position: sticky; bottom: 0; margin: -6px -8px; padding: 6px 8px; background: var(--card) }
 }
+
+@media (forced-colors: active) {
+  .tool:enabled[aria-pressed=true] { border-color: Highlight; background: Highlight }
+  .tool[aria-pressed=true] small { color: inherit }
+  .tool svg { stroke: currentColor }
+}

@@ -29,3 +29,10 @@ b { color: var(--tone); font-size: 1.2rem; font-variant-numeric: tabular-nums; w
 @media (width >= 560px) and (height <= 600px) {
   .gauge { padding: 3px 6px 7px; line-height: 1.15 }
 }
+
+@media (forced-colors: active) {
+  .bar { outline: 1px solid CanvasText }
+  .level { background: CanvasText }
+  .good .level { background: Highlight }
+  .limit { top: -4px; height: 13px; outline: 1px solid Canvas; background: CanvasText }
+}

@@ -56,3 +56,9 @@ nav button[aria-pressed=true] { border-color: var(--amber); background: #ffc8571
   nav { flex: 0 1 22rem; gap: 2px; min-width: 0 }
   nav button { padding-inline: 0 }
 }
+
+@media (forced-colors: active) {
+  nav button[aria-pressed=true] { border-color: Highlight; background: Highlight }
+  .stars, .earned { color: inherit }
+  .stars > :not(.earned) :global(svg) { fill: none }
+}

@@ -27,3 +27,10 @@ input { position: relative; flex: 1; width: 0; height: 28px; margin: 0; accent-c
 @container (max-width: 330px) {
   .heading button { width: min-content; padding-inline: 5px; line-height: 1; white-space: normal }
 }
+
+/* A theme has few colors, so a mark is solid once it's made, striped while ahead and hollow if skipped. */
+@media (forced-colors: active) {
+  .mark { forced-color-adjust: none; width: 5px; background: CanvasText }
+  .mark.ahead { background: repeating-linear-gradient(Highlight 0 3px, transparent 0 5.75px) }
+  .mark.skipped { border-color: CanvasText }
+}
