@@ -20,8 +20,10 @@
   --primary-foreground: #10162b;
 }
 
-/* A scroll bar that came and went would move the buttons sideways. */
-:root { overflow-y: scroll }
+/* A scroll bar that came and went would move the buttons sideways. A larger window never needs one. */
+@media (width <= 760px), (height < 50rem) {
+  :root { overflow-y: scroll }
+}
 
 /* The picture is 3 by 2, and as wide as it can be while the page still fits the window. */
 .game {
