@@ -1,6 +1,6 @@
 # Throw Something, Drift Home
 
-An astronaut has come loose with nothing but a bag of tools. Throw them, and the recoil carries her back to the airlock. Bounce them off the station, and she can catch them for a second push. It's a puzzle game in eight missions, drawn on a 2D canvas and written in Stet. Stet's pages are experimental, and this one has been tried only in Chromium.
+An astronaut has come loose with nothing but a bag of tools. Throw them, and the recoil carries her back to the airlock. Bounce them off the station, and she can catch them for a second push. It's a puzzle game in eight missions, drawn on a 2D canvas and written in Stet.
 
     stet run --watch       # serves the page, and prints its address
     stet test --scripts    # needs Node 22.15 or later, and Chromium
@@ -93,7 +93,7 @@ Whatever a report's button starts opens at the top of the page, as a mission fir
 
 ## Undo, Restart and Show me stay put
 
-These three are at the foot of the controls, and pressing one leaves it where it was in the window, so a second press on that spot is the same button. If the press makes what's above them shorter, a gap is left until another mission is opened or the window changes size. If it makes that longer and there's no room, the page scrolls by as much. A report that comes between two presses, because time was running, can still move them.
+These three are at the foot of the controls, and pressing one leaves it where it was in the window, so a second press on that spot is the same button. If the press makes what's above them shorter, a gap is left until another mission is opened or the window changes size. If it makes that longer and there's no room, the page scrolls by as much.
 
 ## High contrast
 
@@ -129,6 +129,14 @@ A replacement can upset the throws that come after it:
 **The player may stray from a guided run.** The guide lets go at a throw that isn't its next one, or once time moves past the moment for it. Its notice then says so, and that Show me starts it again. The run still earns no stars. If Undo takes back a throw that was made while the guide had hold, the guide has hold again, and at the moment of one of its own throws it sets its tool and aim in place of the player's. After the guide's last throw there's no stop left to promise, so the notice says to let her drift.
 
 **Undo takes back a restart.** Restarting a run that has a throw, made or ahead, sets it aside, whether by Restart, Show me, the mission's own button or the report's. Restarting a run with no throws leaves what was set aside alone. While a run is set aside, the status line says that Undo brings it back. It comes back just as it was, with time stopped if she has a tool to aim, or with its report if it had ended. The next throw, opening another mission or a reload forgets it, and moving Time doesn't. Nothing asks "Are you sure?"
+
+## Known limits
+
+- Space does nothing at a report that she drifted to, once Time has been clicked.
+- A finger on Time moves it even in a vertical swipe, and one that lands on another slider to stop a coasting page may count as a tap.
+- A report that comes between two presses, because time was running, can move Undo, Restart and Show me.
+- A small upright phone may have to scroll the picture away to reach a slider.
+- The game has been tried only in Chromium, and never on a real phone. Stet's pages are experimental.
 
 ## The code
 
