@@ -1,6 +1,7 @@
 import test_tabs { BrowserTab, css, wait }
 import ./helpers {
-  field, lose_mission_5, move_time, open_game, open_in, pixel, throw_at, time_reading, time_slider,
+  field, lose_mission_5, mission_button, move_time, open_game, open_in, pixel, solve_mission_8,
+  time_reading, time_slider,
 }
 
 with test_tabs
@@ -16,7 +17,7 @@ test "the sound stays off once it's turned off" {
 test "the page fits a phone, even with four tools" {
   tab = open_game()
   tab.resize(360, 740)
-  tab.click("8: The Long Way Home, 0 stars")
+  tab.click(mission_button(8))
   expect not tab.overflows_horizontally(css("html"))
 }
 
@@ -47,7 +48,7 @@ test "in a wide window of any height, each mission opens with the game and its b
   tab = open_game()
   phones = [(568, 320), (667, 375), (667, 300), (740, 360), (844, 390), (932, 430), (1024, 500)]
   for number in 1..=8 {
-    tab.click(css("nav button:nth-child({number})"))
+    tab.click(mission_button(number))
 
     // This has the longest name to go on Throw.
     if tab.count(css("#flashlight")) == 1 { tab.click(css("#flashlight")) }
@@ -67,9 +68,9 @@ test "on a phone held sideways, a finger scrolls to the rest and the game stays 
 
   // With a run set aside, the status line is at its longest.
   for button in [
-    "8: The Long Way Home, 0 stars",
+    mission_button(8),
     "Throw the drill",
-    "8: The Long Way Home, 0 stars",
+    mission_button(8),
   ] {
     tab.click(button)
   }
@@ -105,7 +106,7 @@ test "at 1280 by 800, the timeline is on the screen with everything else" {
   set_time_limit(120s)
   tab = open_in((1280, 800), each(false, true))
   for number in 1..=8 {
-    tab.click(css("nav button:nth-child({number})"))
+    tab.click(mission_button(number))
     for target in time_controls + [css("h1"), css(".window"), css(".console")] {
       expect is_on_screen(tab, target, (1280, 800))
     }
@@ -116,7 +117,7 @@ test "on a phone either way up, a mission opens with the game and its buttons in
   set_time_limit(120s)
   tab = open_in((390, 800), each(false, true))
   for number in [1, 5, 8] {
-    tab.click(css("nav button:nth-child({number})"))
+    tab.click(mission_button(number))
     for window in [(390, 800), (320, 640), (844, 390), (667, 375), (568, 320)] {
       tab.resize(window.0, window.1)
       for target in needed_together { expect is_on_screen(tab, target, window) }
@@ -128,7 +129,7 @@ test "on a phone either way up, a mission opens with the game and its buttons in
 test "in any window, Replace throw can be reached, and no label of the timeline is cut off" {
   set_time_limit(120s)
   tab = open_in((390, 800), each(false, true))
-  tab.click(css("nav button:nth-child(8)"))
+  tab.click(mission_button(8))
 
   // This is the widest that Time reads.
   tab.type(time_slider, "70")
@@ -202,16 +203,10 @@ type Outcome = won | won_last | guided | adrift | out_of_air
 fn play_to(tab: BrowserTab, outcome: Outcome) {
   match outcome {
     :won => tab.click("Throw the hammer")
-    :won_last => {
-      tab.click(css("nav button:nth-child(8)"))
-      throw_at(tab, "0", "drill", 90, 50)
-      throw_at(tab, "2.0", "wrench", 180, 40)
-      throw_at(tab, "15.0", "battery", 90, 30)
-      throw_at(tab, "27.0", "wrench", 90, 35, offset: -29)
-    }
+    :won_last => solve_mission_8(tab)
     :guided => for button in ["Show me", "Throw the hammer"] { tab.click(button) }
-    :adrift => tab.click(css("nav button:nth-child(3)"))
-    :out_of_air => tab.click(css("nav button:nth-child(7)"))
+    :adrift => tab.click(mission_button(3))
+    :out_of_air => tab.click(mission_button(7))
   }
 
   move_time(tab, tab.attribute(time_slider, "max") else panic("Time has no end"))
@@ -229,9 +224,9 @@ test "whatever any report starts, by its button or by Space, opens as that missi
   opening = css("hgroup, #action, .main")
   (name, places) = (tab.texts(css("h2")), tab.bounding_boxes(opening))
 
-  number = tab.texts(css("nav [aria-pressed=true]")).join("")
+  number = tab.texts(css("nav [aria-pressed=true]")).join("").to_int() else panic("none is open")
   tab.scroll_by(css("#status"), 0.0, -1000.0)
-  for opened in ["4", number] { tab.click(css("nav button:nth-child({opened})")) }
+  for opened in [4, number] { tab.click(mission_button(opened)) }
   expect (tab.texts(css("h2")), tab.bounding_boxes(opening)) == (name, places)
 }
 
@@ -256,7 +251,7 @@ test "a swipe that scrolls changes nothing, whichever control it starts on" {
     each(("section button", 0), (".console input", 0), (".console input", 1), (".console input", 2))
 
   tab = open_in((390, 800), true)
-  for step in [css("nav button:nth-child(8)"), "Throw the drill"] { tab.click(step) }
+  for step in [mission_button(8), "Throw the drill"] { tab.click(step) }
   before = all_that_shows(tab)
   tab.scroll_by(css("#status"), 0.0, 1000.0)
   game = tab.bounding_box(css(".game"))
@@ -278,7 +273,7 @@ test "each mission paints its own station" {
   tab = open_game()
   (left, top) = pixel(tab, 2.8, 10.5)
   expect tab.color_at(css("#scenery"), left, top).r < 150
-  tab.click("2: About Face, 0 stars")
+  tab.click(mission_button(2))
   expect tab.color_at(css("#scenery"), left, top).r > 150
 }
 

@@ -1,10 +1,13 @@
 // What the page's tests share.
 import test_tabs { BrowserTab, TestColor, css, open_blank_tab, open_tab, wait }
 
+pub fn mission_button(number: Int) -> Text { css("nav button:nth-child({number})") }
+
 // Opens the game at a low frame rate, so that a whole mission plays quickly.
-pub fn open_game() -> BrowserTab {
+pub fn open_game(mission: Int? = none) -> BrowserTab {
   tab = open_tab("/")
   tab.set_frame_rate(4)
+  if mission is some(number) { tab.click(mission_button(number)) }
   tab
 }
 
@@ -14,12 +17,6 @@ pub fn open_in(window: (Int, Int), has_touch: Bool) -> BrowserTab {
   tab.visit("/")
   tab.set_frame_rate(4)
   tab.resize(window.0, window.1)
-  tab
-}
-
-pub fn open_numbered(number: Int) -> BrowserTab {
-  tab = open_game()
-  tab.click(css("nav button:nth-child({number})"))
   tab
 }
 
@@ -61,6 +58,11 @@ pub fn aim(tab: BrowserTab, tool: Str, direction: Int, strength: Int, offset: In
   tab.type("Off center", "{offset}")
 }
 
+pub fn throw_now(tab: BrowserTab, tool: Str, direction: Int, strength: Int, offset: Int = 0) {
+  aim(tab, tool, direction, strength, offset: offset)
+  tab.click("Throw the {tool}")
+}
+
 pub fn throw_at(
   tab: BrowserTab,
   seconds: Str,
@@ -70,13 +72,30 @@ pub fn throw_at(
   offset: Int = 0,
 ) {
   move_time(tab, seconds)
-  aim(tab, tool, direction, strength, offset: offset)
-  tab.click("Throw the {tool}")
+  throw_now(tab, tool, direction, strength, offset: offset)
+}
+
+// Makes the four throws that get her home in mission 8, at 31.9 s. It comes to each one's moment by
+// moving Time, or else by letting time run.
+pub fn solve_mission_8(tab: BrowserTab, lets_time_run: Bool = false) {
+  tab.click(mission_button(8))
+  wait(1s)
+  var now = 0
+  for (second, tool, direction, strength, offset) in [
+    (0, "drill", 90, 50, 0),
+    (2, "wrench", 180, 40, 0),
+    (15, "battery", 90, 30, 0),
+    (27, "wrench", 90, 35, -29),
+  ] {
+    if lets_time_run { wait(1s * (second - now)) } else { move_time(tab, "{second}") }
+    throw_now(tab, tool, direction, strength, offset: offset)
+    now = second
+  }
 }
 
 // Mission 5's run that's adrift at 19.5 s. She drifts the last of it, so its report has the focus.
 pub fn lose_mission_5(tab: BrowserTab) {
-  tab.click(css("nav button:nth-child(5)"))
+  tab.click(mission_button(5))
   throw_at(tab, "0", "wrench", 180, 60)
   throw_at(tab, "4.0", "wrench", 270, 45, offset: 25)
   move_time(tab, "19.4")

@@ -1,8 +1,8 @@
 // Straying from a guided run and taking back a restart, as the player sees them.
 import test_tabs { BrowserTab, css, wait }
 import ./helpers {
-  aim_readings, gauges, notice, open_game, open_numbered, paint_at, report_title, stars_saved,
-  status, tool_places,
+  aim_readings, gauges, mission_button, notice, open_game, paint_at, report_title, stars_saved,
+  status, throw_now, tool_places,
 }
 
 with test_tabs
@@ -15,7 +15,7 @@ fn has_let_go(tab: BrowserTab) -> Bool {
 
 test "the guide says that it has let go after a different throw, and Undo hands the run back to it" {
   set_time_limit(120s)
-  tab = open_numbered(5)
+  tab = open_game(mission: 5)
   tab.click("Show me")
   tab.click("Strength up")
   expect is_promising(tab) and aim_readings(tab)[1] == "66%"
@@ -35,7 +35,7 @@ test "the guide says that it has let go after a different throw, and Undo hands 
 }
 
 test "the guide says that it has let go once time moves past its throw" {
-  tab = open_numbered(5)
+  tab = open_game(mission: 5)
   tab.click("Show me")
   tab.click("Drift")
   wait(0.5s)
@@ -48,17 +48,10 @@ fn offers_a_run(tab: BrowserTab) -> Bool {
   status(tab).ends_with(" Undo brings back your last run.")
 }
 
-fn throw_wrench(tab: BrowserTab, direction: Int, strength: Int) {
-  tab.click(css("#wrench"))
-  tab.type("Direction", "{direction}")
-  tab.type("Strength", "{strength}")
-  tab.click("Throw the wrench")
-}
-
 test "Undo brings a run back after R is pressed twice, and can then take back its throw" {
-  tab = open_numbered(5)
+  tab = open_game(mission: 5)
   at_start = gauges(tab)
-  throw_wrench(tab, 180, 65)
+  throw_now(tab, "wrench", 180, 65)
   wait(3s)
   tab.click("Stop time and aim")
   before = (gauges(tab), tool_places(tab), aim_readings(tab), status(tab))
@@ -84,7 +77,7 @@ test "a run that's brought back from any kind of restart still earns its stars" 
   briefing = notice(tab)
   tab.click("Throw the hammer")
   wait(2s)
-  tab.click(each("Show me", "Restart", "1: First Push, 0 stars"))
+  tab.click(each("Show me", "Restart", mission_button(1)))
   expect offers_a_run(tab)
   tab.click("Undo")
   expect notice(tab) == briefing
@@ -109,7 +102,7 @@ test "a guided run that's brought back earns no stars" {
 
 test "a guided run comes back with its guide, unless it had strayed" {
   set_time_limit(120s)
-  tab = open_numbered(5)
+  tab = open_game(mission: 5)
   for button in ["Show me", "Throw the wrench", "Restart", "Undo", "Drift"] { tab.click(button) }
   wait(6s)
   expect is_promising(tab) and gauges(tab)[3] == "46 s"
@@ -122,8 +115,8 @@ test "a guided run comes back with its guide, unless it had strayed" {
 
 test "a run that had ended comes back with its report and its last news" {
   set_time_limit(120s)
-  tab = open_numbered(7)
-  throw_wrench(tab, 270, 30)
+  tab = open_game(mission: 7)
+  throw_now(tab, "wrench", 270, 30)
   wait(13s)
   for button in ["Try again", "Drift", "Undo"] { tab.click(button) }
   expect report_title(tab) == "Out of air" and tool_places(tab)[2] == "lost"
@@ -155,7 +148,7 @@ test "the next throw, another mission or a reload forgets the run that was set a
   expect tab.is_enabled("Undo") and offers_a_run(tab)
   steps = each(
     ["Throw the hammer", "Undo"],
-    ["2: About Face, 0 stars", "1: First Push, 0 stars"],
+    [mission_button(2), mission_button(1)],
     ["reload", "Restart"],
   )
 

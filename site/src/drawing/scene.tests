@@ -1,7 +1,7 @@
 // A player steers by the picture, so these measure its markings against the rules, in pixels.
 import test_tabs { BrowserTab, TestColor, css }
 import vectors { vec2 }
-import ../helpers { open_game }
+import ../helpers { mission_button, open_game }
 import ../rules/missions { missions }
 import ../rules/station { Part }
 import ../rules/units { Point }
@@ -14,7 +14,7 @@ fn in_every_mission(measure: fn(Picture, Setup)) {
   tab = open_game()
   picture = Picture { tab, pixels_per_meter: tab.bounding_box(css("#scenery")).width / 18.0 }
   for index, mission in missions {
-    tab.click("{index + 1}: {mission.name}, 0 stars")
+    tab.click(mission_button(index + 1))
     measure(picture, mission.setup)
   }
 }

@@ -1,7 +1,7 @@
 import test_tabs { BrowserTab, css, wait }
 import ../helpers {
-  aim_readings, lose_mission_5, notice, open_game, open_in, report_title, status, time_reading,
-  tool_places,
+  aim_readings, lose_mission_5, mission_button, notice, open_game, open_in, report_title, status,
+  throw_now, time_reading, tool_places,
 }
 
 with test_tabs
@@ -23,11 +23,7 @@ test "the first throw bounces back, is caught and brings her home" {
 test "a tool thrown into open space is lost, until the throw is undone" {
   tab = open_game()
   expect tab.is_disabled("Undo")
-  tab.click(css("#wrench"))
-  tab.type("Direction", "90")
-  tab.type("Strength", "80")
-  tab.type("Off center", "-12")
-  tab.click("Throw the wrench")
+  throw_now(tab, "wrench", 90, 80, offset: -12)
   wait(2s)
   expect tool_places(tab) == ["in the bag", "lost", "in the bag"]
   expect status(tab) == "The wrench is lost."
@@ -121,7 +117,7 @@ fn swipe_from_track(tab: BrowserTab, slider: Str, down: F64) -> Bool {
 
 fn mission_8_scrolled(window: (Int, Int)) -> BrowserTab {
   tab = open_in(window, true)
-  tab.click(css("nav button:nth-child(8)"))
+  tab.click(mission_button(8))
   tab.scroll_by(css("#status"), 0.0, 140.0)
   tab
 }

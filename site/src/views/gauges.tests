@@ -1,5 +1,5 @@
 import test_tabs { BrowserTab, css, wait }
-import ../helpers { open_game, paint_at }
+import ../helpers { gauges, open_game, paint_at }
 
 with test_tabs
 
@@ -21,7 +21,7 @@ test "the gauges follow her speed, her facing, her equipment and her air" {
   wait(1s)
   tab.click("Throw the hammer")
   wait(3.5s)
-  expect tab.texts(css(".gauge b")) == ["0.91 m/s", "26° off", "6 kg", "57 s"]
+  expect gauges(tab) == ["0.91 m/s", "26° off", "6 kg", "57 s"]
   expect tab.texts(css(".gauge.good dt")) == ["Facing", "Air"]
 }
 
@@ -55,8 +55,7 @@ test "at the speed limit, the bar ends at its mark" {
 }
 
 test "the facing gauge and her lamp are green at exactly the limit, and not a degree past it" {
-  tab = open_game()
-  tab.click("3: Hard Brake, 0 stars")
+  tab = open_game(mission: 3)
   tab.set_frame_rate(20)
   wait(1s)
   tab.click("Drift")

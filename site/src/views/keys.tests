@@ -1,9 +1,9 @@
 import test_tabs { BrowserTab, becomes_true, css, wait }
-import ../helpers { aim_readings, field, notice, open_game, open_numbered, tool_places }
+import ../helpers { aim_readings, field, gauges, notice, open_game, tool_places }
 
 with test_tabs
 
-fn air(tab: BrowserTab) -> Text { tab.texts(css(".gauge b"))[3] }
+fn air(tab: BrowserTab) -> Text { gauges(tab)[3] }
 
 test "the keys adjust the aim, choose a tool, throw it and take that back" {
   tab = open_game()
@@ -45,10 +45,9 @@ test "Space throws whichever control has the focus, and then moves on to the nex
 
 test "a key that's still held when the game ends doesn't press the report's button" {
   set_time_limit(120s)
-  (mission, title) = each(("1: First Push", "Home with everything"), ("3: Hard Brake", "Adrift"))
+  (mission, title) = each((1, "Home with everything"), (3, "Adrift"))
   key = each("space", "enter")
-  tab = open_game()
-  tab.click("{mission}, 0 stars")
+  tab = open_game(mission: mission)
   tab.click("Fast forward")
   tab.focus(css("#throw"))
   tab.key_down(key)
@@ -96,7 +95,7 @@ test "fast forward runs three times as fast, and the help holds the game still" 
 }
 
 test "the help explains the timeline and lists its keys, and mission 5's briefing points to it" {
-  tab = open_numbered(5)
+  tab = open_game(mission: 5)
   expect notice(tab).contains("Time slider")
   tab.click("How to play")
   expect tab.has_text(css(".help ul"), "Time slider")

@@ -1,6 +1,8 @@
 import test_tabs { BrowserTab, css, role, wait }
 import ../rules/missions { missions }
-import ../helpers { open_game, status }
+import ../helpers {
+  aim, gauges, mission_button, open_game, solve_mission_8, stars_saved, status, throw_now,
+}
 
 with test_tabs
 
@@ -10,11 +12,17 @@ fn report(tab: BrowserTab) -> List<Text> { tab.texts(css(".report h3, .report p"
 fn win_without(tab: BrowserTab, tool: Str) {
   tab.click("Throw the hammer")
   wait(6s)
-  tab.click(css("#{tool}"))
-  tab.type("Direction", "90")
-  tab.type("Strength", "10")
-  tab.click("Throw the {tool}")
+  throw_now(tab, tool, 90, 10)
   wait(3s)
+}
+
+test "each mission's button gives its number, its name and its stars, and opens it" {
+  tab = open_game()
+  for index, mission in missions {
+    expect tab.name_of(mission_button(index + 1)) == "{index + 1}: {mission.name}, 0 stars"
+    tab.click(mission_button(index + 1))
+    expect tab.texts(css("h2")) == [mission.name]
+  }
 }
 
 test "a perfect run earns three stars, which are still there after a reload" {
@@ -29,7 +37,7 @@ test "a perfect run earns three stars, which are still there after a reload" {
   tab.reload()
   expect tab.texts(css("h2")) == ["About Face"]
   expect tab.is_visible(role(:button, "1: First Push, 3 stars"))
-  expect tab.count(css("nav .earned")) == 3
+  expect stars_saved(tab) == 3
 }
 
 test "a tool that's still in flight doesn't count, and a worse run doesn't replace a better one" {
@@ -37,16 +45,16 @@ test "a tool that's still in flight doesn't count, and a worse run doesn't repla
   win_without(tab, "flashlight")
   expect report(tab)
     == ["Home", "She brought back 10 of 12 kg, after 2 throws. All of it earns a third star."]
-  expect tab.count(css("nav .earned")) == 2
+  expect stars_saved(tab) == 2
 
   tab.click("Undo")
   tab.click("Drift")
   wait(3s)
-  expect tab.count(css("nav .earned")) == 3
+  expect stars_saved(tab) == 3
 
   tab.click("Restart")
   win_without(tab, "wrench")
-  expect tab.count(css(".report .earned")) == 2 and tab.count(css("nav .earned")) == 3
+  expect tab.count(css(".report .earned")) == 2 and stars_saved(tab) == 3
 }
 
 test "less than half of the equipment earns one star" {
@@ -55,44 +63,35 @@ test "less than half of the equipment earns one star" {
   wait(6s)
 
   // These two nearly cancel, and leave her with just the flashlight.
-  for (tool, direction) in [("hammer", "90"), ("wrench", "270")] {
-    tab.click(css("#{tool}"))
-    tab.type("Direction", direction)
-    tab.type("Strength", "10")
-    tab.click("Throw the {tool}")
-  }
-
+  throw_now(tab, "hammer", 90, 10)
+  throw_now(tab, "wrench", 270, 10)
   wait(3s)
   expect report(tab)
     == ["Home", "She brought back 2 of 12 kg, after 3 throws. Half of it earns a second star."]
-  expect tab.count(css("nav .earned")) == 1
+  expect stars_saved(tab) == 1
 }
 
 test "two tabs that play at the same time keep each other's stars" {
   (one, other) = (open_game(), open_game())
-  other.click("2: About Face, 0 stars")
-  other.type("Direction", "335")
-  other.type("Strength", "65")
-  other.type("Off center", "-3")
+  other.click(mission_button(2))
+  aim(other, "wrench", 335, 65, offset: -3)
   one.click("Throw the hammer")
   other.click("Throw the wrench")
   wait(10s)
-  expect one.count(css("nav .earned")) == 6 and other.count(css("nav .earned")) == 6
+  expect stars_saved(one) == 6 and stars_saved(other) == 6
 }
 
 test "running out of air earns nothing, and the mission can be tried again" {
-  tab = open_game()
-  tab.click("7: Short of Breath, 0 stars")
+  tab = open_game(mission: 7)
   tab.click("Drift")
   wait(13s)
-  expect report(tab)[0] == "Out of air" and tab.count(css("nav .earned")) == 0
+  expect report(tab)[0] == "Out of air" and stars_saved(tab) == 0
   tab.click("Try again")
-  expect tab.texts(css(".gauge b")) == ["0.00 m/s", "90° off", "24 kg", "12 s"]
+  expect gauges(tab) == ["0.00 m/s", "90° off", "24 kg", "12 s"]
 }
 
 test "if she doesn't brake, she bounces off the hatch and drifts away" {
-  tab = open_game()
-  tab.click("3: Hard Brake, 0 stars")
+  tab = open_game(mission: 3)
   tab.click("Drift")
   wait(6s)
 
@@ -110,8 +109,7 @@ test "progress that can't be read is treated as none" {
 }
 
 test "Show me sets up each throw, and earns no stars" {
-  tab = open_game()
-  tab.click("7: Short of Breath, 0 stars")
+  tab = open_game(mission: 7)
   tab.click("Show me")
   expect tab.count(css(".guided")) == 1
   for _ in 0..2 {
@@ -119,7 +117,7 @@ test "Show me sets up each throw, and earns no stars" {
     wait(6s)
   }
 
-  expect report(tab)[0] == "That's one way home" and tab.count(css("nav .earned")) == 0
+  expect report(tab)[0] == "That's one way home" and stars_saved(tab) == 0
   tab.click("Try it yourself")
   expect tab.count(css(".guided")) == 0
 }
@@ -128,21 +126,7 @@ test "the last mission's report adds up the stars, and leads to a mission that l
   set_time_limit(120s)
   tab = open_game()
   tab.store(:local, "progress", `{"best": {"First Push": 12, "About Face": 5}}`)
-  tab.click("8: The Long Way Home, 0 stars")
-  wait(1s)
-
-  mission = missions[7]
-  var tick = 0
-  for cue in mission.solution {
-    wait(1s * ((cue.tick - tick) / 120))
-    tick = cue.tick
-    tab.click(css("#{mission.setup.tools[cue.throw.slot].name}"))
-    tab.type("Direction", "{cue.throw.aim.direction}")
-    tab.type("Strength", "{cue.throw.aim.strength}")
-    tab.type("Off center", "{cue.throw.aim.offset}")
-    tab.click(css("#throw"))
-  }
-
+  solve_mission_8(tab, lets_time_run: true)
   wait(15s)
   expect report(tab)[1..] == [
     "She brought back 30 of 30 kg, after 4 throws.",

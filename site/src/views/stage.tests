@@ -1,5 +1,5 @@
 import test_tabs { BrowserTab, TestColor, wait }
-import ../helpers { aim_readings, field, open_game, paint_at, pixel, status }
+import ../helpers { aim_readings, field, mission_button, open_game, paint_at, pixel, status }
 
 with test_tabs
 
@@ -47,7 +47,7 @@ test "the last mission's first guided throw has no label on her boots or on the 
   set_time_limit(120s)
   tab = open_game()
   tab.resize(each(1280, 390), 800)
-  tab.click("8: The Long Way Home, 0 stars")
+  tab.click(mission_button(8))
   tab.click("Show me")
   wait(1s)
 
@@ -118,12 +118,11 @@ test "once she's home she goes inside, and undoing brings her out again" {
 }
 
 test "her lamp shines the way she faces, and is green only when the handle is in its beam" {
-  tab = open_game()
-  tab.click("3: Hard Brake, 0 stars")
+  tab = open_game(mission: 3)
   lit = paint_at(tab, 6.3, 7.0)
   expect lit.a > 50 and lit.g > 200 and lit.r < 120
   expect paint_at(tab, 6.3, 5.0).a == 0
 
-  tab.click("7: Short of Breath, 0 stars")
+  tab.click(mission_button(7))
   expect paint_at(tab, 14.4, 4.0).a > 50 and paint_at(tab, 14.4, 4.0).r > 230
 }

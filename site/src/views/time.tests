@@ -1,7 +1,8 @@
 import test_tabs { BrowserTab, css, wait }
 import ../helpers {
-  aim, aim_readings, gauges, move_time, notice, open_numbered, paint_at, point_at_time,
-  report_title, stars_saved, status, throw_at, time_reading, time_slider, tool_places,
+  aim, aim_readings, gauges, mission_button, move_time, notice, open_game, paint_at, point_at_time,
+  report_title, solve_mission_8, stars_saved, status, throw_at, throw_now, time_reading,
+  time_slider, tool_places,
 }
 
 with test_tabs
@@ -23,9 +24,8 @@ const aim_a: List<Text> = ["180°", "65%", "centered"]
 const aim_b: List<Text> = ["270°", "45%", "25 cm ↻"]
 
 fn after_throw_a() -> BrowserTab {
-  tab = open_numbered(5)
-  aim(tab, "wrench", 180, 65)
-  tab.click("Throw the wrench")
+  tab = open_game(mission: 5)
+  throw_now(tab, "wrench", 180, 65)
   tab
 }
 
@@ -57,7 +57,7 @@ test "the moment for a throw is chosen a tenth of a second at a time" {
 }
 
 test "Time follows the run, and its buttons and keys go to whole tenths" {
-  tab = open_numbered(1)
+  tab = open_game(mission: 1)
   expect tab.attribute(time_slider, "max") == "60"
   tab.press(",")
   expect time_reading(tab) == "0.0 s"
@@ -85,9 +85,8 @@ test "Time follows the run, and its buttons and keys go to whole tenths" {
 
 test "one drag reaches the run's end, and goes back from its report" {
   set_time_limit(120s)
-  tab = open_numbered(7)
-  aim(tab, "wrench", 270, 30)
-  tab.click("Throw the wrench")
+  tab = open_game(mission: 7)
+  throw_now(tab, "wrench", 270, 30)
   point_at_time(tab, 0.0)
   tab.pointer_down()
   point_at_time(tab, 1.0)
@@ -104,7 +103,7 @@ test "one drag reaches the run's end, and goes back from its report" {
 
 test "Time can't be dragged past the run's end, and the picture keeps up" {
   set_time_limit(120s)
-  tab = open_numbered(3)
+  tab = open_game(mission: 3)
   point_at_time(tab, 0.0)
   tab.pointer_down()
   for share in [0.8, 1.0] {
@@ -121,9 +120,8 @@ test "Time can't be dragged past the run's end, and the picture keeps up" {
 
 test "with an empty bag time stays stopped, and moving it to the end earns the stars" {
   set_time_limit(120s)
-  tab = open_numbered(6)
-  aim(tab, "battery", 133, 35, offset: 1)
-  tab.click("Throw the battery")
+  tab = open_game(mission: 6)
+  throw_now(tab, "battery", 133, 35, offset: 1)
   move_time(tab, "1.0")
   wait(2s)
   expect tab.is_disabled("The bag is empty") and time_reading(tab) == "1.0 s"
@@ -139,7 +137,7 @@ test "with an empty bag time stays stopped, and moving it to the end earns the s
 }
 
 test "a report that Time reaches leaves it the focus, and Space still goes on" {
-  tab = open_numbered(1)
+  tab = open_game(mission: 1)
   tab.click("Throw the hammer")
   drag_right(tab)
   expect report_title(tab) == "Home with everything" and tab.is_focused(time_slider)
@@ -150,9 +148,7 @@ test "a report that Time reaches leaves it the focus, and Space still goes on" {
 
 fn home_in_mission_5() -> BrowserTab {
   tab = after_throw_a()
-  move_time(tab, "4.0")
-  aim(tab, "wrench", 270, 45, offset: 25)
-  tab.click("Throw the wrench")
+  throw_at(tab, "4.0", "wrench", 270, 45, offset: 25)
   move_time(tab, "50")
   tab
 }
@@ -238,7 +234,7 @@ test "a run whose throws are all ahead is set aside, and moving Time doesn't for
 
 test "Time stops at the guide's next throw, and going back hands the run to it again" {
   set_time_limit(120s)
-  tab = open_numbered(8)
+  tab = open_game(mission: 8)
   tab.click("Show me")
   drag_right(tab)
   expect time_reading(tab) == "0.0 s" and tab.value(time_slider) == "0"
@@ -256,7 +252,7 @@ test "Time stops at the guide's next throw, and going back hands the run to it a
 }
 
 test "a guided run that's dragged to its end earns no stars" {
-  tab = open_numbered(1)
+  tab = open_game(mission: 1)
   for button in ["Show me", "Throw the hammer"] { tab.click(button) }
   drag_right(tab)
   expect report_title(tab) == "That's one way home" and time_reading(tab) == "7.2 s"
@@ -278,7 +274,7 @@ fn is_home(tab: BrowserTab, reading: Str, throws: Str) -> Bool {
 }
 
 fn home_by_replacing() -> BrowserTab {
-  tab = open_numbered(5)
+  tab = open_game(mission: 5)
   throw_at(tab, "0", "wrench", 180, 60)
   throw_at(tab, "4.0", "wrench", 270, 45, offset: 25)
   move_time(tab, "50")
@@ -307,11 +303,8 @@ test "Replace throw keeps the later throw and earns the stars, and Undo brings t
 
 test "C replaces one throw after another, and Undo takes them back in turn" {
   set_time_limit(240s)
-  tab = open_numbered(8)
-  throw_at(tab, "0", "drill", 90, 50)
-  throw_at(tab, "2.0", "wrench", 180, 40)
-  throw_at(tab, "15.0", "battery", 90, 30)
-  throw_at(tab, "27.0", "wrench", 90, 35, offset: -29)
+  tab = open_game()
+  solve_mission_8(tab)
   drag_right(tab)
   expect is_home(tab, "31.9 s", "4 throws")
   for (back, strength, reading) in [(3, "41", "31.5 s"), (4, "49", "31.1 s")] {
@@ -332,7 +325,7 @@ test "C replaces one throw after another, and Undo takes them back in turn" {
 
 test "a throw can be replaced with another tool's" {
   set_time_limit(120s)
-  tab = open_numbered(7)
+  tab = open_game(mission: 7)
   throw_at(tab, "0", "drill", 0, 100)
   throw_at(tab, "4.0", "battery", 180, 55, offset: -30)
   move_time(tab, "12")
@@ -370,7 +363,7 @@ test "a throw can be replaced only while time is stopped at its moment, and neve
   wait(1s)
   expect cannot_replace(tab)
 
-  tab.click(css("nav button:nth-child(8)"))
+  tab.click(mission_button(8))
   expect cannot_replace(tab)
   for button in ["Show me", "Throw the drill"] { tab.click(button) }
   move_time(tab, "1.0")
@@ -410,7 +403,7 @@ test "a later throw whose tool is gone is shown as skipped, and can be replaced 
 
 test "with an empty bag, there's nothing to replace a throw with" {
   set_time_limit(120s)
-  tab = open_numbered(6)
+  tab = open_game(mission: 6)
   throw_at(tab, "0", "battery", 133, 35, offset: 1)
   throw_at(tab, "5.0", "battery", 180, 50)
   go_back(tab, 2)
@@ -424,7 +417,7 @@ test "with an empty bag, there's nothing to replace a throw with" {
 
 test "the report leaves out a throw that was skipped, and one that the run ended before" {
   set_time_limit(120s)
-  tab = open_numbered(1)
+  tab = open_game(mission: 1)
   throw_at(tab, "0", "wrench", 180, 10)
   throw_at(tab, "0.1", "hammer", 180, 10)
   throw_at(tab, "9.0", "flashlight", 180, 10)
@@ -451,8 +444,7 @@ fn stopped_between_tenths() -> BrowserTab {
 
 fn with_b_between_tenths() -> BrowserTab {
   tab = stopped_between_tenths()
-  aim(tab, "wrench", 270, 45, offset: 25)
-  tab.click("Throw the wrench")
+  throw_now(tab, "wrench", 270, 45, offset: 25)
   move_time(tab, "4.2")
   tab
 }
