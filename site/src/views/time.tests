@@ -23,15 +23,12 @@ fn drag_right(tab: BrowserTab) {
 const aim_a: List<Text> = ["180°", "65%", "centered"]
 const aim_b: List<Text> = ["270°", "45%", "25 cm ↻"]
 
+const both_throws = "18 of 18 kg, after 2 throws"
+
 fn after_throw_a() -> BrowserTab {
   tab = open_game(mission: 5)
   throw_now(tab, "wrench", 180, 65)
   tab
-}
-
-fn is_home_after_two_throws(tab: BrowserTab) -> Bool {
-  time_reading(tab) == "14.7 s"
-    and tab.texts(css(".report p")) == ["She brought back 18 of 18 kg, after 2 throws."]
 }
 
 test "the moment for a throw is chosen a tenth of a second at a time" {
@@ -53,10 +50,11 @@ test "the moment for a throw is chosen a tenth of a second at a time" {
   move_time(tab, "4.0")
   tab.click("Throw the wrench")
   wait(12s)
-  expect is_home_after_two_throws(tab) and stars_saved(tab) == 3
+  expect is_home(tab, "14.7 s", both_throws) and tab.count(css(".report p")) == 1
+  expect stars_saved(tab) == 3
 }
 
-test "Time follows the run, and its buttons and keys go to whole tenths" {
+test "Time follows the run, and where there's no throw, its buttons and keys step by tenths" {
   tab = open_game(mission: 1)
   expect tab.attribute(time_slider, "max") == "60"
   tab.press(",")
@@ -153,13 +151,20 @@ fn home_in_mission_5() -> BrowserTab {
   tab
 }
 
-// Where the marks are drawn along the slider, in seconds.
+// The moments that the marks are labeled with. Each has to be drawn at its moment too.
 fn marks(tab: BrowserTab) -> List<Text> {
   slider = tab.bounding_box(time_slider)
-  tab.bounding_boxes(css(".mark")).map(mark => {
-    share = (mark.x + mark.width / 2.0 - slider.x - 8.0) / (slider.width - 16.0)
-    (share * span(tab)).abs().to_fixed(1)
-  })
+  var moments = List<Text>()
+  for index, box in tab.bounding_boxes(css(".mark")) {
+    label = tab.name_of(css(".mark:nth-child({index + 1})"))
+    moment = label.strip_prefix("Throw at ") else panic("a mark is labeled {label}")
+    seconds = moment.cut(' ').0.to_float() else panic("{moment} isn't a moment")
+    share = (box.x + box.width / 2.0 - slider.x - 8.0) / (slider.width - 16.0)
+    expect (share * span(tab) - seconds).abs() < 0.05
+    moments.push(moment)
+  }
+
+  moments
 }
 
 fn is_aiming_wrench(tab: BrowserTab, reading: Str, aimed: [Text]) -> Bool {
@@ -189,7 +194,7 @@ test "Previous throw and Next throw aim each throw again, and Replay makes them 
   if is_fast { tab.click("Fast forward") }
   tab.click("Replay")
   wait(if is_fast { 5.25s } else { 15.25s })
-  expect is_home_after_two_throws(tab) and tab.is_focused("Next mission")
+  expect is_home(tab, "14.7 s", both_throws) and tab.is_focused("Next mission")
 }
 
 test "a new throw drops the throws ahead, and Undo puts them back" {
@@ -197,17 +202,17 @@ test "a new throw drops the throws ahead, and Undo puts them back" {
   tab = home_in_mission_5()
   move_time(tab, "2.0")
   tab.click("Throw the wrench")
-  expect marks(tab) == ["0.0", "2.0"]
+  expect marks(tab) == ["0.0 s", "2.0 s"]
   move_time(tab, "6.0")
   expect gauges(tab)[1] == "2° off"
 
   tab.click("Undo")
-  expect is_aiming_wrench(tab, "2.0 s", aim_b) and marks(tab) == ["0.0", "4.0"]
+  expect is_aiming_wrench(tab, "2.0 s", aim_b) and marks(tab) == ["0.0 s", "4.0 s"]
   tab.click("Replay")
   wait(13s)
-  expect is_home_after_two_throws(tab)
+  expect is_home(tab, "14.7 s", both_throws)
   tab.click("Undo")
-  expect is_aiming_wrench(tab, "4.0 s", aim_b) and marks(tab) == ["0.0"]
+  expect is_aiming_wrench(tab, "4.0 s", aim_b) and marks(tab) == ["0.0 s"]
   expect tab.is_enabled("Drift")
 }
 
@@ -215,7 +220,7 @@ test "Undo goes forward to a throw that's ahead" {
   tab = home_in_mission_5()
   move_time(tab, "0")
   tab.click("Undo")
-  expect is_aiming_wrench(tab, "4.0 s", aim_b) and marks(tab) == ["0.0"]
+  expect is_aiming_wrench(tab, "4.0 s", aim_b) and marks(tab) == ["0.0 s"]
 }
 
 test "a run whose throws are all ahead is set aside, and moving Time doesn't forget it" {
@@ -226,10 +231,10 @@ test "a run whose throws are all ahead is set aside, and moving Time doesn't for
   move_time(tab, "3.0")
   expect tab.count(css(".mark")) == 0 and time_reading(tab) == "3.0 s"
   tab.click("Undo")
-  expect time_reading(tab) == "0.0 s" and marks(tab) == ["0.0", "4.0"]
+  expect time_reading(tab) == "0.0 s" and marks(tab) == ["0.0 s", "4.0 s"]
   tab.click("Replay")
   wait(15.25s)
-  expect is_home_after_two_throws(tab)
+  expect is_home(tab, "14.7 s", both_throws)
 }
 
 test "Time stops at the guide's next throw, and going back hands the run to it again" {
@@ -245,7 +250,7 @@ test "Time stops at the guide's next throw, and going back hands the run to it a
   expect notice(tab).starts_with("The guide has let go")
 
   move_time(tab, "1.0")
-  expect notice(tab).contains("Time stops at each throw") and marks(tab) == ["0.0"]
+  expect notice(tab).contains("Time stops at each throw") and marks(tab) == ["0.0 s"]
   expect tab.is_disabled("Next throw") and tab.is_enabled("Drift")
   drag_right(tab)
   expect is_aiming_wrench(tab, "2.0 s", ["180°", "40%", "centered"])
@@ -267,10 +272,10 @@ fn has_ended(tab: BrowserTab, title: Str, reading: Str) -> Bool {
   report_title(tab) == title and time_reading(tab) == reading
 }
 
-fn is_home(tab: BrowserTab, reading: Str, throws: Str) -> Bool {
+fn is_home(tab: BrowserTab, reading: Str, brought_back: Str) -> Bool {
   report_title(tab).starts_with("Home")
     and time_reading(tab) == reading
-    and tab.has_text(css(".report"), "after {throws}.")
+    and tab.texts(css(".report p")).first() == "She brought back {brought_back}."
 }
 
 fn home_by_replacing() -> BrowserTab {
@@ -282,7 +287,7 @@ fn home_by_replacing() -> BrowserTab {
   go_back(tab, 2)
   tab.type("Strength", "65")
   tab.click("Replace throw")
-  expect marks(tab) == ["0.0", "4.0"] and status(tab) == "She threw the wrench."
+  expect marks(tab) == ["0.0 s", "4.0 s"] and status(tab) == "She threw the wrench."
   wait(15.25s)
   tab
 }
@@ -290,15 +295,15 @@ fn home_by_replacing() -> BrowserTab {
 test "Replace throw keeps the later throw and earns the stars, and Undo brings the old one back" {
   set_time_limit(120s)
   tab = home_by_replacing()
-  expect is_home_after_two_throws(tab) and stars_saved(tab) == 3
+  expect is_home(tab, "14.7 s", both_throws) and stars_saved(tab) == 3
 
   tab.click("Undo")
-  expect is_aiming_wrench(tab, "0.0 s", aim_a) and marks(tab) == ["0.0", "4.0"]
+  expect is_aiming_wrench(tab, "0.0 s", aim_a) and marks(tab) == ["0.0 s", "4.0 s"]
   tab.click("Replay")
   wait(20s)
   expect has_ended(tab, "Adrift", "19.5 s")
   tab.click("Undo")
-  expect is_aiming_wrench(tab, "4.0 s", aim_b) and marks(tab) == ["0.0"]
+  expect is_aiming_wrench(tab, "4.0 s", aim_b) and marks(tab) == ["0.0 s"]
 }
 
 test "C replaces one throw after another, and Undo takes them back in turn" {
@@ -306,20 +311,20 @@ test "C replaces one throw after another, and Undo takes them back in turn" {
   tab = open_game()
   solve_mission_8(tab)
   drag_right(tab)
-  expect is_home(tab, "31.9 s", "4 throws")
+  expect is_home(tab, "31.9 s", "30 of 30 kg, after 4 throws")
   for (back, strength, reading) in [(3, "41", "31.5 s"), (4, "49", "31.1 s")] {
     go_back(tab, back)
     tab.type("Strength", strength)
     tab.press("c")
     drag_right(tab)
-    expect is_home(tab, reading, "4 throws")
+    expect is_home(tab, reading, "30 of 30 kg, after 4 throws")
   }
 
   tab.click("Fast forward")
   for reading in ["31.5 s", "31.9 s"] {
     for button in ["Undo", "Replay"] { tab.click(button) }
     wait(11s)
-    expect is_home(tab, reading, "4 throws")
+    expect is_home(tab, reading, "30 of 30 kg, after 4 throws")
   }
 }
 
@@ -333,8 +338,7 @@ test "a throw can be replaced with another tool's" {
   go_back(tab, 2)
   for target in [css("#battery"), "Replace throw"] { tab.click(target) }
   wait(6.5s)
-  expect time_reading(tab) == "6.0 s"
-  expect tab.texts(css(".report p")) == ["She brought back 24 of 24 kg, after 2 throws."]
+  expect is_home(tab, "6.0 s", "24 of 24 kg, after 2 throws") and tab.count(css(".report p")) == 1
 }
 
 // This reads just the sections, since any key brings up the tooltip of a button that has the focus.
@@ -376,7 +380,7 @@ test "Space still drops the throws ahead where Replace throw would keep them" {
   tab = home_by_replacing()
   go_back(tab, 2)
   tab.press_in(each("Replace throw", "Strength"), "space")
-  expect marks(tab) == ["0.0"]
+  expect marks(tab) == ["0.0 s"]
 }
 
 test "a later throw whose tool is gone is shown as skipped, and can be replaced in its turn" {
@@ -390,8 +394,9 @@ test "a later throw whose tool is gone is shown as skipped, and can be replaced 
   expect tab.count(css(".mark.skipped")) == 0
   wait(1s)
   expect status(tab) == "The wrench wasn't in the bag, so its throw was skipped."
-  expect (gauges(tab)[0], tool_places(tab)) == before and marks(tab) == ["0.0", "4.0"]
-  expect tab.attribute(css(".mark.skipped"), "aria-label") == "Throw at 4.0 s, skipped"
+  expect (gauges(tab)[0], tool_places(tab)) == before
+  expect marks(tab) == ["0.0 s", "4.0 s, skipped"]
+  expect tab.name_of(css(".mark.skipped")) == "Throw at 4.0 s, skipped"
 
   // The keys still work, though the button that has the focus is disabled.
   tab.press(",")
@@ -426,8 +431,8 @@ test "the report leaves out a throw that was skipped, and one that the run ended
   tab.click("Replace throw")
   move_time(tab, "1.0")
   tab.click("Next throw")
-  expect is_home(tab, "7.2 s", "1 throw") and stars_saved(tab) == 3
-  expect marks(tab) == ["0.0", "0.1", "9.0"] and tab.is_disabled("Next throw")
+  expect is_home(tab, "7.2 s", "12 of 12 kg, after 1 throw") and stars_saved(tab) == 3
+  expect marks(tab) == ["0.0 s", "0.1 s, skipped", "9.0 s"] and tab.is_disabled("Next throw")
   expect tab.count(css(".mark.skipped")) == 1 and tab.count(css(".mark.ahead")) == 1
 }
 
@@ -449,16 +454,11 @@ fn with_b_between_tenths() -> BrowserTab {
   tab
 }
 
-fn has_marks(tab: BrowserTab, readings: [Text]) -> Bool {
-  tab.count(css(".mark")) == readings.size
-    and readings.all(reading => tab.count(css(".mark[aria-label='Throw at {reading}']")) == 1)
-}
-
 test "time that's stopped between two tenths reads in hundredths, as does a throw that's made there" {
   tab = stopped_between_tenths()
   expect time_reading(tab) == "4.05 s" and tab.attribute(time_slider, "aria-valuetext") == "4.05 s"
   tab.click(css("#throw"))
-  expect time_reading(tab) == "4.0 s" and has_marks(tab, ["0.0 s", "4.05 s"])
+  expect time_reading(tab) == "4.0 s" and marks(tab) == ["0.0 s", "4.05 s"]
 }
 
 test "Time's keys and buttons stop at a throw that's between two tenths" {
@@ -491,7 +491,7 @@ test "Time no longer stops at a throw that has been dropped" {
   expect time_reading(tab) == "4.0 s" and tab.is_disabled("Replace throw")
   tab.click("Throw the wrench")
   wait(12s)
-  expect has_marks(tab, ["0.0 s", "4.0 s"]) and is_home_after_two_throws(tab)
+  expect marks(tab) == ["0.0 s", "4.0 s"] and is_home(tab, "14.7 s", both_throws)
   expect stars_saved(tab) == 3
   tab.press(",")
   expect time_reading(tab) == "14.7 s" and tab.count(css(".report")) == 0
