@@ -2,7 +2,7 @@
 import test_tabs { BrowserTab, css, wait }
 import ./helpers {
   aim_readings, gauges, mission_button, notice, open_game, paint_at, report_title, stars_saved,
-  status, throw_now, tool_places,
+  status, throw_a, throw_now, tool_places,
 }
 
 with test_tabs
@@ -51,7 +51,7 @@ fn offers_a_run(tab: BrowserTab) -> Bool {
 test "Undo brings a run back after R is pressed twice, and can then take back its throw" {
   tab = open_game(mission: 5)
   at_start = gauges(tab)
-  throw_now(tab, "wrench", 180, 65)
+  throw_a(tab)
   wait(3s)
   tab.click("Stop time and aim")
   before = (gauges(tab), tool_places(tab), aim_readings(tab), status(tab))
