@@ -3,7 +3,7 @@
 // measures the forecast's labels for many throws. Lengths are in meters.
 import { check_in_page } from "./support/page.mjs"
 
-await check_in_page(async ({ frames, open_mission }) => {
+await check_in_page(async ({ frames, open_mission, control, click, slide }) => {
   let drawn
   const listen = (method, note) => {
     const original = CanvasRenderingContext2D.prototype[method]
@@ -42,10 +42,10 @@ await check_in_page(async ({ frames, open_mission }) => {
     Math.hypot(Math.max(from.x - x, 0, x - to.x), Math.max(from.y - y, 0, y - to.y))
   const overlap = (a, b) => ["x", "y"].every(axis => a.from[axis] < b.to[axis] && b.from[axis] < a.to[axis])
   const is_inside = ({ x, y }) => 0 <= x && x <= 18 && 0 <= y && y <= 12
-  const sliders = () => [...document.querySelectorAll(".sliders input")]
+  const sliders = ["Direction", "Strength", "Off center"]
 
   function arrow_points() {
-    const [degrees, strength, offset] = sliders().map(slider => slider.valueAsNumber)
+    const [degrees, strength, offset] = sliders.map(name => control(name).valueAsNumber)
     const pose = new DOMMatrix().translate(drawn.her.x, drawn.her.y).rotate(degrees)
     const points = []
     for (let x = 0.75; x <= 0.8 + 0.03 * strength; x += 0.05) {
@@ -84,18 +84,13 @@ await check_in_page(async ({ frames, open_mission }) => {
     }
   }
 
-  const set_aim = aim => sliders().forEach((slider, index) => {
-    slider.value = aim[index]
-    slider.dispatchEvent(new Event("input", { bubbles: true }))
-  })
-
   for (let mission = 1; mission <= 8; mission++) {
     await open_mission(mission)
-    Array.from(document.querySelectorAll("button")).find(it => it.innerText === "Show me").click()
+    await click("Show me")
     let problem = await check(`Mission ${mission}, the guide's throw`)
     for (let step = 0; step < 12 && !problem; step++) {
       const aim = [(step * 30 + mission * 45) % 360, 10 + (step * 37) % 91, (step * 29) % 81 - 40]
-      set_aim(aim)
+      for (const [index, name] of sliders.entries()) await slide(name, aim[index])
       problem = await check(`Mission ${mission}, aimed ${aim}`)
     }
 
