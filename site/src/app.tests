@@ -36,6 +36,29 @@ test "in any window, the picture keeps its shape and leaves room to scroll by" {
   }
 }
 
+fn side_of_picture(tab: BrowserTab, target: Str) -> Text {
+  (picture, box) = (tab.bounding_box(field), tab.bounding_box(target))
+  if box.x >= picture.x + picture.width { return "beside" }
+  if box.y >= picture.y + picture.height { return "under" }
+  if box.y + box.height <= picture.y { "above" } else { "over" }
+}
+
+test "the layout changes at 560 and 760 pixels wide, and at 600 high" {
+  tab = open_game()
+  for (width, height, time, bag, briefing) in [
+    (560, 600, "beside", "beside", "beside"),
+    (760, 600, "beside", "beside", "beside"),
+    (559, 600, "under", "under", "above"),
+    (560, 601, "under", "under", "above"),
+    (760, 601, "under", "under", "above"),
+    (761, 601, "under", "beside", "beside"),
+  ] {
+    tab.resize(width, height)
+    sides = [time_slider, css(".bag"), css("hgroup p")].map(target => side_of_picture(tab, target))
+    expect sides == [time, bag, briefing]
+  }
+}
+
 const needed_together = [field, css("#status"), css("#throw"), "Drift"]
 
 fn is_on_screen(tab: BrowserTab, target: Str, window: (Int, Int)) -> Bool {

@@ -93,6 +93,7 @@ pub fn go_back(tab: BrowserTab, throws: Int) {
 
 // The moments that the marks are labeled with. Each has to be drawn at its moment too.
 pub fn marks(tab: BrowserTab) -> List<Text> {
+  if tab.count(css(".mark")) == 0 { return [] }
   slider = tab.bounding_box(time_slider)
   var moments = List<Text>()
   for index, box in tab.bounding_boxes(css(".mark")) {

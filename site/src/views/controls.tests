@@ -1,7 +1,7 @@
 import test_tabs { BrowserTab, css, wait }
 import ../helpers {
-  aim_readings, lose_mission_5, mission_button, notice, open_game, open_in, report_title, status,
-  throw_now, time_reading, tool_places,
+  aim_readings, lose_mission_5, mission_button, move_time, notice, open_game, open_in, report_title,
+  status, throw_now, time_reading, tool_places,
 }
 
 with test_tabs
@@ -96,6 +96,23 @@ test "two clicks on Restart or Show me at a lost run's report leave that run for
   expect notice(tab).contains("Time stops at each throw") == (button == "Show me")
   tab.click("Undo")
   expect report_title(tab) == "Adrift" and tab.count(css(".mark")) == 2
+}
+
+fn page_height(tab: BrowserTab) -> F64 { tab.bounding_box(css(".game")).height }
+
+test "the page keeps its height after Restart and Undo, until another mission is opened" {
+  set_time_limit(120s)
+  tab = open_in((390, 800), true)
+  tab.tap(mission_button(3))
+  at_first = page_height(tab)
+  throw_now(tab, "drill", 180, 10)
+  move_time(tab, "40")
+  tab.tap("Restart")
+  held = page_height(tab)
+  tab.tap("Undo")
+  expect page_height(tab) == held and held > at_first
+  for number in [4, 3] { tab.tap(mission_button(number)) }
+  expect page_height(tab) == at_first
 }
 
 // Puts a finger nine tenths of the way along a slider's track, and gives that point.

@@ -1,5 +1,7 @@
 import test_tabs { BrowserTab, becomes_true, css, wait }
-import ../helpers { aim_readings, field, gauges, notice, open_game, tool_places }
+import ../helpers {
+  aim_readings, field, gauges, mission_button, notice, open_game, report_title, tool_places,
+}
 
 with test_tabs
 
@@ -92,6 +94,23 @@ test "fast forward runs three times as fast, and the help holds the game still" 
   tab.click("Fast forward")
   wait(1s)
   expect air(tab) == "55 s"
+}
+
+test "Fast forward stays on through a report, a restart and another mission, until a reload" {
+  tab = open_game()
+  for key in ["f", "space"] { tab.press(key) }
+  wait(3s)
+  expect report_title(tab) == "Home with everything"
+  tab.press("f")
+  expect tab.attribute("Fast forward", "aria-pressed") == "true"
+  for button in ["Restart", mission_button(2)] {
+    tab.click(button)
+    expect tab.attribute("Fast forward", "aria-pressed") == "true"
+  }
+
+  tab.reload()
+  expect tab.attribute("Fast forward", "aria-pressed") == "false"
+  expect tab.texts(css("h2")) == ["About Face"]
 }
 
 test "the help explains the timeline and lists its keys, and mission 5's briefing points to it" {

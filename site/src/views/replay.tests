@@ -1,8 +1,8 @@
 // The throws that Time has gone back before: going to them, replaying them and dropping them.
 import test_tabs { css, wait }
 import ../helpers {
-  aim_a, aim_b, both_throws, end_of_mission_5, gauges, is_aiming_wrench, is_home, marks, move_time,
-  time_reading,
+  aim_a, aim_b, aim_readings, both_throws, end_of_mission_5, gauges, is_aiming_wrench, is_home,
+  marks, move_time, open_game, throw_now, time_reading, tool_places,
 }
 
 with test_tabs
@@ -31,6 +31,26 @@ test "Previous throw and Next throw aim each throw again, and Replay makes them 
   tab.click("Replay")
   wait(if is_fast { 5.25s } else { 15.25s })
   expect is_home(tab, "14.7 s", both_throws) and tab.is_focused("Next mission")
+}
+
+test "Previous throw goes to one at a time of the throws that share a moment, and a step passes both" {
+  set_time_limit(120s)
+  tab = open_game()
+  throw_now(tab, "hammer", 169, 30)
+  throw_now(tab, "wrench", 195, 56)
+  move_time(tab, "60")
+  (bag, flight) = ("in the bag", "in flight")
+  for (button, reading, places, tool, direction, strength) in [
+    ("Previous throw", "0.0 s", [flight, bag, bag], "wrench", "195°", "56%"),
+    ("Previous throw", "0.0 s", [bag, bag, bag], "hammer", "169°", "30%"),
+    ("Time up", "0.1 s", [flight, flight, bag], "flashlight", "169°", "30%"),
+    ("Time down", "0.0 s", [bag, bag, bag], "hammer", "169°", "30%"),
+  ] {
+    tab.click(button)
+    expect time_reading(tab) == reading and tool_places(tab) == places.map(place => "{place}")
+    expect tab.is_visible("Throw the {tool}")
+      and aim_readings(tab) == [direction, strength, "centered"]
+  }
 }
 
 test "a new throw drops the throws ahead, and Undo puts them back" {

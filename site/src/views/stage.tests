@@ -1,5 +1,7 @@
 import test_tabs { BrowserTab, TestColor, wait }
-import ../helpers { aim_readings, field, mission_button, open_game, paint_at, pixel, status }
+import ../helpers {
+  aim_readings, end_of_mission_5, field, mission_button, open_game, paint_at, pixel, status,
+}
 
 with test_tabs
 
@@ -90,6 +92,20 @@ test "dragging aims at the pointer, and letting go leaves the aim as it is" {
   point_at(tab, 3.0, 3.0)
   expect aim_readings(tab) == ["315°", "100%", "centered"]
   expect tab.is_visible("Throw the hammer")
+}
+
+test "a key that leaves the moment ends a drag, and one that chooses a tool doesn't" {
+  set_time_limit(240s)
+  tab = end_of_mission_5()
+  tab.click("Previous throw")
+  point_at(tab, 12.0, 3.0)
+  tab.pointer_down()
+  key = each("z", "r", "d", ".", "c", "t")
+  tab.press(key)
+  left = aim_readings(tab)
+  point_at(tab, 3.0, 10.0)
+  expect (aim_readings(tab) == left) == (key != "t")
+  if key == "t" { expect tab.is_visible("Throw the hammer") }
 }
 
 test "a touch stops time, and aiming still works after it's interrupted" {

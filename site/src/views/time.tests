@@ -1,9 +1,10 @@
 // Moving Time: by its slider, a step at a time, and to the run's end.
 import test_tabs { BrowserTab, css, wait }
 import ../helpers {
-  aim, aim_b, aim_readings, both_throws, drag_right, gauges, is_aiming_wrench, is_home, marks,
-  move_time, notice, open_game, paint_at, point_at_time, report_title, stars_saved, status, throw_a,
-  throw_b, throw_now, time_reading, time_slider, tool_places,
+  aim, aim_a, aim_b, aim_readings, both_throws, drag_right, end_of_mission_5, gauges, has_ended,
+  is_aiming_wrench, is_home, marks, move_time, notice, open_game, paint_at, point_at_time,
+  report_title, stars_saved, status, throw_a, throw_b, throw_now, time_reading, time_slider,
+  tool_places,
 }
 
 with test_tabs
@@ -195,6 +196,36 @@ test "a report that Time reaches leaves it the focus, and Space still goes on" {
   expect tab.is_visible("Throw the wrench")
 }
 
+test "Space tries again at a lost run's end, and Undo brings its report back with the focus" {
+  set_time_limit(120s)
+  tab = end_of_mission_5(strength_of_a: 60)
+  expect has_ended(tab, "Adrift", "19.5 s") and tab.is_focused(time_slider)
+  tab.press("space")
+  expect time_reading(tab) == "0.0 s" and marks(tab).is_empty()
+  expect status(tab).ends_with(" Undo brings back your last run.")
+  tab.press("z")
+  expect has_ended(tab, "Adrift", "19.5 s") and marks(tab) == ["0.0 s", "4.0 s"]
+  expect status(tab) == "She has drifted out of the station's reach."
+    and tab.is_focused("Try again")
+}
+
+test "a step forward from the run's end disturbs nothing, and a step back puts the report away" {
+  set_time_limit(120s)
+  tab = open_game()
+  tab.press("space")
+  wait(14s)
+  doorway = paint_at(tab, 14.65, 6.0)
+  tab.press(".")
+  wait(0.25s)
+  expect paint_at(tab, 14.65, 6.0) == doorway and tab.is_focused("Next mission")
+  tab.press(",")
+  wait(0.25s)
+  expect paint_at(tab, 14.65, 6.0) != doorway
+  expect tab.count(css(".report")) == 0 and time_reading(tab) == "7.2 s"
+  tab.press(".")
+  expect has_ended(tab, "Home with everything", "7.2 s")
+}
+
 // Guided runs.
 
 test "Time stops at the guide's next throw, and going back hands the run to it again" {
@@ -222,4 +253,24 @@ test "a guided run that's dragged to its end earns no stars" {
   drag_right(tab)
   expect report_title(tab) == "That's one way home" and time_reading(tab) == "7.2 s"
   expect stars_saved(tab) == 0
+}
+
+test "Previous throw hands a finished run back to the guide, and drops that throw for good" {
+  set_time_limit(120s)
+  tab = open_game(mission: 5)
+  tab.click("Show me")
+  for _ in 0..2 {
+    tab.click("Throw the wrench")
+    move_time(tab, "50")
+  }
+
+  expect has_ended(tab, "That's one way home", "14.7 s")
+  tab.click("Previous throw")
+  expect is_aiming_wrench(tab, "4.0 s", aim_b) and marks(tab) == ["0.0 s"]
+  expect notice(tab).contains("Time stops at each throw") and tab.is_disabled("Replace throw")
+  tab.press(".")
+  expect time_reading(tab) == "4.0 s"
+  tab.click("Undo")
+  expect is_aiming_wrench(tab, "0.0 s", aim_a) and marks(tab).is_empty()
+  expect tab.is_disabled("Undo") and stars_saved(tab) == 0
 }
