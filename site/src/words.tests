@@ -1,5 +1,6 @@
 import ./rules/forecast { Track }
-import ./rules/missions { Cue, missions }
+import ./rules/game { TimedThrow }
+import ./rules/missions { missions }
 
 const reading = Reading { speed: 120, degrees_off: 40 }
 
@@ -42,9 +43,9 @@ test "whatever the player does, the notice says what the guide will do" (
   set_time_limit(120s)
   solution = missions[index].solution
   var session = Session.guided(missions[index])
-  var thrown = List<Cue>()
+  var thrown = List<TimedThrow>()
   for move in moves {
-    made = Cue { tick: session.game().ticks, throw: session.plan }
+    made = TimedThrow { tick: session.game().ticks, throw: session.plan }
     was_leading = session.guide() == :leading
     match move {
       :throw | :throw_and_wait => if session.throw() is not none { thrown.push(made) }
@@ -85,9 +86,10 @@ test "whatever the player does, the notice says what the guide will do" (
   }
 }
 
-fn expect_a_stop_at(cue: Cue, now: Session) {
+fn expect_a_stop_at(cue: TimedThrow, now: Session) {
   var session = copy now
   if session.game().ticks < cue.tick { session.stop_aiming() }
   _ = session.advance(30.0)
-  expect session.is_aiming() and Cue { tick: session.game().ticks, throw: session.plan } == cue
+  expect session.is_aiming()
+    and TimedThrow { tick: session.game().ticks, throw: session.plan } == cue
 }

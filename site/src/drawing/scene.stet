@@ -41,7 +41,7 @@ pub fn draw_action(pen: Pen, session: Session, forecast: Forecast?, effects: Eff
   if effects.seconds_home is some(seconds) {
     draw_going_in(pen, session.game(), seconds)
   } else {
-    draw_adrift(pen, session)
+    draw_outside(pen, session)
   }
 
   for item in session.game().astronaut.items {
@@ -77,7 +77,7 @@ fn layout_of(session: Session) -> Layout {
   layout
 }
 
-fn draw_adrift(pen: Pen, session: Session) {
+fn draw_outside(pen: Pen, session: Session) {
   her = session.game().astronaut.body
   aim = session.plan.aim
   var pose = Pose { center: her.center(), degrees: her.degrees() }

@@ -3,7 +3,7 @@ import ./aim { Aim, Tool }
 import ./body { Body, add_up_to }
 import ./event { Event }
 import ./laws
-import ./station { Part, bounce_on_way, is_beyond_reach }
+import ./station { Part, bounce_on_way, is_beyond_edge }
 import ./units { Point, exact, heading, meter }
 
 pub const suited_mass = 60
@@ -133,7 +133,7 @@ fn Astronaut.fly_tool(edit self, slot: Int, parts: [Part]) -> Event? {
   tool = @items[slot].tool
   var flight = before
   flight.drift()
-  if is_beyond_reach(flight.position) {
+  if is_beyond_edge(flight.position) {
     @items[slot].place = :lost
     return :lost(tool)
   }

@@ -56,10 +56,10 @@ test "a refusal that she overcomes by turning is forecast as getting home" {
 test "a new throw's forecast leaves out the throws ahead" {
   mission = missions[4]
   var session = Session(mission.setup)
-  for cue in mission.solution {
-    session.move_to(cue.tick)
-    session.choose(cue.throw.slot)
-    session.set_aim(cue.throw.aim)
+  for timed in mission.solution {
+    session.move_to(timed.tick)
+    session.choose(timed.throw.slot)
+    session.set_aim(timed.throw.aim)
     _ = session.throw()
   }
 

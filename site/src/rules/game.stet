@@ -4,7 +4,7 @@ import ./airlock { Airlock, Reading, may_enter, reads_truly }
 import ./astronaut { Astronaut, Start, accounts_for }
 import ./event { Ending, Event }
 import ./laws
-import ./station { Part, is_beyond_reach, is_out_of_bounds }
+import ./station { Part, is_beyond_edge, is_out_of_bounds }
 import ./units { ticks_per_second }
 
 pub data Setup {
@@ -18,6 +18,7 @@ pub data Setup {
 pub fn Setup.tool_mass(self) -> Int { @tools.sum(tool => Int(tool.mass)) }
 
 pub data Throw { slot: Int, aim: Aim }
+pub data TimedThrow { tick: Int, throw: Throw }
 
 pub type Game {
   pub readonly setup: Setup,
@@ -107,7 +108,7 @@ pub fn Game.step(edit self) -> List<Event> {
 
 fn Game.ending_reached(self) -> Ending? {
   if @setup.airlock.accepts(@astronaut.body) { return :home }
-  if is_beyond_reach(@astronaut.body.position) { return :drifted_away }
+  if is_beyond_edge(@astronaut.body.position) { return :drifted_away }
   if @air_seconds_left() <= 0 { return :out_of_air }
   none
 }

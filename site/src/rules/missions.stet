@@ -3,15 +3,12 @@ import vectors { vec2 }
 import ./aim { Aim, Direction, Offset, Strength }
 import ./airlock { Airlock }
 import ./astronaut { Start }
-import ./game { Setup, Throw }
+import ./game { Setup, Throw, TimedThrow }
 import ./station { Part }
 import ./units { exact, ticks_per_second }
 
-// A throw, and when to make it.
-pub data Cue { tick: Int, throw: Throw }
-
 // `solution` is one way to get home with every tool.
-pub data Mission { name: Text, briefing: Text, setup: Setup, solution: List<Cue> }
+pub data Mission { name: Text, briefing: Text, setup: Setup, solution: List<TimedThrow> }
 
 pub const missions: List<Mission> = [
   first_push,
@@ -24,14 +21,14 @@ pub const missions: List<Mission> = [
   long_way_home,
 ]
 
-fn cue(
+fn throw_at(
   second: Int,
   slot: Int,
   direction: Direction,
   strength: Strength,
   offset: Offset = 0,
-) -> Cue {
-  Cue {
+) -> TimedThrow {
+  TimedThrow {
     tick: second * ticks_per_second,
     throw: Throw { slot, aim: Aim { direction, strength, offset } },
   }
@@ -60,7 +57,7 @@ const first_push = Mission {
     tools: [:hammer, :wrench, :flashlight],
     air_seconds: 60,
   },
-  solution: [cue(0, 0, 180, 50)],
+  solution: [throw_at(0, 0, 180, 50)],
 }
 
 const about_face = Mission {
@@ -86,7 +83,7 @@ const about_face = Mission {
     tools: [:wrench, :hammer, :flashlight],
     air_seconds: 60,
   },
-  solution: [cue(0, 0, 335, 65, offset: -3)],
+  solution: [throw_at(0, 0, 335, 65, offset: -3)],
 }
 
 const hard_brake = Mission {
@@ -114,7 +111,7 @@ const hard_brake = Mission {
     tools: [:drill, :wrench, :flashlight],
     air_seconds: 40,
   },
-  solution: [cue(0, 0, 359, 40, offset: 3)],
+  solution: [throw_at(0, 0, 359, 40, offset: 3)],
 }
 
 const tumble = Mission {
@@ -143,7 +140,7 @@ const tumble = Mission {
     tools: [:hammer, :wrench, :drill],
     air_seconds: 45,
   },
-  solution: [cue(0, 1, 268, 35, offset: -4)],
+  solution: [throw_at(0, 1, 268, 35, offset: -4)],
 }
 
 const round_the_corner = Mission {
@@ -171,7 +168,7 @@ const round_the_corner = Mission {
     tools: [:hammer, :drill, :wrench],
     air_seconds: 50,
   },
-  solution: [cue(0, 2, 180, 65), cue(4, 2, 270, 45, offset: 25)],
+  solution: [throw_at(0, 2, 180, 65), throw_at(4, 2, 270, 45, offset: 25)],
 }
 
 const bank_shot = Mission {
@@ -196,7 +193,7 @@ const bank_shot = Mission {
     tools: [:battery],
     air_seconds: 45,
   },
-  solution: [cue(0, 0, 133, 35, offset: 1)],
+  solution: [throw_at(0, 0, 133, 35, offset: 1)],
 }
 
 const short_of_breath = Mission {
@@ -220,7 +217,7 @@ const short_of_breath = Mission {
     tools: [:battery, :drill, :wrench],
     air_seconds: 12,
   },
-  solution: [cue(0, 0, 0, 100), cue(4, 0, 180, 55, offset: -30)],
+  solution: [throw_at(0, 0, 0, 100), throw_at(4, 0, 180, 55, offset: -30)],
 }
 
 const long_way_home = Mission {
@@ -249,9 +246,9 @@ const long_way_home = Mission {
     air_seconds: 75,
   },
   solution: [
-    cue(0, 0, 90, 50),
-    cue(2, 3, 180, 40),
-    cue(15, 1, 90, 30),
-    cue(27, 3, 90, 35, offset: -29),
+    throw_at(0, 0, 90, 50),
+    throw_at(2, 3, 180, 40),
+    throw_at(15, 1, 90, 30),
+    throw_at(27, 3, 90, 35, offset: -29),
   ],
 }

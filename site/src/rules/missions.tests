@@ -1,9 +1,9 @@
 import ./game { Game }
 
-fn played(mission: Mission, cues: [Cue]) -> Game {
+fn played(mission: Mission, throws: [TimedThrow]) -> Game {
   var game = Game(mission.setup)
   while game.ending is none {
-    for next in cues {
+    for next in throws {
       if next.tick == game.ticks { expect game.throw(next.throw) }
     }
 

@@ -4,14 +4,14 @@ import ./aim { Aim, Tool }
 import ./astronaut { accounts_for }
 import ./event { Event }
 import ./forecast { Forecast }
-import ./game { Game, Setup, Throw }
+import ./game { Game, Setup, Throw, TimedThrow }
 import ./laws
-import ./missions { Cue, Mission }
+import ./missions { Mission }
 import ./timeline { Timeline, have_same_throws }
 import ./units { degrees_of, ticks_per_second }
 
 // The run as it was just before a throw, and that throw.
-type Checkpoint { timeline: Timeline, plan: Throw, cues: List<Cue>? }
+type Checkpoint { timeline: Timeline, plan: Throw, cues: List<TimedThrow>? }
   claim @timeline.game.ending is none and @timeline.game.astronaut.has_in_bag(@plan.slot)
 
 // A guide leads until the player has made all of its throws, or has strayed.
@@ -25,9 +25,9 @@ pub type Session {
   // The tool that was chosen when time was moved. If it isn't in the bag, the plan's stands in.
   chosen: Int? = none,
   // All of the guide's throws.
-  solution: List<Cue> = [],
+  solution: List<TimedThrow> = [],
   // The throws that the guide has still to set up, or none if no guide has hold of the run.
-  cues: List<Cue>? = none,
+  cues: List<TimedThrow>? = none,
   history: List<Checkpoint> = [],
   // The part of a tick that's left over from the last frame.
   spare_ticks: F64 = 0.0,
@@ -47,12 +47,17 @@ pub type Session {
   }
 
 // Undo has something to take back exactly when there's a throw, and a guided run has none ahead.
-spec fn is_sound(timeline: Timeline, cues: List<Cue>?, checkpoints: Int, is_guided: Bool) -> Bool {
+spec fn is_sound(
+  timeline: Timeline,
+  cues: List<TimedThrow>?,
+  checkpoints: Int,
+  is_guided: Bool,
+) -> Bool {
   if is_guided {
-    return timeline.ahead.is_empty() and timeline.made.size == checkpoints
+    return timeline.ahead.is_empty() and timeline.passed.size == checkpoints
   }
 
-  cues is none and (timeline.made.size + timeline.ahead.size == 0) == (checkpoints == 0)
+  cues is none and (timeline.passed.size + timeline.ahead.size == 0) == (checkpoints == 0)
 }
 
 spec fn is_bag_empty(game: Game) -> Bool {
@@ -101,8 +106,8 @@ pub fn Session.guided(mission: Mission) -> Session {
 // Starts over with `fresh`. Returns true if that sets this run aside, as it does if it has a throw,
 // made or ahead.
 pub fn Session.restart(edit self, take fresh: Session) -> Bool {
-  require fresh.throw_count() == 0
-  claim result == (old @throw_count() > 0)
+  require not fresh.timeline.has_throws()
+  claim result == old @timeline.has_throws()
   claim identical(self, Session { ..fresh, set_aside: @set_aside })
   claim if result {
     @set_aside is some(run) and identical(run.value, old self)
@@ -111,7 +116,7 @@ pub fn Session.restart(edit self, take fresh: Session) -> Bool {
   }
 
   left = replace(edit self, fresh)
-  has_thrown = left.throw_count() > 0
+  has_thrown = left.timeline.has_throws()
   @set_aside = if has_thrown { some(Frozen.of(left)) } else { left.set_aside }
   has_thrown
 }
@@ -122,7 +127,7 @@ pub fn Session.guide(self) -> Guide {
   if cues.is_empty() { :finished } else { :leading }
 }
 
-fn Session.next_cue(self) -> Cue? { (try @cues).first() }
+fn Session.next_cue(self) -> TimedThrow? { (try @cues).first() }
 
 fn Session.follow_cue(edit self) {
   claim is_same_run(self, old self)
@@ -141,9 +146,8 @@ fn Session.follow_cue(edit self) {
 pub fn Session.game(self) -> read Game { @timeline.game }
 pub fn Session.is_aiming(self) -> Bool { @is_stopped and @can_throw(@plan.slot) }
 pub fn Session.tool(self) -> Tool { @game().setup.tools[@plan.slot] }
-pub fn Session.throw_count(self) -> Int { @timeline.made.size + @timeline.ahead.size }
 pub fn Session.has_set_aside(self) -> Bool { @set_aside is not none }
-pub fn Session.can_undo(self) -> Bool { @has_set_aside() or @throw_count() > 0 }
+pub fn Session.can_undo(self) -> Bool { @has_set_aside() or @timeline.has_throws() }
 
 pub fn Session.can_throw(self, slot: Int) -> Bool {
   @game().ending is none and @game().astronaut.has_in_bag(slot)
@@ -227,7 +231,8 @@ pub fn Session.throw(edit self) -> Event? {
     identical(self, old self)
   } else {
     laws.has_thrown(@game().astronaut, old @game().astronaut, old @plan.slot)
-      and @timeline.made == old @timeline.made + [Cue { tick: old @game().ticks, throw: old @plan }]
+      and @timeline.passed
+        == old @timeline.passed + [TimedThrow { tick: old @game().ticks, throw: old @plan }]
       and @timeline.ahead.is_empty()
       and @set_aside is none
       and identical(
@@ -238,11 +243,12 @@ pub fn Session.throw(edit self) -> Event? {
 
   // The guide keeps hold after its own next throw, and after no other.
   claim if @is_guided and result is not none {
-    (@guide() != :let_go) == (old @next_cue() == Cue { tick: old @game().ticks, throw: old @plan })
+    (@guide() != :let_go)
+      == (old @next_cue() == TimedThrow { tick: old @game().ticks, throw: old @plan })
   }
 
   if not @is_aiming() { return none }
-  is_on_cue = @next_cue() == Cue { tick: @game().ticks, throw: @plan }
+  is_on_cue = @next_cue() == TimedThrow { tick: @game().ticks, throw: @plan }
   @set_aside = none
   @history.push(Checkpoint { timeline: @timeline, plan: @plan, cues: @cues })
   if is_on_cue and edit @cues is some(cues) { _ = cues.remove(0) } else { @cues = none }
@@ -254,7 +260,7 @@ pub fn Session.throw(edit self) -> Event? {
 
 pub fn Session.can_replace_throw(self) -> Bool {
   claim result
-    == (@is_stopped and @can_aim() and @timeline.ahead.any(cue => cue.tick == @game().ticks))
+    == (@is_stopped and @can_aim() and @timeline.ahead.any(timed => timed.tick == @game().ticks))
   claim not (result and @is_guided)
 
   @is_aiming() and @timeline.is_at_throw()
@@ -270,7 +276,8 @@ pub fn Session.replace_throw(edit self) -> Event? {
     laws.has_thrown(@game().astronaut, old @game().astronaut, old @plan.slot)
       and identical(@game().setup, old @game().setup)
       and @game().ticks == old @game().ticks
-      and @timeline.made == old @timeline.made + [Cue { tick: old @game().ticks, throw: old @plan }]
+      and @timeline.passed
+        == old @timeline.passed + [TimedThrow { tick: old @game().ticks, throw: old @plan }]
       and @timeline.ahead == (old @timeline.ahead)[1..]
       and not @is_stopped
       and @set_aside is none
@@ -365,7 +372,7 @@ pub fn Session.advance(edit self, seconds: F64) -> List<Event> {
   claim accounts_for(@game().astronaut.items, old @game().astronaut.items)
 
   // Replaying a throw may set her spinning too, and it conserves momentum as any throw does.
-  claim if @timeline.made.size == old @timeline.made.size {
+  claim if @timeline.passed.size == old @timeline.passed.size {
     laws.keeps_motion(@game().astronaut, old @game().astronaut, result)
   }
 
@@ -397,7 +404,7 @@ pub fn Session.move_to(edit self, tick: Size) {
   spec goal = if old @next_cue() is some(cue) { min(tick, cue.tick) } else { tick }
   claim @game().ticks == goal or (@game().ticks < goal and @game().ending is not none)
   claim has_only_moved(self, old self)
-  claim @timeline.made.all(cue => cue.tick < goal)
+  claim @timeline.passed.all(timed => timed.tick < goal)
 
   // The aim stays, and so does the chosen tool if it's in the bag, unless the guide sets its own.
   claim if @next_cue() is some(cue) and cue.tick == @game().ticks {
@@ -429,8 +436,10 @@ spec fn has_only_moved(now: Session, before: Session) -> Bool {
     and identical(now.set_aside, before.set_aside)
     and if now.is_guided {
       now.timeline.ahead.is_empty()
-        and now.timeline.made.is_prefix_of(before.timeline.made)
-        and before.timeline.made[now.timeline.made.size..].all(cue => cue.tick >= now.game().ticks)
+        and now.timeline.passed.is_prefix_of(before.timeline.passed)
+        and before.timeline.passed[now.timeline.passed.size..].all(
+          timed => timed.tick >= now.game().ticks
+        )
     } else {
       have_same_throws(now.timeline, before.timeline) and identical(now.history, before.history)
     }
@@ -443,11 +452,11 @@ fn Session.stop_at(edit self, take moved: Timeline, wanted: Throw) {
   @is_stopped = false
   @spare_ticks = 0.0
   if @is_guided {
-    made = moved.made.size
+    passed = moved.passed.size
     moved.drop_ahead()
-    @history.truncate(made)
-    is_on_cue = made <= @solution.size and @solution[..made] == moved.made
-    @cues = if is_on_cue { some(@solution[made..].list()) } else { none }
+    @history.truncate(passed)
+    is_on_cue = passed <= @solution.size and @solution[..passed] == moved.passed
+    @cues = if is_on_cue { some(@solution[passed..].list()) } else { none }
   }
 
   @timeline = moved

@@ -31,7 +31,7 @@ test "a throw ends the same way at any frame rate" {
 test "throwing twice in a row throws just one tool" {
   var session = first_mission()
   expect session.throw() == :thrown(:hammer)
-  expect session.throw() is none and session.throw_count() == 1
+  expect session.throw() is none and session.timeline.throws().size == 1
 }
 
 test "aiming moves on to the next tool, until the bag is empty" {
@@ -68,7 +68,7 @@ test "whatever the player does, undo puts back just what the last throw changed"
       }
     }
 
-    expect session.throw_count() == before_throws.size
+    expect session.timeline.throws().size == before_throws.size
   }
 }
 
@@ -80,7 +80,7 @@ test "a guided run wins any mission with every tool, if the player just throws w
     _ = session.advance(0.07)
   }
 
-  expect session.game().ending == :home and session.throw_count() == mission.solution.size
+  expect session.game().ending == :home and session.timeline.throws().size == mission.solution.size
   expect session.game().astronaut.carried_mass() == mission.setup.tool_mass()
 }
 
@@ -122,8 +122,8 @@ test "whatever the player does, a run that's brought back goes on as if it had n
     match move {
       :restart | :show_me => {
         fresh = if move is :show_me { Session.guided(mission) } else { Session(mission.setup) }
-        expect session.restart(fresh) == (model.throw_count() > 0)
-        if model.throw_count() > 0 { left = model }
+        expect session.restart(fresh) == (model.timeline.has_throws())
+        if model.timeline.has_throws() { left = model }
         model = fresh
       }
       :undo if left is some(run) => {
@@ -142,7 +142,7 @@ test "whatever the player does, a run that's brought back goes on as if it had n
 
     expect Session { ..session, set_aside: none } == model
     expect session.has_set_aside() == (left is not none)
-    expect session.can_undo() == (left is not none or model.throw_count() > 0)
+    expect session.can_undo() == (left is not none or model.timeline.has_throws())
   }
 }
 
@@ -235,18 +235,18 @@ test "whatever the player does, only a new throw and Undo change a run's throws"
 ) {
   set_time_limit(120s)
   var session = Session(missions[index].setup)
-  var throws = List<Cue>()
-  var before_each = List<List<Cue>>()
+  var throws = List<TimedThrow>()
+  var before_each = List<List<TimedThrow>>()
   for move in moves {
-    (now, made, aimed) = (session.game().ticks, session.timeline.made.size, session.plan.aim)
+    (now, passed, aimed) = (session.game().ticks, session.timeline.passed.size, session.plan.aim)
     match move {
       :throw(aim) => {
         session.set_aim(aim)
-        cue = Cue { tick: now, throw: session.plan }
+        timed = TimedThrow { tick: now, throw: session.plan }
         if session.throw() is none { continue }
         before_each.push(throws)
-        throws.truncate(made)
-        throws.push(cue)
+        throws.truncate(passed)
+        throws.push(timed)
       }
       :next_tool => session.choose_next()
       :drift(ticks) => {
@@ -256,7 +256,7 @@ test "whatever the player does, only a new throw and Undo change a run's throws"
       }
       :move_to(tenths) => {
         session.move_to(Int(tenths) * 12)
-        expect session.timeline.made == throws.filter(cue => cue.tick < Int(tenths) * 12)
+        expect session.timeline.passed == throws.filter(timed => timed.tick < Int(tenths) * 12)
         expect session.plan.aim == aimed and session.is_aiming() == session.can_aim()
       }
       :previous_throw | :next_throw => {
@@ -278,16 +278,16 @@ test "whatever the player does, only a new throw and Undo change a run's throws"
   }
 }
 
-fn is_aimed_at(session: Session, cue: Cue) -> Bool {
-  session.is_aiming() and session.game().ticks == cue.tick and session.plan == cue.throw
+fn is_aimed_at(session: Session, timed: TimedThrow) -> Bool {
+  session.is_aiming() and session.game().ticks == timed.tick and session.plan == timed.throw
 }
 
-fn with_throws(setup: Setup, throws: [Cue]) -> Session {
+fn with_throws(setup: Setup, throws: [TimedThrow]) -> Session {
   var session = Session(setup)
-  for cue in throws {
-    if cue.tick > session.game().ticks { session.move_to(cue.tick) }
-    session.choose(cue.throw.slot)
-    session.set_aim(cue.throw.aim)
+  for timed in throws {
+    if timed.tick > session.game().ticks { session.move_to(timed.tick) }
+    session.choose(timed.throw.slot)
+    session.set_aim(timed.throw.aim)
     expect session.throw() is not none
   }
 
@@ -296,7 +296,7 @@ fn with_throws(setup: Setup, throws: [Cue]) -> Session {
 
 test "of the throws that share a moment, the next to be made is the one that's replaced" {
   aim = Aim { direction: 180, strength: 20 }
-  var throws = [0, 1, 2].map(slot => Cue { tick: 7, throw: Throw { slot, aim } })
+  var throws = [0, 1, 2].map(slot => TimedThrow { tick: 7, throw: Throw { slot, aim } })
   var session = with_throws(missions[4].setup, throws)
   index = each(0, 1, 2)
   if index == 0 { session.move_to(7) } else { session.move_to_throw(index) }
@@ -306,7 +306,7 @@ test "of the throws that share a moment, the next to be made is the one that's r
   throws[index].throw.aim.strength = 21
   expect session.timeline.ahead == throws[index + 1..] and not session.can_replace_throw()
   _ = session.advance(0.1)
-  expect session.timeline.made == throws and session.timeline.skipped.is_empty()
+  expect session.timeline.passed == throws and session.timeline.skipped.is_empty()
 }
 
 test "a replay that's stopped at a throw's very moment can replace it" {
@@ -344,11 +344,11 @@ test "whatever the player does, a replacement changes one throw, and Undo change
     }
 
     before = copy session
-    made = before.timeline.made.size
-    cue = Cue { tick: before.game().ticks, throw: before.plan }
+    passed = before.timeline.passed.size
+    timed = TimedThrow { tick: before.game().ticks, throw: before.plan }
     match move {
       :replace(..) | :replace_here => {
-        is_due = before.is_stopped and throws.get(made)?.tick == cue.tick and before.can_aim()
+        is_due = before.is_stopped and throws.get(passed)?.tick == timed.tick and before.can_aim()
         expect session.can_replace_throw() == is_due
         expect (session.replace_throw() is not none) == is_due
         if not is_due {
@@ -357,13 +357,13 @@ test "whatever the player does, a replacement changes one throw, and Undo change
         }
 
         expect not session.is_stopped
-        undone.push((cue, throws))
-        throws[made] = cue
+        undone.push((timed, throws))
+        throws[passed] = timed
       }
       :throw => {
         if session.throw() is none { continue }
-        undone.push((cue, throws))
-        throws = throws[..made] + [cue]
+        undone.push((timed, throws))
+        throws = throws[..passed] + [timed]
       }
       :drift(ticks) => {
         session.stop_aiming()

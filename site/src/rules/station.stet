@@ -113,7 +113,7 @@ pub spec fn is_out_of_bounds(x: Int, y: Int) -> Bool {
   x < -800_000 or x > 18_800_000 or y < -800_000 or y > 12_800_000
 }
 
-pub fn is_beyond_reach(point: Exact) -> Bool {
+pub fn is_beyond_edge(point: Exact) -> Bool {
   claim result == is_out_of_bounds(point.x, point.y)
 
   not (-margin <= point.x <= far_corner.x + margin and -margin <= point.y <= far_corner.y + margin)

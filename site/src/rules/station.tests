@@ -67,8 +67,8 @@ test "nothing passes through a thin wall, or loses speed on it" (slant: Slant, s
   expect (body.velocity().length() - F64(speed)).abs() < 0.0001
 }
 
-test "a thing is beyond reach only once it's more than 0.8 m past an edge" {
-  expect not is_beyond_reach(exact(each(vec2(-0.8, -0.8), vec2(18.8, 12.8))))
+test "a thing is beyond the edge only once it's more than 0.8 m past it" {
+  expect not is_beyond_edge(exact(each(vec2(-0.8, -0.8), vec2(18.8, 12.8))))
   outside = each(vec2(-0.801, 6.0), vec2(18.801, 6.0), vec2(9.0, -0.801), vec2(9.0, 12.801))
-  expect is_beyond_reach(exact(outside))
+  expect is_beyond_edge(exact(outside))
 }

@@ -1,30 +1,29 @@
 // A run's throws, and the game at one moment of it. Any moment is reached by playing up to it.
 import ./astronaut { accounts_for }
 import ./event { Event }
-import ./game { Game, Setup, Throw }
+import ./game { Game, Setup, Throw, TimedThrow }
 import ./laws
-import ./missions { Cue }
 import ./units { ticks_per_tenth }
 
 pub type Timeline {
   pub readonly game: Game,
   // The throws that time has passed, including any that were skipped.
-  pub readonly made: List<Cue> = [],
+  pub readonly passed: List<TimedThrow> = [],
   // The throws that time has gone back before, which are made again as it passes them.
-  pub readonly ahead: List<Cue> = [],
-  // The indexes in `made` of those whose tool wasn't in the bag, as it may not be once an earlier
+  pub readonly ahead: List<TimedThrow> = [],
+  // The indexes in `passed` of those whose tool wasn't in the bag, as it may not be once an earlier
   // throw has been replaced.
   pub readonly skipped: List<Int> = [],
 }
   // However a moment was reached, the game is what its throws give when played from the start.
-  claim identical(some(@game), played(@game.setup, @made, @game.ticks))
+  claim identical(some(@game), played(@game.setup, @passed, @game.ticks))
   // No throw is made before its moment, and none is left out once its moment has passed.
-  claim @made.all(cue => 0 <= cue.tick <= @game.ticks)
-  claim @ahead.all(cue => cue.tick >= @game.ticks)
-  claim is_in_order(@made) and is_in_order(@ahead)
+  claim @passed.all(timed => 0 <= timed.tick <= @game.ticks)
+  claim @ahead.all(timed => timed.tick >= @game.ticks)
+  claim is_in_order(@passed) and is_in_order(@ahead)
 
 // The game at `tick`, if it's played straight from the start with each throw made at its moment.
-spec fn played(setup: Setup, throws: [Cue], tick: Int) -> Game? {
+spec fn played(setup: Setup, throws: [TimedThrow], tick: Int) -> Game? {
   decreases (throws.size, tick)
 
   if throws.last() is some(last) and last.tick == tick {
@@ -47,41 +46,44 @@ fn after_tick(take game: Game) -> Game? {
   game
 }
 
-spec fn is_in_order(throws: [Cue]) -> Bool {
+spec fn is_in_order(throws: [TimedThrow]) -> Bool {
   every later in 0..throws.size {
     every earlier in 0..later { throws[earlier].tick <= throws[later].tick }
   }
 }
 
-// They have the same throws at the same moments, whichever have been made so far.
+// They have the same throws at the same moments, whichever time has passed so far.
 pub spec fn have_same_throws(one: Timeline, other: Timeline) -> Bool {
-  one.made + one.ahead == other.made + other.ahead and identical(one.game.setup, other.game.setup)
+  one.passed + one.ahead == other.passed + other.ahead
+    and identical(one.game.setup, other.game.setup)
 }
 
 pub fn Timeline.new(setup: Setup) -> Timeline { Timeline { game: Game(setup) } }
 
-pub fn Timeline.throws(self) -> List<Cue> { @made + @ahead }
+pub fn Timeline.throws(self) -> List<TimedThrow> { @passed + @ahead }
+pub fn Timeline.has_throws(self) -> Bool { @passed.size + @ahead.size > 0 }
 
-// How many times she has really let go of a tool so far.
-pub fn Timeline.thrown_count(self) -> Int { @made.size - @skipped.size }
+// How many throws she has made so far, which leaves out any that were skipped.
+pub fn Timeline.made_count(self) -> Int { @passed.size - @skipped.size }
 
 // Makes a new throw, which drops all that were ahead.
 pub fn Timeline.throw(edit self, throw: Throw) {
   require @game.ending is none and @game.astronaut.has_in_bag(throw.slot)
-  claim @made == old @made + [Cue { tick: @game.ticks, throw }] and @ahead.is_empty()
+  claim @passed == old @passed + [TimedThrow { tick: @game.ticks, throw }] and @ahead.is_empty()
 
   @drop_ahead()
-  @made.push(Cue { tick: @game.ticks, throw })
+  @passed.push(TimedThrow { tick: @game.ticks, throw })
   _ = @game.throw(throw)
 }
 
 // Makes a new throw in place of the one that's due, and keeps the rest.
 pub fn Timeline.replace_throw(edit self, throw: Throw) {
   require @is_at_throw() and @game.astronaut.has_in_bag(throw.slot)
-  claim @made == old @made + [Cue { tick: @game.ticks, throw }] and @ahead == (old @ahead)[1..]
+  claim @passed == old @passed + [TimedThrow { tick: @game.ticks, throw }]
+    and @ahead == (old @ahead)[1..]
 
   _ = @ahead.remove(0)
-  @made.push(Cue { tick: @game.ticks, throw })
+  @passed.push(TimedThrow { tick: @game.ticks, throw })
   _ = @game.throw(throw)
 }
 
@@ -94,20 +96,20 @@ pub fn Timeline.is_at_throw(self) -> Bool {
 
 // These two give a throw's index among them all. One that time stands at is neither.
 pub fn Timeline.previous_throw(self) -> Int? {
-  if @made.is_empty() { none } else { @made.size - 1 }
+  if @passed.is_empty() { none } else { @passed.size - 1 }
 }
 
 pub fn Timeline.next_throw(self) -> Int? {
   if @game.ending is not none { return none }
   due = if @is_at_throw() { 1 } else { 0 }
-  if due < @ahead.size { @made.size + due } else { none }
+  if due < @ahead.size { @passed.size + due } else { none }
 }
 
 // A step through time stops at each whole tenth of a second, and at each throw's moment.
 spec fn is_stop(timeline: Timeline, tick: Int) -> Bool {
   tick % ticks_per_tenth == 0
-    or timeline.made.any(cue => cue.tick == tick)
-    or timeline.ahead.any(cue => cue.tick == tick)
+    or timeline.passed.any(timed => timed.tick == tick)
+    or timeline.ahead.any(timed => timed.tick == tick)
 }
 
 // These two give the nearest stop on either side of now. A step back from the start stays there.
@@ -116,7 +118,7 @@ pub fn Timeline.previous_stop(self) -> Size {
   claim every tick in result + 1..@game.ticks { not is_stop(self, tick) }
 
   tenth = max(@game.ticks - 1, 0) / ticks_per_tenth * ticks_per_tenth
-  throw = @made.last_where(cue => cue.tick < @game.ticks) else return tenth
+  throw = @passed.last_where(timed => timed.tick < @game.ticks) else return tenth
   max(tenth, throw.tick)
 }
 
@@ -125,7 +127,7 @@ pub fn Timeline.next_stop(self) -> Size {
   claim every tick in @game.ticks + 1..result { not is_stop(self, tick) }
 
   tenth = (@game.ticks / ticks_per_tenth + 1) * ticks_per_tenth
-  throw = @ahead.first_where(cue => cue.tick > @game.ticks) else return tenth
+  throw = @ahead.first_where(timed => timed.tick > @game.ticks) else return tenth
   min(tenth, throw.tick)
 }
 
@@ -139,26 +141,26 @@ pub fn Timeline.step(edit self) -> List<Event> {
     if (old @game.astronaut).has_in_bag(slot) {
       laws.has_thrown(@game.astronaut, old @game.astronaut, slot) and @skipped == old @skipped
     } else {
-      identical(@game, old @game) and @skipped == old @skipped + [old @made.size]
+      identical(@game, old @game) and @skipped == old @skipped + [old @passed.size]
     }
   }
 
   claim if old @game.ending is not none { identical(self, old self) }
 
   if not @is_at_throw() { return @game.step() }
-  cue = @ahead.remove(0)
-  @made.push(cue)
-  tool = @game.setup.tools[cue.throw.slot]
-  if @game.throw(cue.throw) { return [:thrown(tool)] }
-  @skipped.push(@made.size - 1)
+  timed = @ahead.remove(0)
+  @passed.push(timed)
+  tool = @game.setup.tools[timed.throw.slot]
+  if @game.throw(timed.throw) { return [:thrown(tool)] }
+  @skipped.push(@passed.size - 1)
   [:skipped(tool)]
 }
 
 fn Timeline.rewind(edit self) {
   claim have_same_throws(self, old self)
 
-  @made.extend(@ahead)
-  @ahead = replace(edit @made, [])
+  @passed.extend(@ahead)
+  @ahead = replace(edit @passed, [])
   @skipped.clear()
   @game = Game(copy @game.setup)
 }
@@ -167,7 +169,7 @@ fn Timeline.rewind(edit self) {
 pub fn Timeline.go_to(edit self, tick: Size) {
   claim have_same_throws(self, old self)
   claim @game.ticks == tick or (@game.ticks < tick and @game.ending is not none)
-  claim @made.all(cue => cue.tick < tick)
+  claim @passed.all(timed => timed.tick < tick)
 
   if tick <= @game.ticks { @rewind() }
   while @game.ticks < tick and @game.ending is none { _ = @step() }
@@ -178,8 +180,8 @@ pub fn Timeline.go_to(edit self, tick: Size) {
 pub fn Timeline.go_to_throw(edit self, index: Int) -> Throw {
   claim have_same_throws(self, old self)
 
-  cue = @throws()[index]
-  @go_to(cue.tick)
-  while @made.size < index and @is_at_throw() { _ = @step() }
-  cue.throw
+  timed = @throws()[index]
+  @go_to(timed.tick)
+  while @passed.size < index and @is_at_throw() { _ = @step() }
+  timed.throw
 }

@@ -4,11 +4,11 @@ import ./missions { missions }
 const setup = missions[4].setup
 const solution = missions[4].solution
 
-fn thrown(throws: [Cue]) -> Timeline {
+fn thrown(throws: [TimedThrow]) -> Timeline {
   var timeline = Timeline(setup)
-  for cue in throws {
-    while timeline.game.ticks < cue.tick { _ = timeline.step() }
-    timeline.throw(cue.throw)
+  for timed in throws {
+    while timeline.game.ticks < timed.tick { _ = timeline.step() }
+    timeline.throw(timed.throw)
   }
 
   timeline
@@ -16,9 +16,9 @@ fn thrown(throws: [Cue]) -> Timeline {
 
 test "going back keeps the later throws, and at its own moment a throw is still ahead" {
   var timeline = thrown(solution)
-  for (tick, made) in [(481, 2), (480, 1), (0, 0), (1, 1), (480, 1), (600, 2)] {
+  for (tick, passed) in [(481, 2), (480, 1), (0, 0), (1, 1), (480, 1), (600, 2)] {
     timeline.go_to(tick)
-    expect timeline.game.ticks == tick and timeline.made.size == made
+    expect timeline.game.ticks == tick and timeline.passed.size == passed
     expect timeline.throws() == solution
   }
 }
@@ -31,13 +31,13 @@ test "it stops at the run's end" {
 }
 
 test "throws that share a moment are all ahead there, and each can be gone to" {
-  throws = [0, 1, 2].map(slot => Cue { tick: 7, throw: Throw { ..solution[0].throw, slot } })
+  throws = [0, 1, 2].map(slot => TimedThrow { tick: 7, throw: Throw { ..solution[0].throw, slot } })
   var timeline = thrown(throws)
   timeline.go_to(7)
   expect timeline.ahead == throws
   for index in [2, 1, 0, 1] {
     expect timeline.go_to_throw(index) == throws[index].throw
-    expect timeline.made.size == index and timeline.game.ticks == 7
+    expect timeline.passed.size == index and timeline.game.ticks == 7
     expect timeline.previous_throw() == [none, some(0), some(1)][index]
     expect timeline.next_throw() == [some(1), some(2), none][index]
   }
@@ -64,9 +64,13 @@ test "a later throw is skipped while its tool isn't in the bag, and is made agai
 test "a throw stays ahead if the run now ends before it, or at its very moment" {
   var won = thrown(solution)
   won.go_to(6000)
-  last = Cue { tick: won.game.ticks + each(0, 1, 100), throw: Throw { ..wrench_away, slot: 0 } }
+  last = TimedThrow {
+    tick: won.game.ticks + each(0, 1, 100),
+    throw: Throw { ..wrench_away, slot: 0 },
+  }
+
   softer = Throw { slot: 2, aim: Aim { ..solution[0].throw.aim, strength: 60 } }
-  var timeline = thrown([Cue { tick: 0, throw: softer }, solution[1], last])
+  var timeline = thrown([TimedThrow { tick: 0, throw: softer }, solution[1], last])
   timeline.go_to(0)
   timeline.replace_throw(solution[0].throw)
   expect timeline.go_to_throw(2) == last.throw and timeline.step().is_empty()
@@ -78,11 +82,11 @@ type Slot = Int where 0 <= it < 3
 type Move = throw(Slot, Aim) | go_to(tenths: u8) | go_to_throw(u8) | step
 
 // The model: it plays one game from the start, and knows nothing of going back.
-fn played_straight(throws: [Cue], tick: Int) -> Game {
+fn played_straight(throws: [TimedThrow], tick: Int) -> Game {
   var game = Game(setup)
   for now in 0..=tick {
-    for cue in throws {
-      if cue.tick == now { expect game.throw(cue.throw) }
+    for timed in throws {
+      if timed.tick == now { expect game.throw(timed.throw) }
     }
 
     if now < tick { _ = game.step() }
@@ -96,7 +100,7 @@ test "however a moment is reached, it's what its throws give when played straigh
 ) {
   set_time_limit(120s)
   var timeline = Timeline(setup)
-  var throws = List<Cue>()
+  var throws = List<TimedThrow>()
   for move in moves {
     match move {
       :throw(slot, aim) => {
@@ -104,25 +108,25 @@ test "however a moment is reached, it's what its throws give when played straigh
           continue
         }
 
-        throws.truncate(timeline.made.size)
-        throws.push(Cue { tick: timeline.game.ticks, throw: Throw { slot, aim } })
+        throws.truncate(timeline.passed.size)
+        throws.push(TimedThrow { tick: timeline.game.ticks, throw: Throw { slot, aim } })
         timeline.throw(Throw { slot, aim })
       }
       :go_to(tenths) => {
         timeline.go_to(Int(tenths) * 12)
-        expect timeline.made == throws.filter(cue => cue.tick < Int(tenths) * 12)
+        expect timeline.passed == throws.filter(timed => timed.tick < Int(tenths) * 12)
       }
       :go_to_throw(number) => {
         if throws.is_empty() { continue }
         index = Int(number) % throws.size
         expect timeline.go_to_throw(index) == throws[index].throw
-        expect timeline.made.size == index and timeline.game.ticks == throws[index].tick
+        expect timeline.passed.size == index and timeline.game.ticks == throws[index].tick
       }
       :step => _ = timeline.step()
     }
 
     expect timeline.throws() == throws
-    expect timeline.game == played_straight(timeline.made, timeline.game.ticks)
+    expect timeline.game == played_straight(timeline.passed, timeline.game.ticks)
   }
 }
 
@@ -144,12 +148,12 @@ fn run_of(turns: [Turn]) -> Timeline {
 }
 
 // The model again, for throws that may not all be made. It gives the last game, and those skipped.
-fn played_to_end(throws: [Cue]) -> (Game, List<Int>) {
+fn played_to_end(throws: [TimedThrow]) -> (Game, List<Int>) {
   var game = Game(setup)
   var skipped = List<Int>()
   while game.ending is none {
-    for index, cue in throws {
-      if cue.tick == game.ticks and not game.throw(cue.throw) { skipped.push(index) }
+    for index, timed in throws {
+      if timed.tick == game.ticks and not game.throw(timed.throw) { skipped.push(index) }
     }
 
     _ = game.step()
@@ -176,7 +180,7 @@ test "replacing a throw changes nothing before it, and the rest are played as th
     throws[index].throw = Throw { slot, aim }
 
     _ = timeline.go_to_throw(index)
-    expect timeline.game == before.game and timeline.made == before.made
+    expect timeline.game == before.game and timeline.passed == before.passed
     tick = max(throws[index].tick - Int(earlier), 0)
     timeline.go_to(tick)
     before.go_to(tick)

@@ -46,7 +46,7 @@ view Welcome() {
   kept = play.session.game().astronaut.carried_mass()
   total = play.mission.setup.tool_mass()
   earned = stars(kept, total)
-  throws = play.session.timeline.thrown_count()
+  throws = play.session.timeline.made_count()
 
   <Stars earned={earned}/>
   <h3>

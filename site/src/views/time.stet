@@ -92,21 +92,21 @@ view ToThrow(index: Int?, children: view()) {
 
 view Marks() {
   live throws = play.session.timeline.throws()
-  live made = play.session.timeline.made.size
+  live passed = play.session.timeline.passed.size
   live skipped = play.session.timeline.skipped
 
   air_ticks = play.mission.setup.air_seconds * ticks_per_second
 
   <div class="marks">
-    for index, cue in @throws key index {
+    for index, timed in @throws key index {
       is_skipped = @skipped.has(index)
       <span
         class="mark"
-        class.ahead={index >= @made}
+        class.ahead={index >= @passed}
         class.skipped={is_skipped}
         role="img"
-        aria-label="Throw at {words.seconds(cue.tick)}{if is_skipped { ", skipped" } else { "" }}"
-        style.left="{100.0 * F64(cue.tick) / F64(air_ticks)}%"
+        aria-label="Throw at {words.seconds(timed.tick)}{if is_skipped { ", skipped" } else { "" }}"
+        style.left="{100.0 * F64(timed.tick) / F64(air_ticks)}%"
       ></span>
     }
   </div>
