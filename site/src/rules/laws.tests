@@ -5,16 +5,13 @@ import ./aim { Aim, Direction, Offset, Strength }
 import ./astronaut { Start }
 import ./forecast { Forecast }
 import ./game { Game, Setup, Throw }
-import ./missions { missions }
+import ./missions { MissionIndex, missions }
 import ./timeline { Timeline }
 import ./units { Point }
 
-type MissionIndex = Int where 0 <= it < 8
 type Slot = Int where 0 <= it <= 3
 type Turn { slot: Slot, aim: Aim, pause: u8 }
 type Turns = List<Turn> where it.size <= 8
-
-expect missions.size == 8
 
 // Calls `check` after every tick, and returns the run as it's left.
 fn play(index: MissionIndex, turns: [Turn], check: fn(Game, [Event])) -> Timeline {

@@ -1,5 +1,9 @@
 import ./game { Game }
 
+pub type MissionIndex = Int where 0 <= it < 8
+
+expect missions.size == 8
+
 fn played(mission: Mission, throws: [TimedThrow]) -> Game {
   var game = Game(mission.setup)
   while game.ending is none {

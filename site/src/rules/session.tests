@@ -1,4 +1,5 @@
-import ./missions { missions }
+import ./missions { MissionIndex, missions }
+import ./moves { Move, is_aimed_at, play, spelled_out }
 
 fn first_mission() -> Session { Session(missions[0].setup) }
 
@@ -42,123 +43,6 @@ test "aiming moves on to the next tool, until the bag is empty" {
   }
 
   expect not session.is_aiming() and not session.can_aim()
-}
-
-type Slot = Int where -1 <= it <= 3
-type Move = choose(Slot) | aim(Aim) | throw | drift(tenths: u8) | undo
-
-test "whatever the player does, undo puts back just what the last throw changed" (
-  moves: List<Move>,
-) {
-  var session = first_mission()
-  var before_throws = List<(Game, Throw)>()
-  for move in moves {
-    before: (Game, Throw) = (session.game(), session.plan)
-    match move {
-      :choose(slot) => session.choose(slot)
-      :aim(wanted) => session.set_aim(wanted)
-      :throw => if session.throw() is not none { before_throws.push(before) }
-      :drift(tenths) => {
-        session.stop_aiming()
-        _ = session.advance(F64(tenths) / 10.0)
-      }
-      :undo => {
-        session.undo()
-        expect (session.game(), session.plan) == (before_throws.pop() else before)
-      }
-    }
-
-    expect session.timeline.throws().size == before_throws.size
-  }
-}
-
-test "a guided run wins any mission with every tool, if the player just throws when it stops" {
-  mission = each(missions)
-  var session = Session.guided(mission)
-  while session.game().ending is none {
-    _ = session.throw()
-    _ = session.advance(0.07)
-  }
-
-  expect session.game().ending == :home and session.timeline.throws().size == mission.solution.size
-  expect session.game().astronaut.carried_mass() == mission.setup.tool_mass()
-}
-
-test "the guide lets go if the player changes a throw, and picks up again once that's put right" {
-  var session = Session.guided(missions[4])
-  suggested = session.plan.aim
-  session.set_aim(Aim { ..suggested, strength: 20 })
-  _ = session.throw()
-  _ = session.advance(5.0)
-  expect not session.is_aiming()
-
-  session.undo()
-  session.set_aim(suggested)
-  _ = session.throw()
-  _ = session.advance(5.0)
-  expect session.is_aiming() and session.plan == missions[4].solution[1].throw
-}
-
-type RunMove =
-  | next_tool
-  | harder
-  | throw
-  | drift(tenths: u8)
-  | move_to(tenths: u8)
-  | undo
-  | restart
-  | show_me
-
-// The model is a second session that's never restarted: it's swapped for a new one, and back.
-test "whatever the player does, a run that's brought back goes on as if it had never been left" (
-  moves: List<RunMove>,
-) {
-  set_time_limit(120s)
-  mission = missions[4]
-  var session = Session(mission.setup)
-  var model = copy session
-  var left: Session? = none
-  for move in moves {
-    match move {
-      :restart | :show_me => {
-        fresh = if move is :show_me { Session.guided(mission) } else { Session(mission.setup) }
-        expect session.restart(fresh) == (model.timeline.has_throws())
-        if model.timeline.has_throws() { left = model }
-        model = fresh
-      }
-      :undo if left is some(run) => {
-        session.undo()
-        model = run
-        model.start_aiming()
-        left = none
-        expect session.is_aiming() == session.can_aim()
-      }
-      else => {
-        if move is :throw and model.is_aiming() { left = none }
-        play(edit session, move)
-        play(edit model, move)
-      }
-    }
-
-    expect Session { ..session, set_aside: none } == model
-    expect session.has_set_aside() == (left is not none)
-    expect session.can_undo() == (left is not none or model.timeline.has_throws())
-  }
-}
-
-fn play(edit session: Session, move: RunMove) {
-  match move {
-    :next_tool => session.choose_next()
-    :harder => session.set_aim(session.plan.aim.nudged(strength: 1))
-    :throw => _ = session.throw()
-    :drift(tenths) => {
-      session.stop_aiming()
-      _ = session.advance(F64(tenths) / 10.0 + 0.003)
-    }
-    :move_to(tenths) => session.move_to(Int(tenths) * 12)
-    :undo => session.undo()
-    :restart | :show_me => panic("the test makes these moves itself")
-  }
 }
 
 // Mission 5's wrench is thrown at once, and is in flight at 0.5 s and back by 4 s.
@@ -217,71 +101,6 @@ test "time stays stopped with an empty bag, even if the run is set aside and bro
   expect session.is_stopped and not session.is_aiming() and session.throw() is none
 }
 
-type MissionIndex = Int where 0 <= it < 8
-
-type TimeMove =
-  | throw(Aim)
-  | next_tool
-  | drift(ticks: u8)
-  | move_to(tenths: u8)
-  | previous_throw
-  | next_throw
-  | undo
-
-// The model is a list of throws, and a list of what that was before each new one.
-test "whatever the player does, only a new throw and Undo change a run's throws" (
-  index: MissionIndex,
-  moves: List<TimeMove>,
-) {
-  set_time_limit(120s)
-  var session = Session(missions[index].setup)
-  var throws = List<TimedThrow>()
-  var before_each = List<List<TimedThrow>>()
-  for move in moves {
-    (now, passed, aimed) = (session.game().ticks, session.timeline.passed.size, session.plan.aim)
-    match move {
-      :throw(aim) => {
-        session.set_aim(aim)
-        timed = TimedThrow { tick: now, throw: session.plan }
-        if session.throw() is none { continue }
-        before_each.push(throws)
-        throws.truncate(passed)
-        throws.push(timed)
-      }
-      :next_tool => session.choose_next()
-      :drift(ticks) => {
-        session.stop_aiming()
-        _ = session.advance((F64(ticks) + 0.0001) / 120.0)
-        expect session.game().ticks == now + ticks or session.game().ending is not none
-      }
-      :move_to(tenths) => {
-        session.move_to(Int(tenths) * 12)
-        expect session.timeline.passed == throws.filter(timed => timed.tick < Int(tenths) * 12)
-        expect session.plan.aim == aimed and session.is_aiming() == session.can_aim()
-      }
-      :previous_throw | :next_throw => {
-        timeline = session.timeline
-        found = if move is :next_throw { timeline.next_throw() } else { timeline.previous_throw() }
-        number = found else continue
-        session.move_to_throw(number)
-        expect is_aimed_at(session, throws[number])
-      }
-      :undo => {
-        newest = copy throws.last() else continue
-        session.undo()
-        expect is_aimed_at(session, newest)
-        throws = before_each.pop() else panic("each throw has a list from before it")
-      }
-    }
-
-    expect session.timeline.throws() == throws and session.can_undo() == not throws.is_empty()
-  }
-}
-
-fn is_aimed_at(session: Session, timed: TimedThrow) -> Bool {
-  session.is_aiming() and session.game().ticks == timed.tick and session.plan == timed.throw
-}
-
 fn with_throws(setup: Setup, throws: [TimedThrow]) -> Session {
   var session = Session(setup)
   for timed in throws {
@@ -319,65 +138,124 @@ test "a replay that's stopped at a throw's very moment can replace it" {
   expect session.replace_throw() == :thrown(:wrench)
 }
 
-type Revision =
-  | replace(number: u8, aim: Aim, other_tool: Bool)
-  | replace_here
-  | throw
-  | drift(ticks: u8)
-  | move_to(seconds: u8)
-  | undo
+// The model is a list of throws. For each new one, it also keeps that throw, the game that it was
+// made in, and what the list was before it.
+type Model {
+  throws: List<TimedThrow> = [],
+  to_undo: List<(TimedThrow, Game, List<TimedThrow>)> = [],
+  has_replaced: Bool = false,
+}
 
-// The model is a list of throws, and for each new one, that throw and what the list was before it.
-test "whatever the player does, a replacement changes one throw, and Undo changes it back" (
+// Makes the move in both the session and the model, and compares them.
+fn Model.follow(edit self, edit session: Session, move: Move) {
+  before = copy session
+  passed = before.timeline.passed.size
+  aimed = TimedThrow { tick: before.game().ticks, throw: before.plan }
+  is_due = before.is_stopped and @throws.get(passed)?.tick == aimed.tick and before.can_aim()
+  expect before.can_replace_throw() == is_due
+
+  has_thrown = play(edit session, move)
+  (now, is_over) = (session.game().ticks, session.game().ending is not none)
+  if has_thrown {
+    expect not session.is_stopped
+    @to_undo.push((aimed, before.game(), @throws))
+  }
+
+  match move {
+    :throw => if has_thrown { @throws = @throws[..passed] + [aimed] }
+    :replace => {
+      expect has_thrown == is_due
+      if is_due {
+        @throws[passed] = aimed
+        @has_replaced = true
+      } else {
+        expect session == before
+      }
+    }
+    :drift(span) => expect now == aimed.tick + span.in_ticks() or is_over
+    :move_to(span) => {
+      expect now == span.in_ticks() or (now < span.in_ticks() and is_over)
+      expect session.timeline.passed == @throws.filter(timed => timed.tick < now)
+      expect @has_replaced or @throws.all(timed => timed.tick < now or not is_over)
+      expect session.plan.aim == before.plan.aim and session.is_aiming() == session.can_aim()
+    }
+    :undo => if @to_undo.pop() is some((newest, game, earlier)) {
+      expect is_aimed_at(session, newest) and session.game() == game
+      @throws = earlier
+    } else {
+      expect session == before
+    }
+    else => if move.throw_index(before) is some(index) {
+      // Only a replacement can end the run before a throw, or leave her without its tool.
+      is_upset = @has_replaced and not session.can_throw(@throws[index].throw.slot)
+      expect is_aimed_at(session, @throws[index]) or is_upset
+    }
+  }
+
+  expect session.timeline.throws() == @throws and session.can_undo() == not @throws.is_empty()
+}
+
+test "whatever the player does, only a throw or a replacement changes a run, and Undo takes it back" (
   index: MissionIndex,
-  moves: List<Revision>,
+  moves: List<Move>,
 ) {
   set_time_limit(120s)
-  var throws = copy missions[index].solution
-  var session = with_throws(missions[index].setup, throws)
-  var undone = List.filled_by(throws.size, count => (throws[count], throws[..count].list()))
-  for move in moves {
-    if move is :replace(number, aim, other_tool) and not throws.is_empty() {
-      session.move_to_throw(Int(number) % throws.size)
-      if other_tool { session.choose_next() }
-      session.set_aim(aim)
+  mission = missions[index]
+  var session = Session(mission.setup), model = Model {}
+
+  // Starting from the solution gives it throws to go back to and replace.
+  if each(false, true) {
+    for TimedThrow { tick, throw } in mission.solution {
+      for move in [
+        Move.move_to(:seconds(tick / 120)),
+        :choose(throw.slot),
+        :aim(throw.aim),
+        :throw,
+      ] {
+        model.follow(edit session, move)
+      }
     }
 
-    before = copy session
-    passed = before.timeline.passed.size
-    timed = TimedThrow { tick: before.game().ticks, throw: before.plan }
+    expect model.throws == mission.solution
+  }
+
+  for move in spelled_out(moves) {
+    if not move.is_restart() { model.follow(edit session, move) }
+  }
+}
+
+// The model is a second session that's never restarted: it's swapped for a new one, and back.
+test "whatever the player does, a run that's brought back goes on as if it had never been left" (
+  moves: List<Move>,
+) {
+  set_time_limit(120s)
+  mission = missions[4]
+  var session = Session(mission.setup)
+  var model = copy session
+  var left: Session? = none
+  for move in spelled_out(moves) {
     match move {
-      :replace(..) | :replace_here => {
-        is_due = before.is_stopped and throws.get(passed)?.tick == timed.tick and before.can_aim()
-        expect session.can_replace_throw() == is_due
-        expect (session.replace_throw() is not none) == is_due
-        if not is_due {
-          expect session == before
-          continue
-        }
-
-        expect not session.is_stopped
-        undone.push((timed, throws))
-        throws[passed] = timed
+      :restart | :show_me => {
+        fresh = if move is :show_me { Session.guided(mission) } else { Session(mission.setup) }
+        expect session.restart(fresh) == model.timeline.has_throws()
+        if model.timeline.has_throws() { left = model }
+        model = fresh
       }
-      :throw => {
-        if session.throw() is none { continue }
-        undone.push((timed, throws))
-        throws = throws[..passed] + [timed]
-      }
-      :drift(ticks) => {
-        session.stop_aiming()
-        _ = session.advance(F64(ticks) / 120.0)
-      }
-      :move_to(seconds) => session.move_to(Int(seconds) % 32 * 120)
-      :undo => {
-        (newest, earlier) = undone.pop() else continue
+      :undo if left is some(run) => {
         session.undo()
-        expect is_aimed_at(session, newest)
-        throws = earlier
+        model = run
+        model.start_aiming()
+        left = none
+        expect session.is_aiming() == session.can_aim()
+      }
+      else => {
+        _ = play(edit session, move)
+        if play(edit model, move) { left = none }
       }
     }
 
-    expect session.timeline.throws() == throws
+    expect Session { ..session, set_aside: none } == model
+    expect session.has_set_aside() == (left is not none)
+    expect session.can_undo() == (left is not none or model.timeline.has_throws())
   }
 }

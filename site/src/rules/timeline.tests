@@ -79,7 +79,9 @@ test "a throw stays ahead if the run now ends before it, or at its very moment" 
 }
 
 type Slot = Int where 0 <= it < 3
-type Move = throw(Slot, Aim) | go_to(tenths: u8) | go_to_throw(u8) | step
+
+// These are the timeline's own methods, below the moves that a player makes.
+type Call = throw(Slot, Aim) | go_to(tenths: u8) | go_to_throw(u8) | step
 
 // The model: it plays one game from the start, and knows nothing of going back.
 fn played_straight(throws: [TimedThrow], tick: Int) -> Game {
@@ -96,13 +98,13 @@ fn played_straight(throws: [TimedThrow], tick: Int) -> Game {
 }
 
 test "however a moment is reached, it's what its throws give when played straight" (
-  moves: List<Move>,
+  calls: List<Call>,
 ) {
   set_time_limit(120s)
   var timeline = Timeline(setup)
   var throws = List<TimedThrow>()
-  for move in moves {
-    match move {
+  for call in calls {
+    match call {
       :throw(slot, aim) => {
         if timeline.game.ending is not none or not timeline.game.astronaut.has_in_bag(slot) {
           continue
