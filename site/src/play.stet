@@ -104,7 +104,7 @@ pub fn open_mission(index: Int) {
 pub fn go_on() {
   // The report may have scrolled the page. Window.scroll would be ignored, since the button goes.
   window.scroll_to(0, 0)
-  if @session.game().ending != :home or @session.is_guided { return restart() }
+  if @session.game().ending != :home or @session.is_guided() { return restart() }
   next = @mission_index + 1
   open_mission(if next < missions.size { next } else { @progress.mission_to_resume() })
 }
@@ -185,7 +185,7 @@ fn announce(event: Event) {
 fn take_note(event: Event) {
   @effects.add(event, her_center())
   if words.news(event) is some(sentence) { @news = sentence }
-  if event == :ended(:home) and not @session.is_guided { save_result() }
+  if event == :ended(:home) and not @session.is_guided() { save_result() }
 }
 
 fn save_result() {

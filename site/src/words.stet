@@ -77,9 +77,8 @@ pub fn news(event: Event) -> Text? {
 
 // What a guided run shows in place of the briefing.
 pub fn notice(session: Session) -> Text? {
-  match session.guide() {
-    :absent => none
-    :leading => "This is a guided run. Time stops at each throw, with the aim set for you, so just throw. Restart to play for stars."
+  match try session.hold() {
+    :leading(_) => "This is a guided run. Time stops at each throw, with the aim set for you, so just throw. Restart to play for stars."
     :finished => "This is a guided run. That was its last throw, so just let her drift home. Restart to play for stars."
     :let_go => "The guide has let go, and Show me starts it again. This run earns no stars."
   }

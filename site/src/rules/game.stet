@@ -47,6 +47,8 @@ pub fn Game.reading(self) -> Reading {
 
 pub fn Game.air_seconds_left(self) -> Int { @setup.air_seconds - @ticks / ticks_per_second }
 
+pub fn Game.can_throw(self, slot: Int) -> Bool { @ending is none and @astronaut.has_in_bag(slot) }
+
 // Returns false if the game is over, or the tool isn't in the bag.
 pub fn Game.throw(edit self, throw: Throw) -> Bool {
   claim result == (old @ending is none and (old @astronaut.items).get(throw.slot)?.place == :bag)

@@ -1,6 +1,5 @@
 import ../words
 import ./aim { Aim }
-import ./game { TimedThrow }
 import ./missions { MissionIndex, missions }
 import ./moves { Move, is_aimed_at, play, spelled_out }
 import ./session { Session }
@@ -34,7 +33,8 @@ test "the guide lets go if the player changes a throw, and picks up again once t
 
 type ThrowCount = Int where 0 <= it <= 4
 
-// The model is a list of the player's throws. Following the guide at first reaches its later ones.
+// The model is a list of the player's throws. It works out the guide's hold for itself, and mustn't
+// call hold_on to do so. Following the guide at first reaches its later throws.
 test "whatever the player does, the notice says what the guide will do" (
   index: MissionIndex,
   followed: ThrowCount,
@@ -47,7 +47,7 @@ test "whatever the player does, the notice says what the guide will do" (
   opening = List.filled(each(0, followed), Move.throw_and_wait)
   for move in spelled_out(opening + moves.filter(move => not move.is_restart())) {
     aimed = TimedThrow { tick: session.game().ticks, throw: session.plan }
-    was_leading = session.guide() == :leading
+    was_leading = session.hold() is some(:leading(_))
     if play(edit session, move) { thrown.push(aimed) }
     count = thrown.size
     match move {

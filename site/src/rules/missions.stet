@@ -7,8 +7,12 @@ import ./game { Setup, Throw, TimedThrow }
 import ./station { Part }
 import ./units { exact, ticks_per_second }
 
-// `solution` is one way to get home with every tool.
-pub data Mission { name: Text, briefing: Text, setup: Setup, solution: List<TimedThrow> }
+// One way to get home with every tool. The guide stops time once for each throw, so no two share a
+// moment.
+pub type Solution = List<TimedThrow>
+  where every later in 1..it.size { it[later - 1].tick < it[later].tick }
+
+pub data Mission { name: Text, briefing: Text, setup: Setup, solution: Solution }
 
 pub const missions: List<Mission> = [
   first_push,

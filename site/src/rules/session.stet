@@ -5,29 +5,23 @@ import ./astronaut { accounts_for }
 import ./event { Event }
 import ./forecast { Forecast }
 import ./game { Game, Setup, Throw, TimedThrow }
+import ./guide { Guide, Hold }
 import ./laws
 import ./missions { Mission }
 import ./timeline { Timeline, have_same_throws }
 import ./units { degrees_of, ticks_per_second }
 
 // The run as it was just before a throw, and that throw.
-type Checkpoint { timeline: Timeline, plan: Throw, cues: List<TimedThrow>? }
-  claim @timeline.game.ending is none and @timeline.game.astronaut.has_in_bag(@plan.slot)
-
-// A guide leads until the player has made all of its throws, or has strayed.
-pub type Guide = absent | leading | finished | let_go
+type Checkpoint { timeline: Timeline, plan: Throw }
+  claim @timeline.game.can_throw(@plan.slot)
 
 pub type Session {
   pub readonly timeline: Timeline,
   pub readonly plan: Throw,
   pub readonly is_stopped: Bool = false,
-  pub readonly is_guided: Bool = false,
+  guide: Guide? = none,
   // The tool that was chosen when time was moved. If it isn't in the bag, the plan's stands in.
   chosen: Int? = none,
-  // All of the guide's throws.
-  solution: List<TimedThrow> = [],
-  // The throws that the guide has still to set up, or none if no guide has hold of the run.
-  cues: List<TimedThrow>? = none,
   history: List<Checkpoint> = [],
   // The part of a tick that's left over from the last frame.
   spare_ticks: F64 = 0.0,
@@ -41,23 +35,18 @@ pub type Session {
     @timeline.game.ending is none
       and (@timeline.game.astronaut.has_in_bag(@plan.slot) or is_bag_empty(@timeline.game))
   }
-  claim is_sound(@timeline, @cues, @history.size, @is_guided)
+  claim is_sound(@timeline, @history.size, @guide is not none)
   claim every index in 0..@history.size {
-    is_sound(@history[index].timeline, @history[index].cues, index, @is_guided)
+    is_sound(@history[index].timeline, index, @guide is not none)
   }
 
 // Undo has something to take back exactly when there's a throw, and a guided run has none ahead.
-spec fn is_sound(
-  timeline: Timeline,
-  cues: List<TimedThrow>?,
-  checkpoints: Int,
-  is_guided: Bool,
-) -> Bool {
+spec fn is_sound(timeline: Timeline, checkpoints: Int, is_guided: Bool) -> Bool {
   if is_guided {
     return timeline.ahead.is_empty() and timeline.passed.size == checkpoints
   }
 
-  cues is none and (timeline.passed.size + timeline.ahead.size == 0) == (checkpoints == 0)
+  (timeline.passed.size + timeline.ahead.size == 0) == (checkpoints == 0)
 }
 
 spec fn is_bag_empty(game: Game) -> Bool {
@@ -69,12 +58,12 @@ spec fn is_same_run(now: Session, before: Session) -> Bool {
   identical(now.timeline, before.timeline)
     and identical(now.history, before.history)
     and identical(now.set_aside, before.set_aside)
-    and now.is_guided == before.is_guided
+    and identical(now.guide, before.guide)
 }
 
 // The first aim is the obvious one, straight away from the handle.
 pub fn Session.new(setup: Setup) -> Session {
-  claim identical(result.game().setup, setup) and not result.is_guided
+  claim identical(result.game().setup, setup) and not result.is_guided()
   claim result.history.is_empty() and result.set_aside is none
 
   direction = aim.nearest_direction(degrees_of(setup.start.position - setup.airlock.handle.point()))
@@ -89,16 +78,10 @@ pub fn Session.new(setup: Setup) -> Session {
 
 // A run that stops at each throw of the mission's solution, and aims it for the player.
 pub fn Session.guided(mission: Mission) -> Session {
-  claim identical(result.game().setup, mission.setup) and result.is_guided
+  claim identical(result.game().setup, mission.setup) and result.is_guided()
   claim result.history.is_empty() and result.set_aside is none
 
-  var session = Session {
-    ..Session(mission.setup),
-    is_guided: true,
-    solution: mission.solution,
-    cues: mission.solution,
-  }
-
+  var session = Session { ..Session(mission.setup), guide: Guide { solution: mission.solution } }
   session.follow_cue()
   session
 }
@@ -121,26 +104,22 @@ pub fn Session.restart(edit self, take fresh: Session) -> Bool {
   has_thrown
 }
 
-pub fn Session.guide(self) -> Guide {
-  if not @is_guided { return :absent }
-  cues = @cues else return :let_go
-  if cues.is_empty() { :finished } else { :leading }
+pub fn Session.is_guided(self) -> Bool { @guide is not none }
+pub fn Session.hold(self) -> Hold? { @guide?.hold_on(@timeline) }
+
+fn Session.next_cue(self) -> TimedThrow? {
+  if @hold() is some(:leading(cue)) { cue } else { none }
 }
 
-fn Session.next_cue(self) -> TimedThrow? { (try @cues).first() }
-
+// At the moment of the guide's next throw, this stops time and aims that.
 fn Session.follow_cue(edit self) {
   claim is_same_run(self, old self)
 
   cue = @next_cue() else return
-  if @game().ticks < cue.tick { return }
-  if @game().ticks == cue.tick and @can_throw(cue.throw.slot) {
-    @plan = cue.throw
-    @chosen = none
-    @is_stopped = true
-  } else {
-    @cues = none
-  }
+  if @game().ticks != cue.tick { return }
+  @plan = cue.throw
+  @chosen = none
+  @is_stopped = true
 }
 
 pub fn Session.game(self) -> read Game { @timeline.game }
@@ -149,9 +128,7 @@ pub fn Session.tool(self) -> Tool { @game().setup.tools[@plan.slot] }
 pub fn Session.has_set_aside(self) -> Bool { @set_aside is not none }
 pub fn Session.can_undo(self) -> Bool { @has_set_aside() or @timeline.has_throws() }
 
-pub fn Session.can_throw(self, slot: Int) -> Bool {
-  @game().ending is none and @game().astronaut.has_in_bag(slot)
-}
+pub fn Session.can_throw(self, slot: Int) -> Bool { @game().can_throw(slot) }
 
 pub fn Session.can_aim(self) -> Bool {
   @game().setup.tools.size.any_below(slot => @can_throw(slot))
@@ -225,7 +202,7 @@ pub fn Session.set_aim(edit self, wanted: Aim) {
 }
 
 pub fn Session.throw(edit self) -> Event? {
-  claim (result is not none) == old @is_aiming() and @is_guided == old @is_guided
+  claim (result is not none) == old @is_aiming() and identical(@guide, old @guide)
   claim before Game.throw(_, thrown) { thrown == old @plan }
   claim if result is none {
     identical(self, old self)
@@ -237,21 +214,19 @@ pub fn Session.throw(edit self) -> Event? {
       and @set_aside is none
       and identical(
         @history,
-        old @history + [Checkpoint { timeline: old @timeline, plan: old @plan, cues: old @cues }],
+        old @history + [Checkpoint { timeline: old @timeline, plan: old @plan }],
       )
   }
 
   // The guide keeps hold after its own next throw, and after no other.
-  claim if @is_guided and result is not none {
-    (@guide() != :let_go)
+  claim if @is_guided() and result is not none {
+    (@hold() != :let_go)
       == (old @next_cue() == TimedThrow { tick: old @game().ticks, throw: old @plan })
   }
 
   if not @is_aiming() { return none }
-  is_on_cue = @next_cue() == TimedThrow { tick: @game().ticks, throw: @plan }
   @set_aside = none
-  @history.push(Checkpoint { timeline: @timeline, plan: @plan, cues: @cues })
-  if is_on_cue and edit @cues is some(cues) { _ = cues.remove(0) } else { @cues = none }
+  @history.push(Checkpoint { timeline: @timeline, plan: @plan })
   @is_stopped = false
   @chosen = none
   @timeline.throw(@plan)
@@ -261,14 +236,14 @@ pub fn Session.throw(edit self) -> Event? {
 pub fn Session.can_replace_throw(self) -> Bool {
   claim result
     == (@is_stopped and @can_aim() and @timeline.ahead.any(timed => timed.tick == @game().ticks))
-  claim not (result and @is_guided)
+  claim not (result and @is_guided())
 
   @is_aiming() and @timeline.is_at_throw()
 }
 
 // Makes the throw that's aimed in place of the one that's due, and keeps the later ones ahead.
 pub fn Session.replace_throw(edit self) -> Event? {
-  claim (result is not none) == old @can_replace_throw() and @is_guided == old @is_guided
+  claim (result is not none) == old @can_replace_throw() and identical(@guide, old @guide)
   claim before Game.throw(_, thrown) { thrown == old @plan }
   claim if result is none {
     identical(self, old self)
@@ -283,12 +258,12 @@ pub fn Session.replace_throw(edit self) -> Event? {
       and @set_aside is none
       and identical(
         @history,
-        old @history + [Checkpoint { timeline: old @timeline, plan: old @plan, cues: old @cues }],
+        old @history + [Checkpoint { timeline: old @timeline, plan: old @plan }],
       )
   }
 
   if not @can_replace_throw() { return none }
-  @history.push(Checkpoint { timeline: @timeline, plan: @plan, cues: @cues })
+  @history.push(Checkpoint { timeline: @timeline, plan: @plan })
   @is_stopped = false
   @chosen = none
   @timeline.replace_throw(@plan)
@@ -303,8 +278,8 @@ pub fn Session.undo(edit self) {
     is_brought_back(self, run.value)
   } else if (old @history).last() is some(last) {
     identical(@timeline, last.timeline)
-      and @is_guided == old @is_guided
-      and @plan == plan_after_undo(last)
+      and identical(@guide, old @guide)
+      and @plan == plan_after_undo(last, @guide)
       and @is_aiming()
       and identical(old @history, @history + [last])
   } else {
@@ -321,7 +296,6 @@ pub fn Session.undo(edit self) {
   @timeline = checkpoint.timeline
   @plan = checkpoint.plan
   @chosen = none
-  @cues = checkpoint.cues
   @start_aiming()
   @follow_cue()
 }
@@ -355,11 +329,9 @@ spec fn is_brought_back(now: Session, run: Session) -> Bool {
     and (now.plan.slot == run.plan.slot or not run.can_throw(run.plan.slot))
 }
 
-spec fn plan_after_undo(last: Checkpoint) -> Throw {
-  match last.cues {
-    some([cue, ..])
-      if cue.tick == last.timeline.game.ticks
-        and last.timeline.game.astronaut.has_in_bag(cue.throw.slot) => cue.throw
+spec fn plan_after_undo(last: Checkpoint, guide: Guide?) -> Throw {
+  match guide?.hold_on(last.timeline) {
+    some(:leading(cue)) if cue.tick == last.timeline.game.ticks => cue.throw
     else => last.plan
   }
 }
@@ -367,7 +339,7 @@ spec fn plan_after_undo(last: Checkpoint) -> Throw {
 pub fn Session.advance(edit self, seconds: F64) -> List<Event> {
   claim if old @is_stopped { identical(self, old self) }
   claim have_same_throws(@timeline, old @timeline)
-  claim identical(@history, old @history) and @is_guided == old @is_guided
+  claim identical(@history, old @history) and identical(@guide, old @guide)
   claim identical(@game().setup, old @game().setup) and identical(@set_aside, old @set_aside)
   claim accounts_for(@game().astronaut.items, old @game().astronaut.items)
 
@@ -432,9 +404,9 @@ pub fn Session.move_to_throw(edit self, index: Int) {
 // bring back. A guided run is still one, and has only lost the throws that it went back before.
 spec fn has_only_moved(now: Session, before: Session) -> Bool {
   now.is_stopped == (now.game().ending is none)
-    and now.is_guided == before.is_guided
+    and identical(now.guide, before.guide)
     and identical(now.set_aside, before.set_aside)
-    and if now.is_guided {
+    and if now.is_guided() {
       now.timeline.ahead.is_empty()
         and now.timeline.passed.is_prefix_of(before.timeline.passed)
         and before.timeline.passed[now.timeline.passed.size..].all(
@@ -451,12 +423,9 @@ fn Session.stop_at(edit self, take moved: Timeline, wanted: Throw) {
 
   @is_stopped = false
   @spare_ticks = 0.0
-  if @is_guided {
-    passed = moved.passed.size
+  if @is_guided() {
     moved.drop_ahead()
-    @history.truncate(passed)
-    is_on_cue = passed <= @solution.size and @solution[..passed] == moved.passed
-    @cues = if is_on_cue { some(@solution[passed..].list()) } else { none }
+    @history.truncate(moved.passed.size)
   }
 
   @timeline = moved

@@ -34,7 +34,7 @@ view Stars(earned: Int) {
 pub view Report(ending: Ending) {
   <div class="report" class.won={ending == :home}>
     match ending {
-      :home if play.session.is_guided => <Lesson/>
+      :home if play.session.is_guided() => <Lesson/>
       :home => <Welcome/>
       :drifted_away => <Setback title="Adrift"/>
       :out_of_air => <Setback title="Out of air"/>
