@@ -139,7 +139,7 @@ pub fn throw_or_aim() {
 }
 
 pub fn replace_throw() {
-  event = @session.replace_throw() else return
+  event = @session.throw(replacing: :the_one_due) else return
   @dragging_pointer = none
   announce(event)
 }

@@ -100,7 +100,7 @@ test "with an empty bag, a throw that will be skipped starts no track" {
   expect session.throw() is not none
   session.move_to(0)
   session.set_aim(Aim { direction: 180, strength: 10 })
-  expect session.replace_throw() is not none
+  expect session.throw(replacing: :the_one_due) is not none
   session.move_to(12)
   var alone = Timeline(missions[5].setup)
   alone.throw(leftward(10))

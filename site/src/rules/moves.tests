@@ -72,7 +72,7 @@ pub fn play(edit session: Session, move: Move) -> Bool {
     :aim(aim) => session.set_aim(aim)
     :harder => session.set_aim(session.plan.aim.nudged(strength: 1))
     :throw => return session.throw() is not none
-    :replace => return session.replace_throw() is not none
+    :replace => return session.throw(replacing: :the_one_due) is not none
     :drift(span) => {
       session.stop_aiming()
       _ = session.advance((F64(span.in_ticks()) + 0.0001) / 120.0)

@@ -8,7 +8,7 @@ import ./game { Game, Setup, Throw, TimedThrow }
 import ./guide { Guide, Hold }
 import ./laws
 import ./missions { Mission }
-import ./timeline { Timeline, have_same_throws }
+import ./timeline { Replacing, Timeline, have_same_throws }
 import ./units { degrees_of, ticks_per_second }
 
 // The run as it was just before a throw, and that throw.
@@ -201,38 +201,6 @@ pub fn Session.set_aim(edit self, wanted: Aim) {
   if @is_aiming() { @plan.aim = wanted }
 }
 
-pub fn Session.throw(edit self) -> Event? {
-  claim (result is not none) == old @is_aiming() and identical(@guide, old @guide)
-  claim before Game.throw(_, thrown) { thrown == old @plan }
-  claim if result is none {
-    identical(self, old self)
-  } else {
-    laws.has_thrown(@game().astronaut, old @game().astronaut, old @plan.slot)
-      and @timeline.passed
-        == old @timeline.passed + [TimedThrow { tick: old @game().ticks, throw: old @plan }]
-      and @timeline.ahead.is_empty()
-      and @set_aside is none
-      and identical(
-        @history,
-        old @history + [Checkpoint { timeline: old @timeline, plan: old @plan }],
-      )
-  }
-
-  // The guide keeps hold after its own next throw, and after no other.
-  claim if @is_guided() and result is not none {
-    (@hold() != :let_go)
-      == (old @next_cue() == TimedThrow { tick: old @game().ticks, throw: old @plan })
-  }
-
-  if not @is_aiming() { return none }
-  @set_aside = none
-  @history.push(Checkpoint { timeline: @timeline, plan: @plan })
-  @is_stopped = false
-  @chosen = none
-  @timeline.throw(@plan)
-  :thrown(@tool())
-}
-
 pub fn Session.can_replace_throw(self) -> Bool {
   claim result
     == (@is_stopped and @can_aim() and @timeline.ahead.any(timed => timed.tick == @game().ticks))
@@ -241,9 +209,11 @@ pub fn Session.can_replace_throw(self) -> Bool {
   @is_aiming() and @timeline.is_at_throw()
 }
 
-// Makes the throw that's aimed in place of the one that's due, and keeps the later ones ahead.
-pub fn Session.replace_throw(edit self) -> Event? {
-  claim (result is not none) == old @can_replace_throw() and identical(@guide, old @guide)
+// Makes the throw that's aimed, and lets time run.
+pub fn Session.throw(edit self, replacing: Replacing = :all_ahead) -> Event? {
+  spec aimed = TimedThrow { tick: old @game().ticks, throw: old @plan }
+  claim (result is not none)
+    == if replacing == :all_ahead { old @is_aiming() } else { old @can_replace_throw() }
   claim before Game.throw(_, thrown) { thrown == old @plan }
   claim if result is none {
     identical(self, old self)
@@ -251,9 +221,8 @@ pub fn Session.replace_throw(edit self) -> Event? {
     laws.has_thrown(@game().astronaut, old @game().astronaut, old @plan.slot)
       and identical(@game().setup, old @game().setup)
       and @game().ticks == old @game().ticks
-      and @timeline.passed
-        == old @timeline.passed + [TimedThrow { tick: old @game().ticks, throw: old @plan }]
-      and @timeline.ahead == (old @timeline.ahead)[1..]
+      and @timeline.passed == old @timeline.passed + [aimed]
+      and identical(@guide, old @guide)
       and not @is_stopped
       and @set_aside is none
       and identical(
@@ -262,11 +231,27 @@ pub fn Session.replace_throw(edit self) -> Event? {
       )
   }
 
-  if not @can_replace_throw() { return none }
+  // A replacement keeps the later throws ahead, and any other throw drops them.
+  claim if result is not none {
+    if replacing == :all_ahead {
+      @timeline.ahead.is_empty()
+    } else {
+      @timeline.ahead == (old @timeline.ahead)[1..]
+    }
+  }
+
+  // The guide keeps hold after its own next throw, and after no other.
+  claim if @is_guided() and result is not none {
+    (@hold() != :let_go) == (old @next_cue() == aimed)
+  }
+
+  is_allowed = if replacing == :all_ahead { @is_aiming() } else { @can_replace_throw() }
+  if not is_allowed { return none }
+  @set_aside = none
   @history.push(Checkpoint { timeline: @timeline, plan: @plan })
   @is_stopped = false
   @chosen = none
-  @timeline.replace_throw(@plan)
+  @timeline.throw(@plan, replacing: replacing)
   :thrown(@tool())
 }
 
@@ -313,7 +298,7 @@ pub proof fn undo_takes_back_a_replacement(before: Session, tick: Size?) {
 }
 
 fn replaced_and_undone(take session: Session, tick: Size?) -> Session {
-  _ = session.replace_throw()
+  _ = session.throw(replacing: :the_one_due)
   if tick is some(moment) { session.move_to(moment) }
   session.undo()
   session

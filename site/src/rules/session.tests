@@ -121,7 +121,7 @@ test "of the throws that share a moment, the next to be made is the one that's r
   if index == 0 { session.move_to(7) } else { session.move_to_throw(index) }
   session.choose(index)
   session.set_aim(aim.nudged(strength: 1))
-  expect session.replace_throw() == :thrown(missions[4].setup.tools[index])
+  expect session.throw(replacing: :the_one_due) == :thrown(missions[4].setup.tools[index])
   throws[index].throw.aim.strength = 21
   expect session.timeline.ahead == throws[index + 1..] and not session.can_replace_throw()
   _ = session.advance(0.1)
@@ -133,9 +133,9 @@ test "a replay that's stopped at a throw's very moment can replace it" {
   session.move_to(479)
   session.stop_aiming()
   _ = session.advance(1.001 / 120.0)
-  expect session.game().ticks == 480 and session.replace_throw() is none
+  expect session.game().ticks == 480 and session.throw(replacing: :the_one_due) is none
   session.start_aiming()
-  expect session.replace_throw() == :thrown(:wrench)
+  expect session.throw(replacing: :the_one_due) == :thrown(:wrench)
 }
 
 // The model is a list of throws. For each new one, it also keeps that throw, the game that it was

@@ -66,23 +66,15 @@ pub fn Timeline.has_throws(self) -> Bool { @passed.size + @ahead.size > 0 }
 // How many throws she has made so far, which leaves out any that were skipped.
 pub fn Timeline.made_count(self) -> Int { @passed.size - @skipped.size }
 
-// Makes a new throw, which drops all that were ahead.
-pub fn Timeline.throw(edit self, throw: Throw) {
-  require @game.ending is none and @game.astronaut.has_in_bag(throw.slot)
-  claim @passed == old @passed + [TimedThrow { tick: @game.ticks, throw }] and @ahead.is_empty()
+// What a new throw takes the place of.
+pub type Replacing = all_ahead | the_one_due
 
-  @drop_ahead()
-  @passed.push(TimedThrow { tick: @game.ticks, throw })
-  _ = @game.throw(throw)
-}
-
-// Makes a new throw in place of the one that's due, and keeps the rest.
-pub fn Timeline.replace_throw(edit self, throw: Throw) {
-  require @is_at_throw() and @game.astronaut.has_in_bag(throw.slot)
+pub fn Timeline.throw(edit self, throw: Throw, replacing: Replacing = :all_ahead) {
+  require @game.can_throw(throw.slot) and (replacing == :all_ahead or @is_at_throw())
   claim @passed == old @passed + [TimedThrow { tick: @game.ticks, throw }]
-    and @ahead == (old @ahead)[1..]
+  claim if replacing == :all_ahead { @ahead.is_empty() } else { @ahead == (old @ahead)[1..] }
 
-  _ = @ahead.remove(0)
+  if replacing == :all_ahead { @drop_ahead() } else { _ = @ahead.remove(0) }
   @passed.push(TimedThrow { tick: @game.ticks, throw })
   _ = @game.throw(throw)
 }

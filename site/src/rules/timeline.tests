@@ -49,14 +49,14 @@ const wrench_away = Throw { slot: 2, aim: Aim { direction: 0, strength: 20 } }
 test "a later throw is skipped while its tool isn't in the bag, and is made again once it is" {
   var timeline = thrown(solution)
   timeline.go_to(0)
-  timeline.replace_throw(wrench_away)
+  timeline.throw(wrench_away, replacing: :the_one_due)
   timeline.go_to(480)
   before = copy timeline.game
   expect timeline.step() == [:skipped(:wrench)] and timeline.game == before
   expect timeline.skipped == [1] and timeline.throws()[1] == solution[1]
 
   timeline.go_to(0)
-  timeline.replace_throw(solution[0].throw)
+  timeline.throw(solution[0].throw, replacing: :the_one_due)
   timeline.go_to(480)
   expect timeline.step() == [:thrown(:wrench)] and timeline.skipped.is_empty()
 }
@@ -72,7 +72,7 @@ test "a throw stays ahead if the run now ends before it, or at its very moment" 
   softer = Throw { slot: 2, aim: Aim { ..solution[0].throw.aim, strength: 60 } }
   var timeline = thrown([TimedThrow { tick: 0, throw: softer }, solution[1], last])
   timeline.go_to(0)
-  timeline.replace_throw(solution[0].throw)
+  timeline.throw(solution[0].throw, replacing: :the_one_due)
   expect timeline.go_to_throw(2) == last.throw and timeline.step().is_empty()
   expect timeline.game == won.game and timeline.ahead == [last] and timeline.skipped.is_empty()
   expect not timeline.is_at_throw() and timeline.next_throw() is none
@@ -178,7 +178,7 @@ test "replacing a throw changes nothing before it, and the rest are played as th
     _ = timeline.go_to_throw(index)
     if timeline.game.ending is not none or not timeline.game.astronaut.has_in_bag(slot) { continue }
     var before = copy timeline
-    timeline.replace_throw(Throw { slot, aim })
+    timeline.throw(Throw { slot, aim }, replacing: :the_one_due)
     throws[index].throw = Throw { slot, aim }
 
     _ = timeline.go_to_throw(index)
