@@ -1,13 +1,13 @@
 // The state of play, and everything that the player can do to it.
 import browser
 import storage
-import ./drawing/effects { Effects }
 import ./rules/aim { Aim }
 import ./rules/event { Event }
 import ./rules/forecast { Forecast }
 import ./rules/missions { missions }
 import ./rules/progress { Progress }
 import ./rules/session { Session }
+import ./rules/traces { Traces }
 import ./rules/units { Point }
 import ./sound
 import ./words
@@ -19,16 +19,9 @@ pub live progress = @saved.value
 
 pub var mission_index = @progress.mission_to_resume()
 pub var session = Session(missions[@mission_index].setup)
-pub var effects = Effects()
+pub var traces = Traces()
 pub var is_fast_forward = false
 pub var is_reading_help = false
-
-// The latest thing that happened, in words.
-var news = ""
-
-// These two come back with the run that the session has set aside.
-var effects_set_aside = Effects()
-var news_set_aside = ""
 
 // The run's end was reached by moving Time, so its report leaves the focus and the scrolling alone.
 pub var is_moved_to_end = false
@@ -47,7 +40,7 @@ pub live forecast: Forecast? = @session.forecast()
 live outlook = match @forecast {
   some(foreseen) if @session.is_aiming() => words.prediction(foreseen, @session.plan.slot)
   some(foreseen) => words.prospect(foreseen)
-  none => @news
+  none => @traces.news
 }
 
 pub live status = if @session.has_set_aside() {
@@ -79,21 +72,14 @@ pub fn end_drag(pointer: Int) {
 
 pub fn undo() {
   if not @session.can_undo() { return }
-  if @session.has_set_aside() {
-    @effects = @effects_set_aside
-    @news = @news_set_aside
-  } else {
-    @effects = Effects()
-  }
-
+  @traces = @session.undo() else Traces()
   @dragging_pointer = none
   @is_moved_to_end = false
-  @session.undo()
 }
 
 pub fn open_mission(index: Int) {
   if index == @mission_index { return restart() }
-  @effects = Effects()
+  @traces = Traces()
   @dragging_pointer = none
   @is_moved_to_end = false
   @mission_index = index
@@ -113,12 +99,8 @@ pub fn restart() { restart_with(Session(@mission.setup)) }
 pub fn show_how() { restart_with(Session.guided(@mission)) }
 
 fn restart_with(take fresh: Session) {
-  if @session.restart(fresh) {
-    @effects_set_aside = @effects
-    @news_set_aside = @news
-  }
-
-  @effects = Effects()
+  @session.restart(fresh, @traces)
+  @traces = Traces()
   @dragging_pointer = none
   @is_moved_to_end = false
 }
@@ -126,7 +108,7 @@ fn restart_with(take fresh: Session) {
 pub fn drift() {
   @dragging_pointer = none
   if @session.is_stopped {
-    @news = if @has_throws_ahead { "Replaying." } else { "Drifting." }
+    @traces.news = if @has_throws_ahead { "Replaying." } else { "Drifting." }
   }
 
   @session.stop_aiming()
@@ -161,13 +143,13 @@ pub fn move_to_throw(index: Int) {
 // Of all that happened on the way to another moment, only an ending is shown, and nothing is heard.
 fn arrive() {
   @dragging_pointer = none
-  @effects = Effects()
+  @traces = Traces()
   @is_moved_to_end = @session.game().ending is not none
   if @session.game().ending is some(ending) { take_note(:ended(ending)) }
 }
 
 pub fn advance(seconds: F64) {
-  @effects.advance(seconds, her_center())
+  @traces.advance(seconds, her_center())
 
   // Touching the session would have the forecast worked out again on every frame.
   if @session.is_stopped or @is_reading_help { return }
@@ -183,8 +165,8 @@ fn announce(event: Event) {
 }
 
 fn take_note(event: Event) {
-  @effects.add(event, her_center())
-  if words.news(event) is some(sentence) { @news = sentence }
+  @traces.add(event, her_center())
+  if words.news(event) is some(sentence) { @traces.news = sentence }
   if event == :ended(:home) and not @session.is_guided() { save_result() }
 }
 

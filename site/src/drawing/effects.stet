@@ -1,50 +1,20 @@
-// Ripples, sparks and the astronaut's trail, none of which affects the game.
+// Ripples, sparks and the astronaut's trail.
 import vectors { vec2 }
-import ../rules/event { Event }
+import ../rules/traces { Flash, flash_seconds, longest_trail }
 import ../rules/units { Point, toward }
 import ../words
 import ./pen { Pen, amber, blue, disc, faded, green, label, line, red, ring, white, within_field }
 import ./tools { shape_of }
 
-const flash_seconds = 1.6
-const trail_spacing = 0.25
-const longest_trail = 160
-
-type Flash { event: Event, center: Point, seconds: F64 = 0.0 }
-
-pub type Effects {
-  flashes: List<Flash> = [],
-  trail: List<Point> = [],
-  pub readonly seconds_home: F64? = none,
-}
-
-pub fn Effects.new() -> Effects { Effects {} }
-
-// `center` is where the astronaut is.
-pub fn Effects.add(edit self, event: Event, center: Point) {
-  @flashes.push(Flash { event, center })
-  if event == :ended(:home) { @seconds_home = 0.0 }
-}
-
-pub fn Effects.advance(edit self, seconds: F64, center: Point) {
-  for edit flash in @flashes { flash.seconds += seconds }
-  @flashes.retain(flash => flash.seconds < flash_seconds)
-  @seconds_home = @seconds_home.map(before => before + seconds)
-
-  if @trail.last() is some(last) and (center - last).length() < trail_spacing { return }
-  @trail.push(center)
-  if @trail.size > longest_trail { _ = @trail.remove(0) }
-}
-
-pub fn Effects.draw_trail(self, pen: Pen) {
-  for index, point in @trail {
-    age = F64(@trail.size - index) / F64(longest_trail)
+pub fn draw_trail(pen: Pen, trail: [Point]) {
+  for index, point in trail {
+    age = F64(trail.size - index) / F64(longest_trail)
     faded(pen, 0.55 * (1.0 - age), () => disc(pen, point, 0.035, blue))
   }
 }
 
-pub fn Effects.draw_flashes(self, pen: Pen) {
-  for flash in @flashes {
+pub fn draw_flashes(pen: Pen, flashes: [Flash]) {
+  for flash in flashes {
     age = flash.seconds / flash_seconds
     match flash.event {
       :thrown(_) => ripple(pen, flash.center, 1.6, white, 3.0 * age)

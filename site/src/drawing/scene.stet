@@ -4,8 +4,9 @@ import ../rules/body { Body }
 import ../rules/forecast { Forecast }
 import ../rules/game { Game, Setup }
 import ../rules/session { Session }
+import ../rules/traces { Traces }
 import ../rules/units { Point, toward }
-import ./effects { Effects }
+import ./effects { draw_flashes, draw_trail }
 import ./figure { Pose, draw_astronaut, draw_beam, resting_hand }
 import ./hatch { doorway, draw_hatch, draw_limits, draw_reach, sign_center }
 import ./hull { draw_part }
@@ -28,17 +29,17 @@ pub fn draw_scenery(pen: Pen, setup: Setup, seed: Int) {
   draw_limits(pen, setup.airlock)
 }
 
-pub fn draw_action(pen: Pen, session: Session, forecast: Forecast?, effects: Effects) {
+pub fn draw_action(pen: Pen, session: Session, forecast: Forecast?, traces: Traces) {
   // Her beam is drawn for this airlock's limit, and so is the one at the end of her course.
   claim before draw_beam(_, _, limit, _) { limit == session.game().setup.airlock.facing_limit }
 
   start_picture(pen)
   lock = session.game().setup.airlock
-  effects.draw_trail(pen)
-  draw_hatch(pen, lock, eased((effects.seconds_home else 0.0) / 0.6))
+  draw_trail(pen, traces.trail)
+  draw_hatch(pen, lock, eased((traces.seconds_home else 0.0) / 0.6))
   if forecast is some(foreseen) { draw_forecast(pen, foreseen, lock.facing_limit) }
 
-  if effects.seconds_home is some(seconds) {
+  if traces.seconds_home is some(seconds) {
     draw_going_in(pen, session.game(), seconds)
   } else {
     draw_outside(pen, session)
@@ -49,7 +50,7 @@ pub fn draw_action(pen: Pen, session: Session, forecast: Forecast?, effects: Eff
   }
 
   if forecast is some(foreseen) { label_forecast(pen, foreseen, layout_of(session)) }
-  effects.draw_flashes(pen)
+  draw_flashes(pen, traces.flashes)
 }
 
 // She holds the tool out along the line of the throw, where it doesn't hide her.

@@ -24,7 +24,7 @@ test "the guide lets go if the player changes a throw, and picks up again once t
   _ = session.advance(5.0)
   expect not session.is_aiming()
 
-  session.undo()
+  _ = session.undo()
   session.set_aim(suggested)
   _ = session.throw()
   _ = session.advance(5.0)

@@ -83,7 +83,7 @@ pub fn play(edit session: Session, move: Move) -> Bool {
     :go_to_throw(_) | :previous_throw | :next_throw => {
       if move.throw_index(session) is some(index) { session.move_to_throw(index) }
     }
-    :undo => session.undo()
+    :undo => _ = session.undo()
     :restart | :show_me => panic("the test of restarts makes these itself")
     :aim_and_throw(_) | :throw_and_wait | :revise(..) => panic("it should have been spelled out")
   }

@@ -10,6 +10,7 @@ import ./guide { Guide, Hold }
 import ./laws
 import ./missions { Mission }
 import ./timeline { Replacing, Timeline, have_same_throws }
+import ./traces { Traces }
 import ./units { degrees_of, ticks_per_second }
 
 part session/aiming, session/throwing, session/time, session/undo
@@ -17,6 +18,9 @@ part session/aiming, session/throwing, session/time, session/undo
 // The run as it was just before a throw, and that throw.
 type Checkpoint { timeline: Timeline, plan: Throw }
   claim @timeline.game.can_throw(@plan.slot)
+
+// The whole of a run that a restart left, which Undo brings back.
+type SetAside { session: Session, traces: Traces }
 
 pub type Session {
   pub readonly timeline: Timeline,
@@ -28,8 +32,7 @@ pub type Session {
   history: List<Checkpoint> = [],
   // The part of a tick that's left over from the last frame.
   spare_ticks: F64 = 0.0,
-  // The run that a restart left, which Undo brings back.
-  set_aside: Frozen<Session>? = none,
+  set_aside: Frozen<SetAside>? = none,
 }
   // Bringing a run back never costs the player a throw, since the next throw forgets that run.
   claim @set_aside is none or @history.is_empty()

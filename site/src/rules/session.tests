@@ -94,8 +94,8 @@ test "time stays stopped with an empty bag, even if the run is set aside and bro
   var session = Session(missions[5].setup)
   _ = session.throw()
   session.move_to(12)
-  expect session.restart(Session(missions[5].setup))
-  session.undo()
+  session.restart(Session(missions[5].setup), Traces())
+  expect session.undo() is not none
   session.choose_next()
   expect session.advance(1.0).is_empty() and session.game().ticks == 12
   expect session.is_stopped and not session.is_aiming() and session.throw() is none
@@ -232,17 +232,19 @@ test "whatever the player does, a run that's brought back goes on as if it had n
   mission = missions[4]
   var session = Session(mission.setup)
   var model = copy session
-  var left: Session? = none
-  for move in spelled_out(moves) {
+  var left: (Session, Traces)? = none
+  for number, move in spelled_out(moves) {
     match move {
       :restart | :show_me => {
         fresh = if move is :show_me { Session.guided(mission) } else { Session(mission.setup) }
-        expect session.restart(fresh) == model.timeline.has_throws()
-        if model.timeline.has_throws() { left = model }
+        var traces = Traces()
+        traces.news = "It was left at move {number}."
+        session.restart(fresh, traces)
+        if model.timeline.has_throws() { left = (model, traces) }
         model = fresh
       }
-      :undo if left is some(run) => {
-        session.undo()
+      :undo if left is some((run, traces)) => {
+        expect session.undo() == traces
         model = run
         model.start_aiming()
         left = none

@@ -25,7 +25,7 @@ fn animate(canvas: HTMLCanvasElement) {
   pen = canvas.get_context("2d") else return
   var last_frame = await Window.next_frame()
   loop {
-    scene.draw_action(pen, play.session, play.forecast, play.effects)
+    scene.draw_action(pen, play.session, play.forecast, play.traces)
     now = await Window.next_frame()
     play.advance(min(now - last_frame, longest_frame) / 1000.0)
     last_frame = now

@@ -4,30 +4,36 @@ part of session
 pub fn Session.has_set_aside(self) -> Bool { @set_aside is not none }
 pub fn Session.can_undo(self) -> Bool { @has_set_aside() or @timeline.has_throws() }
 
-// Starts over with `fresh`. Returns true if that sets this run aside, as it does if it has a throw,
-// made or ahead.
-pub fn Session.restart(edit self, take fresh: Session) -> Bool {
+// Starts over with `fresh`. If this run has a throw, made or ahead, it's set aside with its traces.
+pub fn Session.restart(edit self, take fresh: Session, take traces: Traces) {
   require not fresh.timeline.has_throws()
-  claim result == old @timeline.has_throws()
   claim identical(self, Session { ..fresh, set_aside: @set_aside })
-  claim if result {
-    @set_aside is some(run) and identical(run.value, old self)
+  claim if old @timeline.has_throws() {
+    @set_aside is some(run) and identical(run.session, old self) and identical(run.traces, traces)
   } else {
     identical(@set_aside, old @set_aside)
   }
 
   left = replace(edit self, fresh)
-  has_thrown = left.timeline.has_throws()
-  @set_aside = if has_thrown { some(Frozen.of(left)) } else { left.set_aside }
-  has_thrown
+  @set_aside = if left.timeline.has_throws() {
+    some(Frozen.of(SetAside { session: left, traces }))
+  } else {
+    left.set_aside
+  }
 }
 
-// Brings back the run that was set aside, or else goes back to the moment of the last throw. That
-// throw is aimed and ready to adjust, unless the guide had its own for that moment, and the throws
-// that it dropped or replaced are ahead again.
-pub fn Session.undo(edit self) {
+// Brings back the run that was set aside, and returns its traces. If there's none, it goes back to
+// the moment of the last throw. That throw is aimed and ready to adjust, unless the guide had its
+// own for that moment, and the throws that it dropped or replaced are ahead again.
+pub fn Session.undo(edit self) -> Traces? {
   claim if old @set_aside is some(run) {
-    is_brought_back(self, run.value)
+    identical(result, some(run.traces))
+  } else {
+    result is none
+  }
+
+  claim if old @set_aside is some(run) {
+    is_brought_back(self, run.session)
   } else if (old @history).last() is some(last) {
     identical(@timeline, last.timeline)
       and identical(@guide, old @guide)
@@ -39,17 +45,20 @@ pub fn Session.undo(edit self) {
   }
 
   if @set_aside.take() is some(run) {
-    self = run.into_owned()
-    return @start_aiming()
+    SetAside { session, traces } = take run.into_owned()
+    self = session
+    @start_aiming()
+    return traces
   }
 
-  checkpoint = @history.pop() else return
+  checkpoint = @history.pop() else return none
   @is_stopped = false
   @timeline = checkpoint.timeline
   @plan = checkpoint.plan
   @chosen = none
   @start_aiming()
   @follow_cue()
+  none
 }
 
 // Trying a replacement never costs the player a throw, wherever Time is moved to before Undo.
@@ -67,7 +76,7 @@ pub proof fn undo_takes_back_a_replacement(before: Session, tick: Size?) {
 fn replaced_and_undone(take session: Session, tick: Size?) -> Session {
   _ = session.throw(replacing: :the_one_due)
   if tick is some(moment) { session.move_to(moment) }
-  session.undo()
+  _ = session.undo()
   session
 }
 
