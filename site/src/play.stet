@@ -34,6 +34,7 @@ pub live mission = missions[@mission_index]
 // The scenery and the gauges show the mission's limits, and the game is judged by the session's.
 tested claim @session.game().setup == @mission.setup
 
+pub live is_over = @session.game().ending is not none
 pub live has_throws_ahead = not @session.timeline.ahead.is_empty()
 pub live forecast: Forecast? = @session.forecast()
 
@@ -70,20 +71,23 @@ pub fn end_drag(pointer: Int) {
   if @dragging_pointer == pointer { @dragging_pointer = none }
 }
 
-pub fn undo() {
-  if not @session.can_undo() { return }
-  @traces = @session.undo() else Traces()
+// Call this whenever the game jumps, and hasn't been played to where it is. Nothing carries over
+// from the picture before.
+fn cut_to(take traces: Traces) {
+  @traces = traces
   @dragging_pointer = none
   @is_moved_to_end = false
 }
 
+pub fn undo() {
+  if @session.can_undo() { cut_to(@session.undo() else Traces()) }
+}
+
 pub fn open_mission(index: Int) {
   if index == @mission_index { return restart() }
-  @traces = Traces()
-  @dragging_pointer = none
-  @is_moved_to_end = false
   @mission_index = index
   @session = Session(missions[index].setup)
+  cut_to(Traces())
 }
 
 // What the report's button does.
@@ -100,9 +104,7 @@ pub fn show_how() { restart_with(Session.guided(@mission)) }
 
 fn restart_with(take fresh: Session) {
   @session.restart(fresh, @traces)
-  @traces = Traces()
-  @dragging_pointer = none
-  @is_moved_to_end = false
+  cut_to(Traces())
 }
 
 pub fn drift() {
@@ -115,7 +117,6 @@ pub fn drift() {
 }
 
 pub fn throw_or_aim() {
-  if @session.is_stopped and not @session.can_aim() { return drift() }
   @dragging_pointer = none
   if @session.throw() is some(event) { announce(event) } else { @session.start_aiming() }
 }
@@ -127,9 +128,13 @@ pub fn replace_throw() {
 }
 
 pub fn move_to(tick: Int) {
-  was_over = @session.game().ending is not none
+  was_over = @is_over
   @session.move_to(tick)
-  if not was_over or @session.game().ending is none { arrive() }
+
+  // Time can't pass the run's end, so a push against it goes nowhere. Arriving there again would
+  // start her way through the door afresh, and change what Space does at the report.
+  if was_over and @is_over { return }
+  arrive()
 }
 
 pub fn step_back() { move_to(@session.timeline.previous_stop()) }
@@ -142,10 +147,10 @@ pub fn move_to_throw(index: Int) {
 
 // Of all that happened on the way to another moment, only an ending is shown, and nothing is heard.
 fn arrive() {
-  @dragging_pointer = none
-  @traces = Traces()
-  @is_moved_to_end = @session.game().ending is not none
-  if @session.game().ending is some(ending) { take_note(:ended(ending)) }
+  cut_to(Traces())
+  ending = @session.game().ending else return
+  @is_moved_to_end = true
+  take_note(:ended(ending))
 }
 
 pub fn advance(seconds: F64) {

@@ -17,9 +17,15 @@ type Action =
   | fast_forward
   | undo
   | restart
+  | go_on
 
-const commands: List<Command<Action>> = [
-  Command { id: :throw_or_aim, label: "Throw, or stop time and aim", keys: "space" },
+const space = Command {
+  id: Action.throw_or_aim,
+  label: "Throw, or stop time and aim",
+  keys: "space",
+}
+
+const other_commands: List<Command<Action>> = [
   Command { id: :replace_throw, label: "Replace throw", keys: "c" },
   Command { id: :drift, label: "Drift, or replay", keys: "d" },
   Command { id: :next_tool, label: "Next tool", keys: "t" },
@@ -38,29 +44,40 @@ const commands: List<Command<Action>> = [
   Command { id: :restart, label: "Restart", keys: "r" },
 ]
 
+const commands: List<Command<Action>> = [space] + other_commands
+
 var listener = shortcuts.Listener()
 
 pub fn press(key: KeyEvent) {
   // A Space that's still held from the last throw would press the report's button.
   if key.repeat and key.key == " " { key.prevent_default() }
 
-  available = commands.filter(command => is_available(command.id))
-  action = @listener.press(key, available) else return
+  action = @listener.press(key, available_commands()) else return
   repeats = action is :turn(_) | :strengthen(_) | :shift(_) | :step_back | :step_forward
   if repeats or not key.repeat { run(action) }
 }
 
-// Once the game is over, Space is left to press the report's button, if that took the focus.
-table is_available(action: Action) -> Bool {
-  :undo or :restart or :step_back or :step_forward => true
-  :throw_or_aim => play.session.game().ending is none or play.is_moved_to_end
-  else          => play.session.game().ending is none
+// This is all that Space can mean. With none it's left to the browser, which presses the report's
+// button if that still has the focus.
+fn meaning_of_space() -> Action? {
+  if play.is_moved_to_end { return :go_on }
+  if play.is_over { return none }
+  if play.session.is_stopped and not play.session.can_aim() { :drift } else { :throw_or_aim }
+}
+
+// At a report, only the keys that can lead back from it still work.
+fn available_commands() -> List<Command<Action>> {
+  var available = other_commands.filter(
+    command => not play.is_over or command.id is :undo | :restart | :step_back | :step_forward
+  )
+
+  if meaning_of_space() is some(id) { available.push(Command { ..space, id }) }
+  available
 }
 
 fn run(action: Action) {
   aim = play.session.plan.aim
   match action {
-    :throw_or_aim if play.is_moved_to_end => play.go_on()
     :throw_or_aim => play.throw_or_aim()
     :replace_throw => play.replace_throw()
     :drift => play.drift()
@@ -73,6 +90,7 @@ fn run(action: Action) {
     :fast_forward => play.toggle_fast_forward()
     :undo => play.undo()
     :restart => play.restart()
+    :go_on => play.go_on()
   }
 }
 
