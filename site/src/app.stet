@@ -5,6 +5,7 @@ import ./play
 import ./sound
 import ./views/controls { AimControls, Bag, SecondChances }
 import ./views/gauges { Gauges }
+import ./views/help { Help }
 import ./views/keys
 import ./views/results { MissionList, Report }
 import ./views/scrolling
@@ -46,7 +47,7 @@ view Page() {
       }
       <SecondChances/>
     </section>
-    if play.is_reading_help { <keys.Help on.close={play.set_reading_help(false)}/> }
+    if play.is_reading_help { <Help on.close={play.set_reading_help(false)}/> }
     <tooltips.Tooltips/>
   </main>
 }

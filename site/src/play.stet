@@ -1,5 +1,4 @@
 // The state of play, and everything that the player can do to it.
-import browser
 import storage
 import ./rules/aim { Aim }
 import ./rules/event { Event }
@@ -90,10 +89,8 @@ pub fn open_mission(index: Int) {
   cut_to(Traces())
 }
 
-// What the report's button does.
+// Starts the next mission after a win, or else this one again.
 pub fn go_on() {
-  // The report may have scrolled the page. Window.scroll would be ignored, since the button goes.
-  window.scroll_to(0, 0)
   if @session.game().ending != :home or @session.is_guided() { return restart() }
   next = @mission_index + 1
   open_mission(if next < missions.size { next } else { @progress.mission_to_resume() })

@@ -1,6 +1,6 @@
 import test_tabs { BrowserTab, becomes_true, css, wait }
 import ../helpers {
-  aim_readings, field, gauges, mission_button, notice, open_game, report_title, tool_places,
+  aim_readings, field, gauges, mission_button, open_game, report_title, tool_places,
 }
 
 with test_tabs
@@ -111,20 +111,4 @@ test "Fast forward stays on through a report, a restart and another mission, unt
   tab.reload()
   expect tab.attribute("Fast forward", "aria-pressed") == "false"
   expect tab.texts(css("h2")) == ["About Face"]
-}
-
-test "the help explains the timeline and lists its keys, and mission 5's briefing points to it" {
-  tab = open_game(mission: 5)
-  expect notice(tab).contains("Time slider")
-  tab.click("How to play")
-  expect tab.has_text(css(".help ul"), "Time slider")
-  expect tab.has_text(css(".help dl"), "Back a tenth of a second")
-  expect tab.texts(css(".help kbd kbd")).filter(key => key is "," | ".") == [",", "."]
-}
-
-test "the help explains Replace throw, and lists its key" {
-  tab = open_game()
-  tab.click("How to play")
-  expect tab.has_text(css(".help ul"), "press Replace throw. The later throws are kept")
-  expect tab.has_text(css(".help dl"), "Replace throw") and tab.texts(css(".help kbd kbd")).has("C")
 }

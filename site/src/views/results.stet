@@ -4,6 +4,7 @@ import ../play
 import ../rules/event { Ending }
 import ../rules/game { stars }
 import ../rules/missions { missions }
+import ./scrolling
 
 pub view MissionList() {
   <nav aria-label="Missions">
@@ -78,8 +79,12 @@ view Setback(title: Str) {
   <GoOn label="Try again"/>
 }
 
+// What the report's button does. Whatever it starts opens at the top of the page.
+pub fn go_on() {
+  scrolling.show_top()
+  play.go_on()
+}
+
 view GoOn(label: Str) {
-  <button class="primary" autofocus={not play.is_moved_to_end} on.click={play.go_on()}>
-    {label}
-  </button>
+  <button class="primary" autofocus={not play.is_moved_to_end} on.click={go_on()}>{label}</button>
 }

@@ -1,10 +1,16 @@
-// What the page does about its own scrolling.
+// All the scrolling that the page does by itself.
 import browser
 import page
 import ../play
 
 // The page's least height, in pixels. It keeps the page's foot from rising after a press there.
 pub var held_height = 0.0
+
+// A report may have scrolled the page. Window.scroll would be ignored, since its button then goes.
+pub fn show_top() { window.scroll_to(0, 0) }
+
+// On a phone, the page may have been scrolled down to the report.
+pub fn show_picture() { Window.scroll_into_view("action") }
 
 task release_height {
   restart on play.mission_index

@@ -3,6 +3,7 @@ import icons { Icon }
 import ../play
 import ../rules/units { ticks_per_second, ticks_per_tenth }
 import ../words
+import ./scrolling
 
 pub view TimeControls() {
   // These change far less often than the session, which moves on with every frame.
@@ -61,7 +62,7 @@ pub view TimeControls() {
 fn slide_to(seconds: F64) {
   tenths = (seconds * 10.0).round().to_int() else panic("{seconds} is beyond the slider")
   play.move_to(tenths * ticks_per_tenth)
-  show_picture()
+  scrolling.show_picture()
 }
 
 // The slider's own steps would go only to whole tenths.
@@ -74,11 +75,8 @@ fn step_by_arrow(key: KeyEvent) {
 
   key.prevent_default()
   key.stop_propagation()
-  show_picture()
+  scrolling.show_picture()
 }
-
-// On a phone, the page may have been scrolled down to the report.
-fn show_picture() { Window.scroll_into_view("action") }
 
 view ToThrow(index: Int?, children: view()) {
   <button
