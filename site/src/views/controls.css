@@ -26,9 +26,8 @@
 
 .sliders { display: grid; gap: 8px }
 .slider { display: grid; grid-template-columns: 1fr auto; align-items: center }
-.track { grid-column: 1 / -1; display: flex; align-items: center; gap: 4px }
-input { flex: 1; width: 0; accent-color: var(--amber) }
-.reading { color: var(--amber); font-variant-numeric: tabular-nums; text-align: end }
+.slider :global(.track) { grid-column: 1 / -1 }
+.slider :global(.reading) { text-align: end }
 
 .buttons { display: flex; gap: 6px }
 .buttons button { flex: 1 1 auto; padding-inline: 8px }
@@ -45,7 +44,7 @@ input { flex: 1; width: 0; accent-color: var(--amber) }
    into sight. */
 @media (width < 560px), (width <= 760px) and (height > 600px) {
   .slider { grid-template-columns: 4.5rem 1fr 4rem }
-  .track { grid-area: 1 / 2 }
+  .slider :global(.track) { grid-area: 1 / 2 }
   .main { position: sticky; bottom: 0; margin: -6px -8px; padding: 6px 8px; background: var(--background) }
 }
 

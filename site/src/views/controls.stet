@@ -6,6 +6,7 @@ import ../rules/aim { Aim, Tool, least_strength, widest_offset }
 import ../words
 import ./finger { Finger, touches_of }
 import ./scrolling
+import ./track { Reading, Track }
 
 // These change far less often than the session, which moves on with every frame.
 live planned = play.session.plan.aim
@@ -92,22 +93,13 @@ view ThrowButtons() {
   </div>
 }
 
-// One step can decide a throw, and that's finer than a finger can slide, so there are buttons too.
 view Slider(name: Str, reading: Str, range: (Int, Int), setting: Int, on.slide: Int, on.step: Int) {
   var finger = Finger.lifted
 
   <div class="slider">
     <span>{name}</span>
-    <span class="reading">{reading}</span>
-    <div class="track">
-      <button
-        class="ghost icon small"
-        aria-label="{name} down"
-        disabled={not @can_aim}
-        on.click={on.step(-1)}
-      >
-        <Icon name={icons.minus}/>
-      </button>
+    <Reading text={reading}/>
+    <Track name={name} is_disabled={not @can_aim} on.step={on.step(value)}>
       <input
         type="range"
         aria-label={name}
@@ -124,15 +116,7 @@ view Slider(name: Str, reading: Str, range: (Int, Int), setting: Int, on.slide: 
         on.touchcancel={@finger = :lifted}
         on.pointercancel={@finger.take_over()}
       />
-      <button
-        class="ghost icon small"
-        aria-label="{name} up"
-        disabled={not @can_aim}
-        on.click={on.step(1)}
-      >
-        <Icon name={icons.plus}/>
-      </button>
-    </div>
+    </Track>
   </div>
 }
 

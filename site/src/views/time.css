@@ -1,12 +1,11 @@
 .timeline { container-type: inline-size }
 .heading { display: flex; align-items: center; gap: 4px; white-space: nowrap }
-.reading { flex: 1; color: var(--amber); font-variant-numeric: tabular-nums }
+.heading :global(.reading) { flex: 1 }
 
-.track { display: flex; align-items: center; gap: 4px }
 .scale { position: relative; display: flex; flex: 1 }
 
 /* A finger that strays up or down goes on moving Time, and doesn't scroll the picture away. */
-input { position: relative; flex: 1; width: 0; height: 28px; margin: 0; accent-color: var(--amber); touch-action: none }
+input { position: relative; height: 28px; margin: 0; touch-action: none }
 
 /* The middle of the thumb stops half a thumb short of each end. A mark is taller than the thumb. */
 .marks { position: absolute; inset: 1px 8px }

@@ -4,6 +4,7 @@ import ../play
 import ../rules/units { ticks_per_second, ticks_per_tenth }
 import ../words
 import ./scrolling
+import ./track { Reading, Track }
 
 pub view TimeControls() {
   // These change far less often than the session, which moves on with every frame.
@@ -19,7 +20,7 @@ pub view TimeControls() {
   <section class="timeline" aria-label="Timeline">
     <div class="heading">
       <span>"Time"</span>
-      <span id="time" class="reading">{@reading}</span>
+      <Reading id="time" text={@reading}/>
       <ToThrow index={play.session.timeline.previous_throw()}>
         <Icon name={icons.skip_back}/><span>"Previous throw"</span>
       </ToThrow>
@@ -34,10 +35,7 @@ pub view TimeControls() {
         <Icon name={icons.replace}/><span>"Replace throw"</span>
       </button>
     </div>
-    <div class="track">
-      <button class="ghost icon small" aria-label="Time down" on.click={play.step_back()}>
-        <Icon name={icons.minus}/>
-      </button>
+    <Track name="Time" on.step={if value < 0 { play.step_back() } else { play.step_forward() }}>
       <div class="scale">
         <Marks/>
         <input
@@ -52,10 +50,7 @@ pub view TimeControls() {
           on.input={slide_to(value)}
         />
       </div>
-      <button class="ghost icon small" aria-label="Time up" on.click={play.step_forward()}>
-        <Icon name={icons.plus}/>
-      </button>
-    </div>
+    </Track>
   </section>
 }
 
