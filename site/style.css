@@ -27,9 +27,12 @@
 
 /* The picture is 3 by 2, and as wide as it can be while the page still fits the window. */
 .game {
-  display: grid;
+  /* The rest of the page's height is its padding (28px), the header and the gap under it (56px),
+     the status line (42px) and the gauges (78px), and then the timeline with the gap over it. */
+  --frame-height: 204px;
   --timeline-height: 70px;
-  grid-template-columns: minmax(0, max(28rem, (100dvh - 204px - var(--timeline-height)) * 1.5)) 21rem;
+  display: grid;
+  grid-template-columns: minmax(0, max(28rem, (100dvh - var(--frame-height) - var(--timeline-height)) * 1.5)) 21rem;
   grid-template-rows: auto auto 1fr;
   place-content: start center;
   gap: 12px 14px;
@@ -72,6 +75,10 @@ h1 span { color: var(--amber) }
 /* A second line takes no more room than one does. */
 #status { display: grid; place-items: center; min-height: 2.625rem; padding: 0 12px; line-height: 1.3; text-align: center }
 
+/* A small window is either narrow or short. A query can't be given a name, so each of the three is
+   written once, here, with its rules for every view. A view's own sheet comes after this one, so a
+   rule that overrides it needs the more specific selector, such as one that begins with .game. */
+
 /* Any small window. */
 @media (width <= 760px), (height <= 600px) {
   .game { --least-height: 100svh }
@@ -82,6 +89,13 @@ h1 span { color: var(--amber) }
   /* A control that gets the focus is scrolled clear of Throw and Drift. The picture needn't be. */
   :root { scroll-padding-block: 4px 64px }
   #action { scroll-margin-bottom: -64px }
+
+  .game nav button { padding-inline: 0 }
+  .game .tool svg { width: 30px; height: 30px }
+  .game .sliders { gap: 0 }
+
+  /* Throw and Drift wait at the window's bottom until their own place scrolls into sight. */
+  .game .main { position: sticky; bottom: 0; margin: -6px -8px; padding: 6px 8px }
 }
 
 /* A narrow window, such as a phone held upright. */
@@ -92,6 +106,15 @@ h1 span { color: var(--amber) }
   /* The briefing goes above the picture, so that the picture and the controls fit on one screen. */
   .console { display: contents }
   .game > header, .console hgroup { order: -1 }
+
+  .game nav { order: 1; width: 100% }
+
+  /* A finger on the picture can't scroll, so it takes no more than 70% of the window's height. */
+  .game canvas { max-width: 105svh; margin-inline: auto }
+
+  .game .slider { grid-template-columns: 4.5rem 1fr 4rem }
+  .game .slider .track { grid-area: 1 / 2 }
+  .game .main { background: var(--background) }
 }
 
 /* A short window, such as a phone held sideways. The picture leaves 128px for the status line and
@@ -115,6 +138,15 @@ h1 span { color: var(--amber) }
   .timeline { grid-area: 2 / 2; padding: 0 8px }
   #status { padding: 0 8px; line-height: 1.2 }
   .console { grid-area: 3 / 2; gap: 8px; padding: 8px }
+
+  .game nav { flex: 0 1 22rem; gap: 2px; min-width: 0 }
+  .game .gauge { padding: 3px 6px 7px; line-height: 1.15 }
+  .game .bag { gap: 2px }
+  .game .tool { padding-inline: 0 }
+  .game .buttons .ghost { gap: 4px; padding-inline: 2px }
+  .game .main { background: var(--card) }
+  .game .main > :not(.primary) { flex-basis: 4.5rem }
+  .game .main .primary { min-width: 0; font-size: 0.9rem; line-height: 1.15; white-space: normal }
 }
 
 /* A contrast theme. The look gives a pressed button the theme's Highlight, and stops the browser from

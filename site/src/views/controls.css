@@ -35,28 +35,6 @@
 .main button { height: 46px; flex: 0 0 5.5rem }
 .main .primary { flex: 1; font-size: 1rem; font-weight: 650 }
 
-@media (width <= 760px), (height <= 600px) {
-  .tool svg { width: 30px; height: 30px }
-  .sliders { gap: 0 }
-}
-
-/* In either of these, Throw and Drift wait at the window's bottom until their own place scrolls
-   into sight. */
-@media (width < 560px), (width <= 760px) and (height > 600px) {
-  .slider { grid-template-columns: 4.5rem 1fr 4rem }
-  .slider :global(.track) { grid-area: 1 / 2 }
-  .main { position: sticky; bottom: 0; margin: -6px -8px; padding: 6px 8px; background: var(--background) }
-}
-
-@media (width >= 560px) and (height <= 600px) {
-  .bag { gap: 2px }
-  .tool { padding-inline: 0 }
-  .buttons .ghost { gap: 4px; padding-inline: 2px }
-  .main button { flex-basis: 4.5rem }
-  .main .primary { min-width: 0; font-size: 0.9rem; line-height: 1.15; white-space: normal }
-  .main { position: sticky; bottom: 0; margin: -6px -8px; padding: 6px 8px; background: var(--card) }
-}
-
 @media (forced-colors: active) {
   .tool:enabled[aria-pressed=true] { border-color: Highlight; background: Highlight }
   .tool[aria-pressed=true] small { color: inherit }

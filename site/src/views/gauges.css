@@ -26,10 +26,6 @@ b { color: var(--tone); font-size: 1.2rem; font-variant-numeric: tabular-nums; w
   dt, small { font-size: 0.7rem }
 }
 
-@media (width >= 560px) and (height <= 600px) {
-  .gauge { padding: 3px 6px 7px; line-height: 1.15 }
-}
-
 @media (forced-colors: active) {
   .bar { outline: 1px solid CanvasText }
   .level { background: CanvasText }

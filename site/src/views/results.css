@@ -47,16 +47,6 @@ nav button[aria-pressed=true] { border-color: var(--amber); background: #ffc8571
   70% { scale: 1.25 }
 }
 
-@media (width < 560px), (width <= 760px) and (height > 600px) {
-  nav { order: 1; width: 100% }
-  nav button { padding-inline: 0 }
-}
-
-@media (width >= 560px) and (height <= 600px) {
-  nav { flex: 0 1 22rem; gap: 2px; min-width: 0 }
-  nav button { padding-inline: 0 }
-}
-
 @media (forced-colors: active) {
   nav button[aria-pressed=true] { border-color: Highlight; background: Highlight }
   .stars, .earned { color: inherit }
