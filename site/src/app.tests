@@ -1,10 +1,32 @@
 import test_tabs { BrowserTab, css, wait }
 import ./helpers {
-  field, lose_mission_5, mission_button, move_time, open_game, open_in, pixel, solve_mission_8,
-  time_reading, time_slider,
+  aim_b, field, has_ended, is_aiming_wrench, lose_mission_5, mission_button, move_time, open_game,
+  open_in, pixel, solve_mission_8, stars_saved, status, throw_a, time_reading, time_slider,
 }
 
 with test_tabs
+
+test "README.md's worked mission goes as it says, however long the player takes to reach for Time" {
+  set_time_limit(120s)
+  tab = open_game(mission: 5)
+  throw_a(tab)
+  pause = each(0s, 3s, 30s)
+  wait(pause)
+  if pause == 3s {
+    expect status(tab) == "She caught the wrench, for a second push."
+  }
+
+  move_time(tab, "4.0")
+  for (slider, setting) in [("Direction", "270"), ("Strength", "45"), ("Off center", "25")] {
+    tab.type(slider, setting)
+  }
+
+  expect is_aiming_wrench(tab, "4.0 s", aim_b)
+  expect status(tab) == "With this throw, the wrench comes back and she gets home."
+  tab.click("Throw the wrench")
+  wait(11s)
+  expect has_ended(tab, "Home with everything", "14.7 s") and stars_saved(tab) == 3
+}
 
 test "the sound stays off once it's turned off" {
   tab = open_game()
